@@ -1,0 +1,20 @@
+# Notes
+
+## Open questions
+The spec is a brief, so these were decided here. The owner may want them otherwise.
+
+- **What is difficulty?** The caller gives each technique a cost. The puzzle is worked through,
+  always with the cheapest technique that gets anywhere, and its difficulty is the total cost of
+  those steps. A target is a range of totals.
+- **Which puzzle comes back when the target is missed?** The hardest one found that isn't above the
+  target, even if a harder one is nearer, so that a beginner isn't handed more than was asked for.
+  A puzzle is only too hard if it's already too hard with every clue given.
+- **What if the puzzle is unfair even with every clue given?** The call fails, and returns no puzzle.
+
+## Rules that must always hold
+1. A puzzle that I'm given has exactly one solution, according to the circle's own program.
+2. I can finish it with only the techniques that were allowed, and the hints take me to the end.
+3. No hint relies on anything but the printed clues and the hints before it.
+4. The difficulty that's stated is the difficulty of the sheet, and if it misses the target, I'm told.
+5. The clues of a symmetric group are all printed or all left out, and a fixed clue is always printed.
+6. A wrong answer from the circle's solvers is reported, if it can be seen, and crashes nothing.

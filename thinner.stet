@@ -1,0 +1,1 @@
+// Thins the clues of a solved puzzle until it reaches a chosen difficulty.
