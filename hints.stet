@@ -1,0 +1,76 @@
+// Works through a puzzle as a person would, to write its hints and measure its difficulty.
+
+import ./facts { Fact }
+import ./problem { Problem }
+import ./solver { Deduction, Rules, Solver }
+
+// A technique that's allowed. The id is the caller's, and each use adds the cost to the difficulty.
+pub data Technique { id: Int, cost: u32 }
+
+// A deduction just as the solver reported it, with the cost of its technique.
+pub data Hint { deduction: Deduction, cost: u32 }
+
+// The allowed techniques, cheapest first.
+pub type Ladder { techniques: List<Technique>, ids: List<Int> }
+
+pub fn Ladder.new(allowed: [Technique]) -> Ladder {
+  var seen = Set<Int>()
+  for technique in allowed {
+    if not seen.add(technique.id) { fail Problem.repeated_technique(technique.id) }
+  }
+
+  techniques = allowed.sorted_by(technique => technique.cost)
+  Ladder { techniques, ids: techniques.map(technique => technique.id) }
+}
+
+// Returns the steps that finish the puzzle, or none if the techniques get stuck.
+pub fn write_hints(rules: Rules, facts: [Fact], ladder: Ladder, given: [Bool]) -> List<Hint>? {
+  var known = copy given, hints = List<Hint>()
+  while not is_finished(facts, known) {
+    hint = try easiest_hint(rules, ladder, known)
+    check_deduction(hint.deduction, known)
+    for fact in hint.deduction.conclusions { known[fact] = true }
+    hints.push(hint)
+  }
+
+  hints
+}
+
+pub fn difficulty_of(hints: [Hint]) -> Int { hints.sum(hint => Int(hint.cost)) }
+
+fn is_finished(facts: [Fact], known: [Bool]) -> Bool {
+  for at, fact in facts {
+    if fact.is_answer and not known[at] { return false }
+  }
+
+  true
+}
+
+// A dearer technique is only offered once the cheaper ones are stuck, so the difficulty doesn't
+// depend on which of them the solver tries first.
+fn easiest_hint(rules: Rules, ladder: Ladder, known: [Bool]) -> Hint? {
+  for at, dearest in ladder.techniques {
+    if ladder.techniques.get(at + 1)?.cost == dearest.cost { continue }
+    deduction = Solver.next_deduction(rules, known, ladder.ids[..at + 1]) else continue
+    used = ladder.techniques[..at + 1].first_where(offered => offered.id == deduction.technique)
+      else fail Problem.technique_not_offered(deduction.technique)
+    return Hint { deduction, cost: used.cost }
+  }
+
+  none
+}
+
+fn check_deduction(deduction: Deduction, known: [Bool]) {
+  for fact in deduction.premises {
+    is_known = known.get(fact) else fail Problem.no_such_fact(fact)
+    if not is_known { fail Problem.unknown_premise(fact) }
+  }
+
+  var is_new = false
+  for fact in deduction.conclusions {
+    is_known = known.get(fact) else fail Problem.no_such_fact(fact)
+    if not is_known { is_new = true }
+  }
+
+  if not is_new { fail Problem.nothing_new(deduction.technique) }
+}

@@ -1,0 +1,86 @@
+// A small kind of puzzle for the tests, with honest solvers.
+//
+// There's a row of lamps, and in the solution they're all off. A fact is a set of lamps, as a mask,
+// and says that an even number of those are on. The first facts are the single lamps, which are the
+// answer, and the rest are called sums.
+
+import ./facts { Clue, Fact }
+import ./solver { Deduction, Rules, Solver, Uniqueness }
+
+// The techniques. One sum, or the difference of two, leaves just one lamp that isn't known.
+pub const one_sum = 1
+pub const two_sums = 2
+
+pub data Lamps { count: Size, masks: List<Int> }
+
+pub fn Lamps.new(count: Size, sums: [Int]) -> Lamps {
+  Lamps { count, masks: List.filled_by(count, lamp => 1 << lamp) + copy sums }
+}
+
+pub fn Lamps.facts(self, clue: fn(Int) -> Clue) -> List<Fact> {
+  List.filled_by(@masks.size, at => Fact { clue: clue(at), is_answer: at < @count })
+}
+
+pub fn Lamps.flags(self, set: [Int]) -> List<Bool> {
+  List.filled_by(@masks.size, at => set.has(at))
+}
+
+// Returns each way to light the lamps that fits the given facts.
+pub fn Lamps.solutions(self, given: [Bool]) -> List<Int> {
+  var found = List<Int>()
+  for lit in 0..(1 << @count) {
+    if not @false_facts(lit).any(fact => given[fact]) { found.push(lit) }
+  }
+
+  found
+}
+
+fn Lamps.false_facts(self, lit: Int) -> List<Int> {
+  var found = List<Int>()
+  for fact, mask in @masks {
+    if u64(mask & lit).count_ones() % 2 == 1 { found.push(fact) }
+  }
+
+  found
+}
+
+fn Lamps.deduce(self, known: [Bool], technique: Int, sums: [Int]) -> Deduction? {
+  var mask = 0, premises = copy sums, conclusions = List<Int>()
+  for sum in sums {
+    if not known[sum] { return none }
+    mask ^= @masks[sum]
+  }
+
+  for lamp in 0..@count {
+    if (mask & (1 << lamp)) == 0 { continue }
+    if known[lamp] { premises.push(lamp) } else { conclusions.push(lamp) }
+  }
+
+  if conclusions.size == 1 { Deduction { technique, premises, conclusions } } else { none }
+}
+
+pub Lamps is Solver {
+  fn find_rival(self, _rules: Rules, given: [Bool]) -> Uniqueness {
+    lit = @solutions(given).get(1) else return :unique
+    :rival(@false_facts(lit))
+  }
+
+  // This prefers the harder technique, as a caller's solver may.
+  fn next_deduction(self, _rules: Rules, known: [Bool], techniques: [Int]) -> Deduction? {
+    if techniques.has(two_sums) {
+      for a in @count..@masks.size {
+        for b in @count..a {
+          if @deduce(known, two_sums, [b, a]) is some(found) { return found }
+        }
+      }
+    }
+
+    if techniques.has(one_sum) {
+      for a in @count..@masks.size {
+        if @deduce(known, one_sum, [a]) is some(found) { return found }
+      }
+    }
+
+    none
+  }
+}
