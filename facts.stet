@@ -11,3 +11,24 @@ pub type Clue =
 
 // A puzzle is finished when every fact that's part of its answer is known.
 pub data Fact { clue: Clue, is_answer: Bool }
+
+// Clues that are removed and put back together.
+pub data Group { number: Int, clues: List<Size> }
+
+pub fn groups_of(facts: [Fact]) -> List<Group> {
+  var members = Map<Int, List<Size>>()
+  for at, fact in facts {
+    if fact.clue is :in_group(number) { members.get_or_insert(number, []).push(at) }
+  }
+
+  members.map((number, clues) => Group { number, clues })
+}
+
+// Returns a flag for each fact, which says whether it's printed when these groups are kept.
+pub fn given_facts(facts: [Fact], kept: Set<Int>) -> List<Bool> {
+  facts.map(fact => match fact.clue {
+    :hidden => false
+    :fixed => true
+    :in_group(number) => kept.has(number)
+  })
+}

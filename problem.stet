@@ -1,8 +1,20 @@
 // Why no puzzle was returned.
 
 pub type Problem =
+  // The target's easiest difficulty is above its hardest.
+  | empty_target
   // The request lists this technique twice.
   | repeated_technique(Int)
+  // Even with every clue given, there's a rival.
+  | ambiguous
+  // With every clue given, the solver gave up looking for a rival.
+  | undecided
+  // Even with every clue given, the allowed techniques can't finish the puzzle.
+  | stuck
+  // A rival was said to be false of this fact, which it was meant to fit.
+  | rival_breaks_clue(Int)
+  // One of the solver's rivals fits clues that it had said have no rival.
+  | contradiction
   // A solver named this fact, which doesn't exist.
   | no_such_fact(Int)
   // A deduction used this technique, which wasn't offered.
@@ -15,7 +27,14 @@ pub type Problem =
 Problem is Shown {
   fn text(self) -> Text {
     match self {
+      :empty_target => "the target's easiest difficulty is above its hardest"
       :repeated_technique(id) => "technique {id} is listed twice"
+      :ambiguous => "the puzzle has a second solution even with every clue given"
+      :undecided => "the solver couldn't tell if the puzzle is unique with every clue given"
+      :stuck => "the allowed techniques can't finish the puzzle even with every clue given"
+      :rival_breaks_clue(fact) =>
+        "the solver found a rival that breaks clue {fact}, which was given"
+      :contradiction => "the solver found a rival that fits a puzzle that it had called unique"
       :no_such_fact(fact) => "the solver named fact {fact}, which doesn't exist"
       :technique_not_offered(id) => "the solver used technique {id}, which wasn't offered"
       :unknown_premise(fact) => "the solver relied on fact {fact}, which wasn't known yet"

@@ -1,1 +1,50 @@
 // Thins the clues of a solved puzzle until it reaches a chosen difficulty.
+
+import ./draft { Setting }
+import ./facts { Fact }
+import ./hints { Hint, Ladder, Technique }
+import ./problem { Problem }
+import ./search { find_puzzle }
+import ./solver { Rules }
+import ./target { Target, Verdict }
+
+pub data Request {
+  // One entry for each fact, in the order of their numbers.
+  facts: [Fact],
+  // The techniques that the puzzle may need, in any order.
+  techniques: [Technique],
+  target: Target,
+  // The same request, with the same answers from the solvers, gives the same puzzle.
+  seed: u64,
+}
+
+pub data Puzzle {
+  // One flag for each fact, which says whether to print it as a clue.
+  given: List<Bool>,
+  // The steps that finish the puzzle, in order.
+  hints: List<Hint>,
+  // The total cost of the hints.
+  difficulty: Int,
+  verdict: Verdict,
+  // The verdict as a sentence.
+  statement: Text,
+}
+
+// Returns a fair puzzle, even if it misses the target, so look at its verdict.
+export fn thin(rules: Rules, request: Request) -> Puzzle fails Problem {
+  target = request.target
+  if target.easiest > target.hardest { fail :empty_target }
+
+  setting = Setting { rules, facts: request.facts, ladder: Ladder(request.techniques) }
+  found = find_puzzle(setting, target, request.seed)
+  Puzzle {
+    given: found.given,
+    hints: found.hints,
+    difficulty: found.difficulty,
+    verdict: target.verdict(found.difficulty),
+    statement: target.statement(found.difficulty),
+  }
+}
+
+// Returns the problem in words.
+export fn explain(problem: Problem) -> Text { problem.text() }

@@ -1,0 +1,51 @@
+// Decides whether a choice of clues makes a fair puzzle. Every puzzle comes through here, so the
+// search is free to propose anything.
+
+import ./facts { Fact, given_facts }
+import ./hints { Hint, Ladder, difficulty_of, write_hints }
+import ./problem { Problem }
+import ./rivals { Rivals }
+import ./solver { Rules, Solver }
+
+// The puzzle's rules and facts, and the techniques that may be used on it.
+pub data Setting { rules: Rules, facts: [Fact], ladder: Ladder }
+
+// A fair puzzle, with the numbers of the groups that it keeps.
+pub type Draft {
+  pub readonly kept: Set<Int>,
+  pub readonly given: List<Bool>,
+  pub readonly hints: List<Hint>,
+  pub readonly difficulty: Int,
+}
+
+pub type Finding = fair(Draft) | ambiguous | undecided | stuck
+
+pub fn examine(setting: Setting, edit rivals: Rivals, kept: Set<Int>) -> Finding {
+  given = given_facts(setting.facts, kept)
+  if not rivals.survivors(given).is_empty() { return :ambiguous }
+
+  match Solver.find_rival(setting.rules, given) {
+    :unique => {}
+    :gave_up => return :undecided
+    :rival(false_facts) => {
+      rivals.remember(defeating_clues(setting.facts, given, false_facts))
+      return :ambiguous
+    }
+  }
+
+  hints = write_hints(setting.rules, setting.facts, setting.ladder, given) else return :stuck
+  difficulty = difficulty_of(hints)
+  :fair(Draft { kept, given, hints, difficulty })
+}
+
+// Checks what the solver said is false of a rival, and returns the part that could be printed.
+fn defeating_clues(facts: [Fact], given: [Bool], false_facts: [Int]) -> List<Size> {
+  var clues = List<Size>()
+  for fact in false_facts {
+    if not 0 <= fact < facts.size { fail Problem.no_such_fact(fact) }
+    if given[fact] { fail Problem.rival_breaks_clue(fact) }
+    if facts[fact].clue is :in_group(_) { clues.push(fact) }
+  }
+
+  clues
+}

@@ -1,0 +1,29 @@
+// The difficulty that was asked for, and how a puzzle compares with it.
+
+// A range of difficulties, including both ends.
+pub data Target { easiest: Int, hardest: Int }
+
+pub type Verdict = on_target | too_easy | too_hard
+
+pub fn Target.verdict(self, difficulty: Int) -> Verdict {
+  if difficulty > @hardest { return :too_hard }
+  if difficulty < @easiest { :too_easy } else { :on_target }
+}
+
+// The search wants the hardest puzzle that isn't too hard, or failing that, the easiest one.
+pub fn Target.prefers(self, difficulty: Int, other: Int) -> Bool {
+  if other > @hardest { difficulty < other } else { other < difficulty <= @hardest }
+}
+
+// A change may not take a puzzle above the target, or further above it.
+pub fn Target.ceiling(self, difficulty: Int) -> Int { max(@hardest, difficulty) }
+
+pub fn Target.statement(self, difficulty: Int) -> Text {
+  (opening, relation) = match @verdict(difficulty) {
+    :on_target => ("Target reached", "within")
+    :too_easy => ("Target missed", "easier than")
+    :too_hard => ("Target missed", "harder than")
+  }
+
+  "{opening}: difficulty {difficulty} is {relation} the {@easiest} to {@hardest} that was asked for."
+}

@@ -1,0 +1,21 @@
+const target = Target { easiest: 10, hardest: 20 }
+
+test "both ends of the range are on target" {
+  expect [9, 10, 20, 21].map(difficulty => target.verdict(difficulty))
+    == [Verdict.too_easy, :on_target, :on_target, :too_hard]
+}
+
+test "a miss is stated plainly" {
+  expect target.statement(9)
+    == "Target missed: difficulty 9 is easier than the 10 to 20 that was asked for."
+  expect target.statement(21)
+    == "Target missed: difficulty 21 is harder than the 10 to 20 that was asked for."
+  expect target.statement(10)
+    == "Target reached: difficulty 10 is within the 10 to 20 that was asked for."
+}
+
+test "an easy puzzle is preferred to a nearer one that's too hard" {
+  expect target.prefers(1, 21) and not target.prefers(21, 1)
+  expect target.prefers(9, 8) and target.prefers(20, 9) and target.prefers(21, 22)
+  expect not target.prefers(9, 9) and not target.prefers(21, 21)
+}

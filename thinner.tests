@@ -1,0 +1,154 @@
+import ./facts { Clue }
+import ./lamps { Lamps, one_sum, two_sums }
+import ./solver { Solver }
+
+const easy = Technique { id: one_sum, cost: 1 }
+const hard = Technique { id: two_sums, cost: 10 }
+
+// Facts 0 to 3 are the lamps, and 4 to 9 are these sums. Each is in a group of its own.
+const four_lamps = Lamps.new(4, [0b0011, 0b0111, 0b0110, 0b1100, 0b1110, 0b1011])
+const four_facts = four_lamps.facts(at => :in_group(at))
+
+with Solver = four_lamps
+
+fn thin_to(easiest: Int, hardest: Int, facts: [Fact] = four_facts, seed: u64 = 1) -> Puzzle {
+  thin(Rules(0), Request {
+    facts,
+    techniques: [easy, hard],
+    target: Target { easiest, hardest },
+    seed,
+  })
+}
+
+test "thinning stops once the target is reached" {
+  puzzle = thin_to(1, 4, seed: u64(each(0..9)))
+  expect puzzle.verdict == :on_target and puzzle.difficulty == 1
+  expect puzzle.given[..4].count(is_given => is_given) == 3
+}
+
+test "removal stalls if every sum goes before any lamp does" {
+  puzzle = thin_to(1, 4, seed: 9)
+  expect puzzle.verdict == :too_easy and puzzle.given == four_lamps.flags([0, 1, 2, 3])
+}
+
+test "a target that's out of reach gives a puzzle that's too easy, and says so" {
+  puzzle = thin_to(1000, 2000)
+  expect puzzle.verdict == :too_easy and puzzle.given.count(is_given => is_given) == 4
+  expect puzzle.statement.starts_with("Target missed: difficulty {puzzle.difficulty} is easier")
+}
+
+test "a puzzle that's too hard with every clue says so" {
+  puzzle = thin_to(0, 5, four_lamps.facts(at => if at < 4 { :hidden } else { :in_group(at) }))
+  expect puzzle.verdict == :too_hard and puzzle.difficulty == 13
+}
+
+test "a seed repeats its puzzle, and other seeds give other puzzles" {
+  expect thin_to(3, 3, seed: 5) == thin_to(3, 3, seed: 5)
+  expect [u64(6), 7, 8].any(seed => thin_to(3, 3, seed: seed).given != thin_to(3, 3, seed: 5).given)
+}
+
+test "a puzzle that's unfair with every clue is refused" {
+  expect thin_to(1, 9, four_lamps.facts(at => if at < 3 {
+    :fixed
+  } else {
+    :hidden
+  })) fails :ambiguous
+
+  facts = four_lamps.facts(at => if at < 4 { :hidden } else { :fixed })
+  target = Target { easiest: 1, hardest: 9 }
+  expect thin(Rules(0), Request { facts, techniques: [easy], target, seed: 1 }) fails :stuck
+
+  Solver.find_rival.answer_next(:gave_up)
+  expect thin_to(1, 9) fails :undecided
+}
+
+test "an empty target is refused" {
+  expect thin_to(5, 4) fails :empty_target
+  expect explain(:empty_target) == "the target's easiest difficulty is above its hardest"
+}
+
+test "a faulty rival is reported" {
+  Solver.find_rival.answer_next(:rival([10]))
+  expect thin_to(1, 9) fails :no_such_fact(10)
+
+  Solver.find_rival.answer_next(:rival([2]))
+  expect thin_to(1, 9) fails :rival_breaks_clue(2)
+
+  Solver.find_rival.answer_next(:unique)
+  Solver.find_rival.answer_next(:rival([]))
+  expect thin_to(1, 9) fails :contradiction
+}
+
+test "a group stays if the solver gives up without it" {
+  Solver.find_rival.answer_next(:unique)
+  Solver.find_rival.answer_next(:gave_up)
+  expect thin_to(1, 9, four_lamps.facts(at => if at == 0 { :in_group(0) } else { :fixed })).given[0]
+}
+
+type Sum = Int where 1 <= it < 16
+type Sums = List<Sum> where it.size <= 8
+type Level = Int where 0 <= it <= 25
+type Role = Int where 0 <= it < 8
+
+// This checks a puzzle by brute force, with nothing of the library's.
+fn expect_fair(lamps: Lamps, request: Request, puzzle: Puzzle) {
+  expect lamps.solutions(puzzle.given) == [0]
+
+  var known = copy puzzle.given, total = 0
+  for hint in puzzle.hints {
+    expect request.techniques.has(Technique { id: hint.deduction.technique, cost: hint.cost })
+    expect hint.deduction.premises.all(fact => known[fact])
+    for fact in hint.deduction.conclusions { known[fact] = true }
+    total += hint.cost
+  }
+
+  expect not known[..lamps.count].has(false)
+  expect puzzle.difficulty == total
+  expect (puzzle.verdict == :too_easy) == (total < request.target.easiest)
+  expect (puzzle.verdict == :too_hard) == (total > request.target.hardest)
+
+  for at, fact in request.facts {
+    first = request.facts.find_where(other => other.clue == fact.clue) else panic("it's there")
+    expect puzzle.given[at] == match fact.clue {
+      :hidden => false
+      :fixed => true
+      :in_group(_) => puzzle.given[first]
+    }
+  }
+}
+
+test "any puzzle is thinned fairly" (
+  sums: Sums,
+  roles: [Role; 12],
+  easiest: Level,
+  width: Level,
+  is_hard_allowed: Bool,
+  seed: u64,
+) {
+  lamps = Lamps.new(4, sums.map(sum => Int(sum)))
+  facts = lamps.facts(at => match roles[at] {
+    5 => :hidden
+    6 => :fixed
+    7 => :in_group(Int.min_value())
+    else => :in_group((at + roles[at]) % 9)
+  })
+
+  techniques: List<Technique> = if is_hard_allowed { [hard, easy] } else { [easy] }
+  request = Request {
+    facts,
+    techniques,
+    target: Target { easiest, hardest: easiest + width },
+    seed,
+  }
+
+  with Solver = lamps {
+    puzzle = thin(Rules(0), request) catch problem {
+      every_clue = facts.map(fact => fact.clue is not :hidden)
+      expect facts[..4].any(fact => fact.clue is :hidden)
+      expect problem == if lamps.solutions(every_clue).size > 1 { :ambiguous } else { :stuck }
+      return
+    }
+
+    expect_fair(lamps, request, puzzle)
+  }
+}
