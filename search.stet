@@ -2,15 +2,19 @@
 
 import random
 import ./draft { Draft, Setting, examine }
-import ./facts { Group, groups_of }
+import ./facts { Group, given_facts, groups_of }
 import ./problem { Problem }
 import ./rivals { Rivals }
 import ./target { Target }
 
+// One swap in this many is kept even though it loses ground, so that the search can leave a dead
+// end.
+const setback_odds = 20
+
 type Search { target: Target, groups: List<Group>, rivals: Rivals, rng: random.Rng }
 
 // Returns the first fair puzzle that's on target, or else the best one that was found.
-pub fn find_puzzle(setting: Setting, target: Target, seed: u64) -> Draft {
+pub fn find_puzzle(setting: Setting, target: Target, seed: u64, max_swaps: u32) -> Draft {
   var search = Search {
     target,
     groups: groups_of(setting.facts),
@@ -19,7 +23,17 @@ pub fn find_puzzle(setting: Setting, target: Target, seed: u64) -> Draft {
   }
 
   full = search.keep_every_clue(setting)
-  best = search.remove_clues(setting, full)
+  var current = search.remove_clues(setting, full)
+  var best = copy current
+  for _ in 0..max_swaps {
+    if target.verdict(best.difficulty) is :on_target or current.kept.is_empty() { break }
+    swapped = search.swap_clues(setting, current) else continue
+    next = search.remove_clues(setting, swapped)
+    if target.prefers(next.difficulty, best.difficulty) { best = next }
+
+    is_setback = target.prefers(current.difficulty, next.difficulty)
+    if not is_setback or search.rng.below(setback_odds) == 0 { current = next }
+  }
 
   // A rival that was found later may show that the solver was wrong to call this puzzle unique.
   if not search.rivals.survivors(best.given).is_empty() { fail Problem.contradiction }
@@ -50,4 +64,34 @@ fn Search.remove_clues(edit self, setting: Setting, take start: Draft) -> Draft 
   }
 
   current
+}
+
+// Takes out one group, and puts others back until the puzzle is fair again and hasn't overshot.
+// Returns none if the others can't make up for it.
+fn Search.swap_clues(edit self, setting: Setting, current: Draft) -> Draft? {
+  var spare = @groups.filter(group => not current.kept.has(group.number))
+  @rng.shuffle(edit spare)
+
+  var kept = copy current.kept
+  _ = kept.swap_remove(try @rng.choice(kept.keys()))
+  loop {
+    decreases spare.size
+
+    finding = examine(setting, edit @rivals, kept)
+    if finding is :fair(draft) and draft.difficulty <= @target.ceiling(current.difficulty) {
+      return draft
+    }
+
+    at = try choose_replacement(@rivals, given_facts(setting.facts, kept), spare)
+    kept.add(spare.swap_remove(at).number)
+  }
+}
+
+// Returns the position of the group that defeats the most surviving rivals, or none if no group
+// would help. If no rival is in the way, any group may help.
+fn choose_replacement(rivals: Rivals, given: [Bool], spare: [Group]) -> Size? {
+  survivors = rivals.survivors(given)
+  at = try spare.find_max_by(group => rivals.count_defeated(survivors, group.clues))
+  is_useful = survivors.is_empty() or rivals.count_defeated(survivors, spare[at].clues) > 0
+  if is_useful { at } else { none }
 }

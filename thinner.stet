@@ -14,6 +14,8 @@ pub data Request {
   // The techniques that the puzzle may need, in any order.
   techniques: [Technique],
   target: Target,
+  // How many swaps to try, once no more clues can be removed, before settling for a miss.
+  max_swaps: u32,
   // The same request, with the same answers from the solvers, gives the same puzzle.
   seed: u64,
 }
@@ -36,7 +38,7 @@ export fn thin(rules: Rules, request: Request) -> Puzzle fails Problem {
   if target.easiest > target.hardest { fail :empty_target }
 
   setting = Setting { rules, facts: request.facts, ladder: Ladder(request.techniques) }
-  found = find_puzzle(setting, target, request.seed)
+  found = find_puzzle(setting, target, request.seed, request.max_swaps)
   Puzzle {
     given: found.given,
     hints: found.hints,

@@ -1,4 +1,5 @@
 import ./facts { Clue }
+import ./hints { write_hints }
 import ./lamps { Lamps, one_sum, two_sums }
 import ./solver { Solver }
 
@@ -11,13 +12,15 @@ const four_facts = four_lamps.facts(at => :in_group(at))
 
 with Solver = four_lamps
 
-fn thin_to(easiest: Int, hardest: Int, facts: [Fact] = four_facts, seed: u64 = 1) -> Puzzle {
-  thin(Rules(0), Request {
-    facts,
-    techniques: [easy, hard],
-    target: Target { easiest, hardest },
-    seed,
-  })
+fn thin_to(
+  easiest: Int,
+  hardest: Int,
+  facts: [Fact] = four_facts,
+  seed: u64 = 1,
+  max_swaps: u32 = 0,
+) -> Puzzle {
+  target = Target { easiest, hardest }
+  thin(Rules(0), Request { facts, techniques: [easy, hard], target, max_swaps, seed })
 }
 
 test "thinning stops once the target is reached" {
@@ -29,6 +32,55 @@ test "thinning stops once the target is reached" {
 test "removal stalls if every sum goes before any lamp does" {
   puzzle = thin_to(1, 4, seed: 9)
   expect puzzle.verdict == :too_easy and puzzle.given == four_lamps.flags([0, 1, 2, 3])
+}
+
+test "swaps get past a stall" {
+  expect thin_to(1, 4, seed: 9, max_swaps: 10).verdict == :on_target
+}
+
+test "swaps reach each difficulty that any choice of clues has" {
+  var possible = Set<Int>()
+  for choice in 0..1024 {
+    given = List.filled_by(10, fact => (choice & (1 << fact)) != 0)
+    hints = write_hints(Rules(0), four_facts, Ladder([easy, hard]), given) else continue
+    possible.add(hints.sum(hint => Int(hint.cost)))
+  }
+
+  expect possible.keys().sorted() == [0, 1, 2, 3, 12, 13, 22]
+  for difficulty in possible {
+    for seed in 0..5 {
+      expect thin_to(difficulty, difficulty, seed: u64(seed), max_swaps: 300).verdict == :on_target
+    }
+  }
+}
+
+test "more swaps never give a worse miss" (seed: u64) {
+  misses = [u32(0), 3, 30].map(max_swaps => thin_to(1000, 2000, four_facts, seed, max_swaps))
+  expect misses.map(puzzle => puzzle.difficulty).is_sorted()
+}
+
+test "a target that falls in a gap is missed on the easy side" {
+  puzzle = thin_to(10, 11, seed: u64(each(0..5)), max_swaps: 300)
+  expect puzzle.verdict == :too_easy and puzzle.difficulty == 3
+}
+
+test "the solver isn't asked about clues that a known rival fits" {
+  _ = thin_to(1000, 2000, max_swaps: 100)
+  var rivals = List<List<Int>>()
+  for call in Solver.find_rival.calls {
+    expect rivals.all(false_facts => false_facts.any(fact => call.args.given[fact]))
+    if call.result is :rival(false_facts) { rivals.push(false_facts) }
+  }
+
+  expect rivals.size > 5
+}
+
+test "swapping ends if there's no clue left to swap" {
+  facts = four_lamps.facts(at => if at < 4 { :fixed } else { :in_group(at) })
+  expect thin_to(1, 9, facts, max_swaps: u32.max_value()).verdict == :too_easy
+  with Solver = Lamps(0, []) {
+    expect thin_to(1, 9, [], max_swaps: u32.max_value()).given.is_empty()
+  }
 }
 
 test "a target that's out of reach gives a puzzle that's too easy, and says so" {
@@ -56,7 +108,13 @@ test "a puzzle that's unfair with every clue is refused" {
 
   facts = four_lamps.facts(at => if at < 4 { :hidden } else { :fixed })
   target = Target { easiest: 1, hardest: 9 }
-  expect thin(Rules(0), Request { facts, techniques: [easy], target, seed: 1 }) fails :stuck
+  expect thin(Rules(0), Request {
+    facts,
+    techniques: [easy],
+    target,
+    max_swaps: 0,
+    seed: 1,
+  }) fails :stuck
 
   Solver.find_rival.answer_next(:gave_up)
   expect thin_to(1, 9) fails :undecided
@@ -123,6 +181,7 @@ test "any puzzle is thinned fairly" (
   easiest: Level,
   width: Level,
   is_hard_allowed: Bool,
+  swaps: Level,
   seed: u64,
 ) {
   lamps = Lamps.new(4, sums.map(sum => Int(sum)))
@@ -138,6 +197,7 @@ test "any puzzle is thinned fairly" (
     facts,
     techniques,
     target: Target { easiest, hardest: easiest + width },
+    max_swaps: u32(swaps),
     seed,
   }
 
@@ -150,5 +210,6 @@ test "any puzzle is thinned fairly" (
     }
 
     expect_fair(lamps, request, puzzle)
+    if facts[..4].all(fact => fact.clue is not :hidden) { expect puzzle.verdict != :too_hard }
   }
 }
