@@ -1,0 +1,12 @@
+#!/bin/sh
+# Builds the library and its C caller, and tests them. It runs in the package's folder.
+set -eu
+
+stet build --lib c thinner.stet -o dist/c
+cc -O2 -c dist/c/thinner_rt.c -o dist/thinner_rt.o
+build() {
+  cc -O2 -Wall -Wextra -Werror -iquote dist/c "$@" dist/thinner_rt.o dist/c/libthinner.a -pthread
+}
+
+build hosts/c/*.c -o dist/circle
+dist/circle sudoku easy 1 | grep '^Target reached'
