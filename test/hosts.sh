@@ -9,4 +9,4 @@ build() {
 }
 
 build hosts/c/*.c -o dist/circle
-dist/circle sudoku easy 1 | grep '^Target reached'
+python3 test/pages.py dist/circle

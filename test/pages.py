@@ -1,0 +1,110 @@
+"""Reads the pages that the caller prints, and checks them as a member of the circle would. It shares
+nothing with the library or with the caller's solvers. hosts.sh runs it with the caller's path."""
+import math
+import re
+import subprocess
+import sys
+
+
+def run(*args):
+    return subprocess.run([sys.argv[1], *map(str, args)], capture_output=True, text=True, timeout=120)
+
+
+class Sudoku:
+    """A fact is (cell, whether it holds the number, number)."""
+
+    costs = {"it fits nowhere else": 1, "no other number fits": 10, "that would leave it no place": 100}
+
+    def __init__(self, text):
+        rows = [line.split() for line in text.splitlines() if re.fullmatch(r"[ .\d]+", line)]
+        side, box = len(rows), math.isqrt(len(rows))
+        self.cells = [(r, c) for r in range(side) for c in range(side)]
+        self.numbers = set(range(1, side + 1))
+        self.units = {}
+        for r, c in self.cells:
+            for name in f"row {r + 1}", f"column {c + 1}", f"box {r // box * box + c // box + 1}":
+                self.units.setdefault(name, []).append((r, c))
+        self.peers = {a: {b for unit in self.units.values() if a in unit for b in unit} - {a} for a in self.cells}
+        self.clues = {((r, c), True, int(rows[r][c])) for r, c in self.cells if rows[r][c] != "."}
+        assert all((rows[r][c] == ".") == (rows[-1 - r][-1 - c] == ".") for r, c in self.cells), "not symmetric"
+
+    def read_fact(self, text):
+        row, column, verb, number = re.fullmatch(r"r(\d+)c(\d+) (is|isn't) (\d+)", text).groups()
+        return (int(row) - 1, int(column) - 1), verb == "is", int(number)
+
+    def options(self, facts):
+        options = {cell: set(self.numbers) for cell in self.cells}
+        for cell, holds, number in facts:
+            if holds:
+                options[cell] &= {number}
+            for other in self.peers[cell] if holds else [cell]:
+                options[other].discard(number)
+        return options
+
+    def follows(self, premises, reason, conclusion):
+        options, (cell, holds, number) = self.options(premises), conclusion
+        if reason == "no other number fits there":
+            return holds and options[cell] == {number}
+        places = {other for other in self.units[reason.split(" in ")[1]] if number in options[other]}
+        if reason.startswith("it fits nowhere else"):
+            return holds and places == {cell}
+        return not holds and places and places <= self.peers[cell]
+
+    def solutions(self, facts):
+        options, filled = self.options(facts), {cell for cell, _, _ in facts}
+        choices = [[(cell, True, n) for n in options[cell]] for cell in self.cells if cell not in filled]
+        if not choices:
+            return [facts]
+        for unit in self.units.values():
+            for n in self.numbers - {n for cell, _, n in facts if cell in unit}:
+                choices.append([(cell, True, n) for cell in unit if n in options[cell]])
+        return [found for fact in min(choices, key=len) for found in self.solutions(facts | {fact})]
+
+
+def check(kind, allowed_costs, *args):
+    """Checks one page, and returns its exit code and the costs of its hints."""
+    page = run(*args)
+    head, hints = page.stdout.split("\nHints\n")
+    statement, clues = head.split("\n", 1)
+    puzzle = kind(clues)
+    [solution] = puzzle.solutions(puzzle.clues)
+
+    known, costs = set(puzzle.clues), []
+    for conclusions, reason, premises in re.findall(r"\d+\. (.*): (.*)\.\n +Uses (.*)\.\n", hints):
+        premises = {puzzle.read_fact(text) for text in premises.split(", ")}
+        conclusions = {puzzle.read_fact(text) for text in conclusions.split(", ")}
+        assert premises <= known, (args, premises - known)
+        assert all(puzzle.follows(premises, reason, fact) for fact in conclusions), (args, conclusions)
+        known |= conclusions
+        costs += [cost for words, cost in puzzle.costs.items() if reason.startswith(words)]
+    assert 2 * len(costs) == hints.count("\n"), args
+    assert solution <= known, args
+    assert set(costs) <= allowed_costs, args
+
+    difficulty, easiest, hardest = map(int, re.findall(r"\d+", statement))
+    assert difficulty == sum(costs), args
+    is_reached = easiest <= difficulty <= hardest
+    assert statement.startswith("Target reached" if is_reached else "Target missed"), args
+    assert page.returncode == (0 if is_reached else 1), args
+    return page.returncode, costs
+
+
+for seed in range(10):
+    assert check(Sudoku, {1}, "mini", "easy", seed)[0] == 0
+    assert check(Sudoku, {1}, "sudoku", "easy", seed)[0] == 0
+    assert check(Sudoku, {1, 10}, "sudoku", "medium", seed)[0] == 0
+    status, costs = check(Sudoku, {1, 10, 100}, "sudoku", "hard", seed)
+    assert status == 0 and 100 in costs
+
+assert check(Sudoku, {1, 10, 100}, "giant", "hard", 1)[0] == 0
+assert check(Sudoku, {1, 10, 100}, "sudoku", "hard", 1, 9000, 9999)[0] == 1
+
+# A mini sudoku needs at least 4 clues, so at most 12 cells are left to fill.
+assert check(Sudoku, {1}, "mini", "easy", 1, 13, 20) == (1, [1] * 12)
+
+refused = run("sudoku", "easy", 1, 50, 40)
+assert (refused.returncode, refused.stdout) == (2, "")
+assert refused.stderr == "No puzzle: the target's easiest difficulty is above its hardest.\n"
+assert run("sudoku", "easy", "one").returncode == 2
+assert run("sudoku", "hard", 3).stdout == run("sudoku", "hard", 3).stdout
+print("The pages are fair.")
