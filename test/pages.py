@@ -1,5 +1,6 @@
 """Reads the pages that the caller prints, and checks them as a member of the circle would. It shares
 nothing with the library or with the caller's solvers. hosts.sh runs it with the caller's path."""
+import itertools
 import math
 import re
 import subprocess
@@ -61,6 +62,39 @@ class Sudoku:
         return [found for fact in min(choices, key=len) for found in self.solutions(facts | {fact})]
 
 
+class Queue:
+    """A fact is its own sentence, and is tried on every order that the people could stand in."""
+
+    costs = {"no one else": 1, "no other place": 1, "that would leave no place": 5}
+
+    def __init__(self, text):
+        people = re.findall(r"[A-Z][a-z]+", text.split(" are in a queue")[0])
+        self.orders = list(itertools.permutations(people))
+        self.clues = set(re.findall(r"  - (.*)\.", text))
+
+    def read_fact(self, text):
+        return text
+
+    def is_true(self, fact, order):
+        name, verb, first, *rest = fact.split()
+        if not rest:
+            is_so = order[int(first[0]) - 1] == name
+        else:
+            gap = order.index(rest[-1]) - order.index(name)
+            is_so = abs(gap) == 1 if first == "next" else gap > 0
+        return is_so == (verb == "is")
+
+    def fitting(self, facts):
+        return [order for order in self.orders if all(self.is_true(fact, order) for fact in facts)]
+
+    def follows(self, premises, reason, conclusion):
+        return all(self.is_true(conclusion, order) for order in self.fitting(premises))
+
+    def solutions(self, facts):
+        ordinals = "1st 2nd 3rd 4th 5th 6th 7th".split()
+        return [{f"{name} is {place}" for name, place in zip(order, ordinals)} for order in self.fitting(facts)]
+
+
 def check(kind, allowed_costs, *args):
     """Checks one page, and returns its exit code and the costs of its hints."""
     page = run(*args)
@@ -95,12 +129,17 @@ for seed in range(10):
     assert check(Sudoku, {1, 10}, "sudoku", "medium", seed)[0] == 0
     status, costs = check(Sudoku, {1, 10, 100}, "sudoku", "hard", seed)
     assert status == 0 and 100 in costs
+    assert check(Queue, {1, 5}, "queue", "easy", seed)[0] == 0
+    assert check(Queue, {1, 5}, "queue", "hard", seed)[0] == 0
 
 assert check(Sudoku, {1, 10, 100}, "giant", "hard", 1)[0] == 0
 assert check(Sudoku, {1, 10, 100}, "sudoku", "hard", 1, 9000, 9999)[0] == 1
 
 # A mini sudoku needs at least 4 clues, so at most 12 cells are left to fill.
 assert check(Sudoku, {1}, "mini", "easy", 1, 13, 20) == (1, [1] * 12)
+
+# Nobody's place is given, so even with every clue, four people take four steps.
+assert check(Queue, {1}, "queue", "easy", 1, 0, 3) == (1, [1] * 4)
 
 refused = run("sudoku", "easy", 1, 50, 40)
 assert (refused.returncode, refused.stdout) == (2, "")

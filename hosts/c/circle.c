@@ -7,6 +7,7 @@
 #include "rules.h"
 
 static const thinner_Technique sudoku_techniques[] = {{ONLY_PLACE, 1}, {ONLY_NUMBER, 10}, {LOCKED, 100}};
+static const thinner_Technique queue_techniques[] = {{LAST_CHOICE, 1}, {COMPARE, 5}};
 
 static const struct Level {
   const char *kind, *name;
@@ -21,6 +22,8 @@ static const struct Level {
   {"sudoku", "medium", new_sudoku, 3, {sudoku_techniques, 2}, {70, 120}, 2000},
   {"sudoku", "hard", new_sudoku, 3, {sudoku_techniques, 3}, {300, 700}, 2000},
   {"giant", "hard", new_sudoku, 4, {sudoku_techniques, 3}, {500, 1500}, 50},
+  {"queue", "easy", new_queue, 4, {queue_techniques, 2}, {15, 25}, 2000},
+  {"queue", "hard", new_queue, 7, {queue_techniques, 2}, {80, 120}, 2000},
 };
 enum { LEVEL_COUNT = sizeof levels / sizeof *levels };
 

@@ -44,4 +44,8 @@ void shuffle(int *items, int count, uint64_t *seed);
 enum { ONLY_PLACE, ONLY_NUMBER, LOCKED };
 Rules *new_sudoku(int box, uint64_t seed);
 
+// A queue of 2 to 7 people. This also returns NULL if there's no memory.
+enum { LAST_CHOICE, COMPARE };
+Rules *new_queue(int people, uint64_t seed);
+
 #endif
