@@ -13,7 +13,7 @@ const setback_odds = 20
 
 type Search { target: Target, groups: List<Group>, rivals: Rivals, rng: random.Rng }
 
-// Returns the first fair puzzle that's on target, or else the best one that was found.
+// Returns a fair puzzle that's on target, or else the best one that was found.
 pub fn find_puzzle(setting: Setting, target: Target, seed: u64, max_swaps: u32) -> Draft {
   var search = Search {
     target,
@@ -50,17 +50,17 @@ fn Search.keep_every_clue(edit self, setting: Setting) -> Draft {
   }
 }
 
-// Removes each group that can be spared, in a random order, until the puzzle is on target. One pass
-// is enough, since a group that's needed now is still needed once others have gone.
+// Removes each group that can be spared, in a random order. This goes on after the target is
+// reached, or a logic puzzle would be cluttered with clues that make no difference. One pass is
+// enough, since a group that fairness needs now is still needed once others have gone.
 fn Search.remove_clues(edit self, setting: Setting, take start: Draft) -> Draft {
   var current = start, order = current.kept.keys()
   @rng.shuffle(edit order)
   for number in order {
-    if @target.verdict(current.difficulty) is :on_target { break }
     var kept = copy current.kept
     _ = kept.swap_remove(number)
     :fair(thinner) = examine(setting, edit @rivals, kept) else continue
-    if thinner.difficulty <= @target.ceiling(current.difficulty) { current = thinner }
+    if @target.allows(current.difficulty, thinner.difficulty) { current = thinner }
   }
 
   current
@@ -78,7 +78,7 @@ fn Search.swap_clues(edit self, setting: Setting, current: Draft) -> Draft? {
     decreases spare.size
 
     finding = examine(setting, edit @rivals, kept)
-    if finding is :fair(draft) and draft.difficulty <= @target.ceiling(current.difficulty) {
+    if finding is :fair(draft) and @target.allows(current.difficulty, draft.difficulty) {
       return draft
     }
 

@@ -15,8 +15,15 @@ pub fn Target.prefers(self, difficulty: Int, other: Int) -> Bool {
   if other > @hardest { difficulty < other } else { other < difficulty <= @hardest }
 }
 
-// A change may not take a puzzle above the target, or further above it.
-pub fn Target.ceiling(self, difficulty: Int) -> Int { max(@hardest, difficulty) }
+// Says whether a change of clues may take a puzzle from one difficulty to another. It may not go
+// above the target, or further above it. Once on target, it has to stay there and get no harder.
+pub fn Target.allows(self, before: Int, after: Int) -> Bool {
+  match @verdict(before) {
+    :too_easy => after <= @hardest
+    :on_target => @easiest <= after <= before
+    :too_hard => after <= before
+  }
+}
 
 pub fn Target.statement(self, difficulty: Int) -> Text {
   (opening, relation) = match @verdict(difficulty) {

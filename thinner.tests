@@ -23,10 +23,14 @@ fn thin_to(
   thin(Rules(0), Request { facts, techniques: [easy, hard], target, max_swaps, seed })
 }
 
-test "thinning stops once the target is reached" {
+test "a puzzle gets no harder once the target is reached" {
   puzzle = thin_to(1, 4, seed: u64(each(0..9)))
   expect puzzle.verdict == :on_target and puzzle.difficulty == 1
   expect puzzle.given[..4].count(is_given => is_given) == 3
+}
+
+test "clues that make no difference are removed even after the target is reached" {
+  expect thin_to(0, 4, seed: u64(each(0..5))).given == four_lamps.flags([0, 1, 2, 3])
 }
 
 test "removal stalls if every sum goes before any lamp does" {
