@@ -1,7 +1,7 @@
 import ./facts { Clue }
 import ./hints { write_hints }
 import ./lamps { Lamps, one_sum, two_sums }
-import ./solver { Solver }
+import ./solver { Deduction, Solver, Uniqueness }
 
 const easy = Technique { id: one_sum, cost: 1 }
 const hard = Technique { id: two_sums, cost: 10 }
@@ -215,5 +215,55 @@ test "any puzzle is thinned fairly" (
 
     expect_fair(lamps, request, puzzle)
     if facts[..4].all(fact => fact.clue is not :hidden) { expect puzzle.verdict != :too_hard }
+  }
+}
+
+// These answers are arbitrary, but their numbers are often those of real facts and techniques.
+type Number = Int where -1 <= it <= 10
+type Numbers = List<Number> where it.size <= 3
+type Lie = rival(Numbers) | gave_up | deduction(Number, Numbers, Numbers) | stuck
+
+// Passes questions on to the honest solver, except for one.
+type Liar { lie: Lie, honest_answers: Int }
+
+fn Liar.is_due(edit self) -> Bool {
+  @honest_answers -= 1
+  @honest_answers == -1
+}
+
+fn ints(numbers: Numbers) -> List<Int> { numbers.map(number => Int(number)) }
+
+Liar is Solver {
+  fn find_rival(edit self, rules: Rules, given: [Bool]) -> Uniqueness {
+    if copy @lie is :rival(false_facts) and @is_due() { return :rival(ints(false_facts)) }
+    if @lie is :gave_up and @is_due() { return :gave_up }
+    Solver.find_rival(rules, given)
+  }
+
+  fn next_deduction(edit self, rules: Rules, known: [Bool], techniques: [Int]) -> Deduction? {
+    if copy @lie is :deduction(technique, premises, conclusions) and @is_due() {
+      return Deduction { technique, premises: ints(premises), conclusions: ints(conclusions) }
+    }
+
+    if @lie is :stuck and @is_due() { return none }
+    Solver.next_deduction(rules, known, techniques)
+  }
+}
+
+test "a wrong answer in the middle of a search gives a problem or a fair puzzle" (
+  lie: Lie,
+  honest_answers: Level,
+  seed: u64,
+) {
+  target = Target { easiest: 12, hardest: 13 }
+  request = Request { facts: four_facts, techniques: [easy, hard], target, max_swaps: 5, seed }
+  var liar = Liar { lie, honest_answers }
+  with Solver = edit liar {
+    puzzle = thin(Rules(0), request) catch problem {
+      expect lie is :rival(_) | :deduction(_, _, _) or problem == :undecided
+      return
+    }
+
+    expect_fair(four_lamps, request, puzzle)
   }
 }
