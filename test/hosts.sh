@@ -10,3 +10,7 @@ build() {
 
 build hosts/c/*.c -o dist/circle
 python3 test/pages.py dist/circle
+
+# The sanitizers also fail the test if the library leaks.
+build -fsanitize=address,undefined -fno-sanitize-recover=all test/interface.c -o dist/interface
+dist/interface
