@@ -26,25 +26,19 @@ pub fn Ladder.new(allowed: [Technique]) -> Ladder {
 // Returns the steps that finish the puzzle, or none if the techniques get stuck.
 pub fn write_hints(rules: Rules, facts: [Fact], ladder: Ladder, given: [Bool]) -> List<Hint>? {
   var known = copy given, hints = List<Hint>()
-  while not is_finished(facts, known) {
-    hint = try easiest_hint(rules, ladder, known)
-    check_deduction(hint.deduction, known)
-    for fact in hint.deduction.conclusions { known[fact] = true }
-    hints.push(hint)
+  for at, fact in facts {
+    while fact.is_answer and not known[at] {
+      hint = try easiest_hint(rules, ladder, known)
+      check_deduction(hint.deduction, known)
+      for conclusion in hint.deduction.conclusions { known[conclusion] = true }
+      hints.push(hint)
+    }
   }
 
   hints
 }
 
 pub fn difficulty_of(hints: [Hint]) -> Int { hints.sum(hint => Int(hint.cost)) }
-
-fn is_finished(facts: [Fact], known: [Bool]) -> Bool {
-  for at, fact in facts {
-    if fact.is_answer and not known[at] { return false }
-  }
-
-  true
-}
 
 // A dearer technique is only offered once the cheaper ones are stuck, so the difficulty doesn't
 // depend on which of them the solver tries first.
