@@ -1,6 +1,7 @@
 // Works through a puzzle as a person would, to write its hints and measure its difficulty.
 
 import ./facts { Fact }
+import ./fairness { came_from_solver, finishes, is_knowledge, never_looks_ahead, only_uses }
 import ./problem { Problem }
 import ./solver { Deduction, Rules, Solver }
 
@@ -11,9 +12,14 @@ pub data Technique { id: Int, cost: u32 }
 pub data Hint { deduction: Deduction, cost: u32 }
 
 // The allowed techniques, cheapest first.
-pub type Ladder { techniques: List<Technique>, ids: List<Int> }
+pub type Ladder { pub readonly techniques: List<Technique>, ids: List<Int> }
+  where ids.size == techniques.size
 
 pub fn Ladder.new(allowed: [Technique]) -> Ladder {
+  claim if succeeds {
+    every technique in result.techniques { allowed.has(technique) }
+  }
+
   var seen = Set<Int>()
   for technique in allowed {
     if not seen.add(technique.id) { fail Problem.repeated_technique(technique.id) }
@@ -25,12 +31,35 @@ pub fn Ladder.new(allowed: [Technique]) -> Ladder {
 
 // Returns the steps that finish the puzzle, or none if the techniques get stuck.
 pub fn write_hints(rules: Rules, facts: [Fact], ladder: Ladder, given: [Bool]) -> List<Hint>? {
+  require given.size == facts.size
+  claim if succeeds and result is some(hints) {
+    finishes(facts, given, hints)
+      and only_uses(ladder.techniques, hints)
+      and never_looks_ahead(given, hints)
+      and came_from_solver(rules, given, hints)
+  }
+
   var known = copy given, hints = List<Hint>()
   for at, fact in facts {
+    invariant is_knowledge(known, given, hints, hints.size)
+    invariant every done in 0..at {
+      if facts[done].is_answer { known[done] }
+    }
+
+    invariant only_uses(ladder.techniques, hints) and never_looks_ahead(given, hints)
+    invariant came_from_solver(rules, given, hints)
+
     while fact.is_answer and not known[at] {
+      invariant is_knowledge(known, given, hints, hints.size)
+      invariant every done in 0..at {
+        if facts[done].is_answer { known[done] }
+      }
+
+      invariant only_uses(ladder.techniques, hints) and never_looks_ahead(given, hints)
+      invariant came_from_solver(rules, given, hints)
+
       hint = try easiest_hint(rules, ladder, known)
-      check_deduction(hint.deduction, known)
-      for conclusion in hint.deduction.conclusions { known[conclusion] = true }
+      learn(edit known, hint.deduction)
       hints.push(hint)
     }
   }
@@ -43,6 +72,13 @@ pub fn difficulty_of(hints: [Hint]) -> Int { hints.sum(hint => Int(hint.cost)) }
 // A dearer technique is only offered once the cheaper ones are stuck, so the difficulty doesn't
 // depend on which of them the solver tries first.
 fn easiest_hint(rules: Rules, ladder: Ladder, known: [Bool]) -> Hint? {
+  claim if succeeds and result is some(hint) {
+    ladder.techniques.has(Technique { id: hint.deduction.technique, cost: hint.cost })
+      and any Solver.next_deduction(asked_of, told, _) returned answer {
+        asked_of == rules and told == known and answer == hint.deduction
+      }
+  }
+
   for at, dearest in ladder.techniques {
     if ladder.techniques.get(at + 1)?.cost == dearest.cost { continue }
     deduction = Solver.next_deduction(rules, known, ladder.ids[..at + 1]) else continue
@@ -54,7 +90,18 @@ fn easiest_hint(rules: Rules, ladder: Ladder, known: [Bool]) -> Hint? {
   none
 }
 
-fn check_deduction(deduction: Deduction, known: [Bool]) {
+// Checks a deduction, and marks its conclusions as known.
+fn learn(edit known: [Bool], deduction: Deduction) {
+  claim if succeeds {
+    every fact in deduction.premises { (old known).get(fact) == true }
+  }
+
+  claim if succeeds {
+    every fact in 0..known.size {
+      known[fact] == ((old known)[fact] or deduction.conclusions.has(fact))
+    }
+  }
+
   for fact in deduction.premises {
     is_known = known.get(fact) else fail Problem.no_such_fact(fact)
     if not is_known { fail Problem.unknown_premise(fact) }
@@ -64,6 +111,7 @@ fn check_deduction(deduction: Deduction, known: [Bool]) {
   for fact in deduction.conclusions {
     is_known = known.get(fact) else fail Problem.no_such_fact(fact)
     if not is_known { is_new = true }
+    known[fact] = true
   }
 
   if not is_new { fail Problem.nothing_new(deduction.technique) }

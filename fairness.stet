@@ -1,0 +1,48 @@
+// The words that the library's claims use, taken from SPEC.md. None of this runs, and it calls none
+// of the code that it judges.
+
+import ./facts { Fact }
+import ./hints { Hint, Technique }
+import ./solver { Rules, Solver }
+
+// A member knows this fact after reading the clues and the first `count` hints.
+pub spec fn is_known(given: [Bool], hints: [Hint], count: Int, fact: Int) -> Bool {
+  0 <= fact < given.size
+    and (given[fact]
+      or any at, hint in hints { at < count and hint.deduction.conclusions.has(fact) })
+}
+
+// These flags are all that a member knows at that point, and nothing more.
+pub spec fn is_knowledge(known: [Bool], given: [Bool], hints: [Hint], count: Int) -> Bool {
+  known.size == given.size
+    and every fact in 0..known.size { known[fact] == is_known(given, hints, count, fact) }
+}
+
+// Each hint relies only on the clues and on earlier hints.
+pub spec fn never_looks_ahead(given: [Bool], hints: [Hint]) -> Bool {
+  every at, hint in hints {
+    every fact in hint.deduction.premises { is_known(given, hints, at, fact) }
+  }
+}
+
+// The solver reported each hint when it had been told of just the clues and the earlier hints.
+pub spec fn came_from_solver(rules: Rules, given: [Bool], hints: [Hint]) -> Bool {
+  every at, hint in hints {
+    any Solver.next_deduction(asked_of, known, _) returned answer {
+      asked_of == rules and answer == hint.deduction and is_knowledge(known, given, hints, at)
+    }
+  }
+}
+
+pub spec fn finishes(facts: [Fact], given: [Bool], hints: [Hint]) -> Bool {
+  every at, fact in facts {
+    if fact.is_answer { is_known(given, hints, hints.size, at) }
+  }
+}
+
+// Each hint uses one of these techniques, and has its cost.
+pub spec fn only_uses(techniques: [Technique], hints: [Hint]) -> Bool {
+  every hint in hints {
+    techniques.has(Technique { id: hint.deduction.technique, cost: hint.cost })
+  }
+}
