@@ -2,6 +2,7 @@
 // search is free to propose anything.
 
 import ./facts { Fact, given_facts }
+import ./fairness
 import ./hints { Hint, Ladder, difficulty_of, write_hints }
 import ./problem { Problem }
 import ./rivals { Rivals }
@@ -17,10 +18,22 @@ pub type Draft {
   pub readonly hints: List<Hint>,
   pub readonly difficulty: Int,
 }
+  claim @difficulty == @hints.sum(hint => Int(hint.cost))
+
+pub spec fn is_fair(setting: Setting, draft: Draft) -> Bool {
+  fairness.respects_groups(setting.facts, draft.given)
+    and fairness.was_called_unique(setting.rules, draft.given)
+    and fairness.finishes(setting.facts, draft.given, draft.hints)
+    and fairness.only_uses(setting.ladder.techniques, draft.hints)
+    and fairness.never_looks_ahead(draft.given, draft.hints)
+    and fairness.came_from_solver(setting.rules, draft.given, draft.hints)
+}
 
 pub type Finding = fair(Draft) | ambiguous | undecided | stuck
 
 pub fn examine(setting: Setting, edit rivals: Rivals, kept: Set<Int>) -> Finding {
+  claim if succeeds and result is :fair(draft) { is_fair(setting, draft) }
+
   given = given_facts(setting.facts, kept)
   if not rivals.survivors(given).is_empty() { return :ambiguous }
 

@@ -46,3 +46,23 @@ pub spec fn only_uses(techniques: [Technique], hints: [Hint]) -> Bool {
     techniques.has(Technique { id: hint.deduction.technique, cost: hint.cost })
   }
 }
+
+// The solver was asked about exactly these clues, and said that they have no rival.
+pub spec fn was_called_unique(rules: Rules, given: [Bool]) -> Bool {
+  any Solver.find_rival(asked_of, asked) returned answer {
+    asked_of == rules and asked == given and answer is :unique
+  }
+}
+
+// No hidden fact is printed, every fixed one is, and no group is split.
+pub spec fn respects_groups(facts: [Fact], given: [Bool]) -> Bool {
+  given.size == facts.size and every at, fact in facts {
+    match fact.clue {
+      :hidden => not given[at]
+      :fixed => given[at]
+      :in_group(_) => every other in 0..facts.size {
+        if facts[other].clue == fact.clue { given[other] == given[at] }
+      }
+    }
+  }
+}

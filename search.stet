@@ -1,7 +1,7 @@
 // Looks for a choice of clues that reaches the target.
 
 import random
-import ./draft { Draft, Setting, examine }
+import ./draft { Draft, Setting, examine, is_fair }
 import ./facts { Group, given_facts, groups_of }
 import ./problem { Problem }
 import ./rivals { Rivals }
@@ -15,6 +15,8 @@ type Search { target: Target, groups: List<Group>, rivals: Rivals, rng: random.R
 
 // Returns a fair puzzle that's on target, or else the best one that was found.
 pub fn find_puzzle(setting: Setting, target: Target, seed: u64, max_swaps: u32) -> Draft {
+  claim if succeeds { is_fair(setting, result) }
+
   var search = Search {
     target,
     groups: groups_of(setting.facts),
@@ -26,6 +28,8 @@ pub fn find_puzzle(setting: Setting, target: Target, seed: u64, max_swaps: u32) 
   var current = search.remove_clues(setting, full)
   var best = copy current
   for _ in 0..max_swaps {
+    invariant is_fair(setting, best)
+
     if target.verdict(best.difficulty) is :on_target or current.kept.is_empty() { break }
     swapped = search.swap_clues(setting, current) else continue
     next = search.remove_clues(setting, swapped)
@@ -41,6 +45,8 @@ pub fn find_puzzle(setting: Setting, target: Target, seed: u64, max_swaps: u32) 
 }
 
 fn Search.keep_every_clue(edit self, setting: Setting) -> Draft {
+  claim if succeeds { is_fair(setting, result) }
+
   every_group = Set.of(@groups.map(group => group.number))
   match examine(setting, edit @rivals, every_group) {
     :fair(full) => full
@@ -54,9 +60,13 @@ fn Search.keep_every_clue(edit self, setting: Setting) -> Draft {
 // reached, or a logic puzzle would be cluttered with clues that make no difference. One pass is
 // enough, since a group that fairness needs now is still needed once others have gone.
 fn Search.remove_clues(edit self, setting: Setting, take start: Draft) -> Draft {
+  claim if succeeds { identical(result, old start) or is_fair(setting, result) }
+
   var current = start, order = current.kept.keys()
   @rng.shuffle(edit order)
   for number in order {
+    invariant identical(current, old start) or is_fair(setting, current)
+
     var kept = copy current.kept
     _ = kept.swap_remove(number)
     :fair(thinner) = examine(setting, edit @rivals, kept) else continue
@@ -69,6 +79,8 @@ fn Search.remove_clues(edit self, setting: Setting, take start: Draft) -> Draft 
 // Takes out one group, and puts others back until the puzzle is fair again and hasn't overshot.
 // Returns none if the others can't make up for it.
 fn Search.swap_clues(edit self, setting: Setting, current: Draft) -> Draft? {
+  claim if succeeds and result is some(draft) { is_fair(setting, draft) }
+
   var spare = @groups.filter(group => not current.kept.has(group.number))
   @rng.shuffle(edit spare)
 

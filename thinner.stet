@@ -2,6 +2,7 @@
 
 import ./draft { Setting }
 import ./facts { Fact }
+import ./fairness
 import ./hints { Hint, Ladder, Technique }
 import ./problem { Problem }
 import ./search { find_puzzle }
@@ -34,6 +35,31 @@ pub data Puzzle {
 
 // Returns a fair puzzle, even if it misses the target, so look at its verdict.
 export fn thin(rules: Rules, request: Request) -> Puzzle fails Problem {
+  // It has exactly one solution, according to the caller.
+  claim if succeeds { fairness.was_called_unique(rules, result.given) }
+
+  // The hints finish it, with only the allowed techniques.
+  claim if succeeds { fairness.finishes(request.facts, result.given, result.hints) }
+  claim if succeeds { fairness.only_uses(request.techniques, result.hints) }
+
+  // Each hint relies only on the clues and on earlier hints.
+  claim if succeeds { fairness.never_looks_ahead(result.given, result.hints) }
+  claim if succeeds { fairness.came_from_solver(rules, result.given, result.hints) }
+
+  // The difficulty is that of the sheet, and a miss is never passed off as a success.
+  claim if succeeds {
+    result.difficulty == result.hints.sum(hint => Int(hint.cost))
+  }
+
+  claim if succeeds {
+    (result.verdict is :too_easy) == (result.difficulty < request.target.easiest)
+      and (result.verdict is :too_hard) == (result.difficulty > request.target.hardest)
+      and result.statement.starts_with("Target missed") == (result.verdict is not :on_target)
+  }
+
+  // The pattern is kept, and nothing that's hidden is given away.
+  claim if succeeds { fairness.respects_groups(request.facts, result.given) }
+
   target = request.target
   if target.easiest > target.hardest { fail :empty_target }
 
