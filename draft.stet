@@ -53,6 +53,8 @@ pub fn examine(setting: Setting, edit rivals: Rivals, kept: Set<Int>) -> Finding
 
 // Checks what the solver said is false of a rival, and returns the part that could be printed.
 fn defeating_clues(facts: [Fact], given: [Bool], false_facts: [Int]) -> List<Size> {
+  require given.size == facts.size
+
   var clues = List<Size>()
   for fact in false_facts {
     if not 0 <= fact < facts.size { fail Problem.no_such_fact(fact) }

@@ -50,6 +50,7 @@ pub fn write_hints(rules: Rules, facts: [Fact], ladder: Ladder, given: [Bool]) -
     invariant came_from_solver(rules, given, hints)
 
     while fact.is_answer and not known[at] {
+      decreases known.count(is_known => not is_known)
       invariant is_knowledge(known, given, hints, hints.size)
       invariant every done in 0..at {
         if facts[done].is_answer { known[done] }
@@ -67,7 +68,10 @@ pub fn write_hints(rules: Rules, facts: [Fact], ladder: Ladder, given: [Bool]) -
   hints
 }
 
-pub fn difficulty_of(hints: [Hint]) -> Int { hints.sum(hint => Int(hint.cost)) }
+pub fn difficulty_of(hints: [Hint]) -> Int {
+  total = hints.sum(hint => i128(hint.cost))
+  Int.of(total) else panic("a sheet has fewer than two billion hints")
+}
 
 // A dearer technique is only offered once the cheaper ones are stuck, so the difficulty doesn't
 // depend on which of them the solver tries first.
@@ -92,6 +96,10 @@ fn easiest_hint(rules: Rules, ladder: Ladder, known: [Bool]) -> Hint? {
 
 // Checks a deduction, and marks its conclusions as known.
 fn learn(edit known: [Bool], deduction: Deduction) {
+  claim if succeeds {
+    known.count(is_known => not is_known) < (old known).count(is_known => not is_known)
+  }
+
   claim if succeeds {
     every fact in deduction.premises { (old known).get(fact) == true }
   }

@@ -3,16 +3,14 @@
 
 import bitset { BitSet }
 
-// Rivals are numbered in the order that they're found. Each fact has the set of those that it
+// Rivals are numbered in the order that they're found. Each clue has the set of those that it
 // defeats, so a puzzle is tested against 64 rivals at a time.
-pub type Rivals { defeated_by: List<BitSet>, count: Size = 0 }
+pub type Rivals { defeated_by: Map<Int, BitSet> = Map(), count: Size = 0 }
 
-pub fn Rivals.new(fact_count: Size) -> Rivals {
-  Rivals { defeated_by: List.filled(fact_count, BitSet()) }
-}
+pub fn Rivals.new() -> Rivals { Rivals {} }
 
 pub fn Rivals.remember(edit self, defeating_clues: [Size]) {
-  for clue in defeating_clues { @defeated_by[clue].add(@count) }
+  for clue in defeating_clues { @defeated_by.get_or_insert(clue, BitSet()).add(@count) }
   @count += 1
 }
 
@@ -20,7 +18,7 @@ pub fn Rivals.remember(edit self, defeating_clues: [Size]) {
 pub fn Rivals.survivors(self, given: [Bool]) -> List<Size> {
   var defeated = BitSet()
   for clue, is_given in given {
-    if is_given { defeated.add_all(@defeated_by[clue]) }
+    if is_given and @defeated_by.get(clue) is some(rivals) { defeated.add_all(rivals) }
   }
 
   defeated.complement(@count).list()
@@ -28,5 +26,9 @@ pub fn Rivals.survivors(self, given: [Bool]) -> List<Size> {
 
 // Returns how many of these rivals are defeated by at least one of the clues.
 pub fn Rivals.count_defeated(self, rivals: [Size], clues: [Size]) -> Size {
-  rivals.count(rival => clues.any(clue => @defeated_by[clue].has(rival)))
+  rivals.count(rival => clues.any(clue => @defeats(clue, rival)))
+}
+
+fn Rivals.defeats(self, clue: Size, rival: Size) -> Bool {
+  @defeated_by.get(clue) is some(rivals) and rivals.has(rival)
 }

@@ -1,7 +1,7 @@
 type Clue = Int where 0 <= it < 5
 
 test "a rival survives until one of its clues is given" {
-  var rivals = Rivals(3)
+  var rivals = Rivals()
   rivals.remember([0, 1])
   rivals.remember([1, 2])
   expect rivals.survivors([false, false, false]) == [0, 1]
@@ -13,7 +13,7 @@ test "a rival survives until one of its clues is given" {
 
 test "it agrees with a plain list" (found: List<List<Clue>>, given: [Bool; 5], copies: u8) {
   // The copies take the count past the end of a word.
-  var rivals = Rivals(5), model = List<List<Size>>()
+  var rivals = Rivals(), model = List<List<Size>>()
   for _ in 0..=copies % 40 {
     for clues in found {
       model.push(clues.map(clue => Size(clue)))

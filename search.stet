@@ -20,7 +20,7 @@ pub fn find_puzzle(setting: Setting, target: Target, seed: u64, max_swaps: u32) 
   var search = Search {
     target,
     groups: groups_of(setting.facts),
-    rivals: Rivals(setting.facts.size),
+    rivals: Rivals(),
     rng: random.new(seed),
   }
 

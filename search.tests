@@ -1,5 +1,5 @@
 test "the replacement is the group that defeats the most surviving rivals" {
-  var rivals = Rivals(5)
+  var rivals = Rivals()
   rivals.remember([1, 2])
   rivals.remember([2, 3])
   rivals.remember([0, 1])
@@ -8,5 +8,5 @@ test "the replacement is the group that defeats the most surviving rivals" {
   expect choose_replacement(rivals, given, spare) == 1
   expect choose_replacement(rivals, given, spare[3..]) is none
   expect choose_replacement(rivals, given, []) is none
-  expect choose_replacement(Rivals(5), given, spare[3..]) == 0
+  expect choose_replacement(Rivals(), given, spare[3..]) == 0
 }

@@ -1,5 +1,8 @@
 // Thins the clues of a solved puzzle until it reaches a chosen difficulty.
 
+// A panic would end the caller's process, so each index and sum has to be proved.
+must only panic explicitly
+
 import ./draft { Setting }
 import ./facts { Fact }
 import ./fairness
@@ -59,6 +62,8 @@ export fn thin(rules: Rules, request: Request) -> Puzzle fails Problem {
 
   // The pattern is kept, and nothing that's hidden is given away.
   claim if succeeds { fairness.respects_groups(request.facts, result.given) }
+
+  claim terminates
 
   target = request.target
   if target.easiest > target.hardest { fail :empty_target }
