@@ -17,6 +17,11 @@ type Search { target: Target, groups: List<Group>, rivals: Rivals, rng: random.R
 pub fn find_puzzle(setting: Setting, target: Target, seed: u64, max_swaps: u32) -> Draft {
   claim if succeeds { is_fair(setting, result) }
 
+  // Nobody gets a harder puzzle than they asked for, unless it's that hard with every clue given.
+  claim if succeeds and result.difficulty > target.hardest {
+    any Search.keep_every_clue(_, _) returned start { result.difficulty <= start.difficulty }
+  }
+
   var search = Search {
     target,
     groups: groups_of(setting.facts),
@@ -25,10 +30,12 @@ pub fn find_puzzle(setting: Setting, target: Target, seed: u64, max_swaps: u32) 
   }
 
   full = search.keep_every_clue(setting)
+  spec ceiling = max(target.hardest, full.difficulty)
   var current = search.remove_clues(setting, full)
   var best = copy current
   for _ in 0..max_swaps {
     invariant is_fair(setting, best)
+    invariant best.difficulty <= ceiling
 
     if target.verdict(best.difficulty) is :on_target or current.kept.is_empty() { break }
     swapped = search.swap_clues(setting, current) else continue
@@ -61,6 +68,9 @@ fn Search.keep_every_clue(edit self, setting: Setting) -> Draft {
 // enough, since a group that fairness needs now is still needed once others have gone.
 fn Search.remove_clues(edit self, setting: Setting, take start: Draft) -> Draft {
   claim if succeeds { identical(result, old start) or is_fair(setting, result) }
+  claim if succeeds {
+    result.difficulty <= max(@target.hardest, old start.difficulty)
+  }
 
   var current = start, order = current.kept.keys()
   @rng.shuffle(edit order)
