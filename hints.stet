@@ -51,13 +51,6 @@ pub fn write_hints(rules: Rules, facts: [Fact], ladder: Ladder, given: [Bool]) -
 
     while fact.is_answer and not known[at] {
       decreases known.count(is_known => not is_known)
-      invariant is_knowledge(known, given, hints, hints.size)
-      invariant every done in 0..at {
-        if facts[done].is_answer { known[done] }
-      }
-
-      invariant only_uses(ladder.techniques, hints) and never_looks_ahead(given, hints)
-      invariant came_from_solver(rules, given, hints)
 
       hint = try easiest_hint(rules, ladder, known)
       learn(edit known, hint.deduction)

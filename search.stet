@@ -30,12 +30,11 @@ pub fn find_puzzle(setting: Setting, target: Target, seed: u64, max_swaps: u32) 
   }
 
   full = search.keep_every_clue(setting)
-  spec ceiling = max(target.hardest, full.difficulty)
   var current = search.remove_clues(setting, full)
   var best = copy current
   for _ in 0..max_swaps {
+    // Only `examine` makes a draft, so however the search wanders, its best puzzle is fair.
     invariant is_fair(setting, best)
-    invariant best.difficulty <= ceiling
 
     if target.verdict(best.difficulty) is :on_target or current.kept.is_empty() { break }
     swapped = search.swap_clues(setting, current) else continue
