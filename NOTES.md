@@ -6,9 +6,12 @@ The spec is a brief, so these were decided here. The owner may want them otherwi
 - **What is difficulty?** The caller gives each technique a cost. The puzzle is worked through,
   always with the cheapest technique that gets anywhere, and its difficulty is the total cost of
   those steps. A target is a range of totals.
-- **Which puzzle comes back when the target is missed?** The hardest one found that isn't above the
-  target, even if a harder one is nearer, so that a beginner isn't handed more than was asked for.
-  A puzzle is only too hard if it's already too hard with every clue given.
+- **Which puzzle comes back when the target is missed?** Of those that were fully thinned, the
+  hardest that isn't above the target, even if a harder one is nearer, so that a beginner isn't handed
+  more than was asked for. A puzzle is only too hard if it's already too hard with every clue given.
+- **Does thinning stop the moment that the target is reached?** Swapping does. The groups that haven't
+  been tried yet are still removed if the puzzle stays on target and gets no harder, so puzzles tend to
+  land near the easy end of the range.
 - **What if the puzzle is unfair even with every clue given?** The call fails, and returns no puzzle.
 
 ## Rules that must always hold
@@ -18,3 +21,12 @@ The spec is a brief, so these were decided here. The owner may want them otherwi
 4. The difficulty that's stated is the difficulty of the sheet, and if it misses the target, I'm told.
 5. The clues of a symmetric group are all printed or all left out, and a fixed clue is always printed.
 6. A wrong answer from the circle's solvers is reported, if it can be seen, and crashes nothing.
+
+## Other rules
+- A swap takes out one group, puts back as many others as fairness needs, and then thins again. It counts
+  against `max_swaps` even if it comes to nothing.
+- If the solver gives up on a choice of clues, that choice isn't used, and the search goes on.
+- The sheet has every step that was taken, even one that no later hint uses, and each adds its cost.
+- A deduction may repeat known facts, but has to conclude at least one new one.
+- A call fails if the target is empty, if a technique is listed twice, or if a rival turns out to fit the
+  puzzle that was about to be returned.

@@ -1,3 +1,124 @@
 # thinner
 
-A library for C programs that thins the clues of a solved puzzle until it reaches a chosen difficulty.
+A library for C programs that make number and logic puzzles. Give it a solved puzzle and a range of
+difficulty. It removes clues in symmetric groups, and swaps them when that stalls, asking your own
+solvers whether each choice is fair. It returns the clues to print, their measured difficulty and an
+ordered sheet of hints, and says plainly if it missed the target.
+
+## Try it
+hosts/c/ is a small caller that prints sudoku and who-stands-where logic puzzles.
+
+```sh
+stet release thinner.stet --lib c -o dist/c
+cc -O2 -iquote dist/c hosts/c/*.c dist/c/thinner_rt.c dist/c/libthinner.a -pthread -o dist/circle
+dist/circle sudoku hard 1        # a kind, a level and a seed
+dist/circle queue easy 2
+dist/circle mini easy 1 13 20    # a target of your own
+```
+
+The last one can't be met, so its page begins:
+
+    Target missed: difficulty 12 is easier than the 13 to 20 that was asked for.
+
+## Use it
+The library never sees your puzzle's rules or values. It only knows **facts**, numbered from 0. A fact
+is anything that's true of the solution, such as "r1c1 is 7", "r1c2 isn't 7" or "Ann is next to Bo".
+For each one, you say:
+
+- whether it can be a clue. It's `hidden` (never printed), `fixed` (always printed) or `in_group`.
+  Facts with the same group number are printed or removed together, which is how you get symmetry.
+- whether it `is_answer`. The puzzle is finished when all of those are known.
+
+You define two functions, and each is given one flag for each fact:
+
+| Function | It returns |
+|-|-|
+| `thinner_Solver_find_rival` | `unique`, `gave_up`, or a `rival` solution, as a list of **all** the clues that are false of it, none of which may be given. The library remembers it, and doesn't ask about any choice of clues that it fits. |
+| `thinner_Solver_next_deduction` | A deduction by one of the techniques offered, with its premises and conclusions, or none. Work only from the facts that are flagged as known. |
+
+Each allowed technique has a cost. A dearer one is only offered when the cheaper ones are stuck, and
+the **difficulty** is the total cost of the hints. To insist on a technique, give it a cost far above
+the others, and start the target there.
+
+This is a whole caller. Its puzzle is three cells that hold the same value.
+
+```c
+#include <stdio.h>
+#include "thinner.h"
+
+enum { COPY };
+static int64_t cells[] = {0, 1, 2};
+
+// Give your own lists a capacity of 0, and keep them until the library's next question. It copies them.
+thinner_Uniqueness thinner_Solver_find_rival(thinner_Rules rules, thinner_BoolSlice given) {
+  if (given.data[0] || given.data[1] || given.data[2]) return (thinner_Uniqueness){.kind = thinner_Uniqueness_unique};
+  return (thinner_Uniqueness){.kind = thinner_Uniqueness_rival, .rival = {cells, 3, 0}};
+}
+
+thinner_DeductionOrNone thinner_Solver_next_deduction(thinner_Rules rules, thinner_BoolSlice known, thinner_IntSlice techniques) {
+  for (int from = 0; from < 3; from++) {
+    int to = (from + 1) % 3;
+    if (!known.data[from] || known.data[to]) continue;
+    thinner_Deduction step = {.technique = COPY, .premises = {&cells[from], 1, 0}, .conclusions = {&cells[to], 1, 0}};
+    return (thinner_DeductionOrNone){.is_some = true, .value = step};
+  }
+  return (thinner_DeductionOrNone){.is_some = false};
+}
+
+int main(void) {
+  thinner_Fact facts[3];
+  for (int i = 0; i < 3; i++) facts[i] = (thinner_Fact){.clue = {.kind = thinner_Clue_in_group, .in_group = i}, .is_answer = true};
+  thinner_Technique techniques[] = {{.id = COPY, .cost = 5}};
+  thinner_Request request = {
+    .facts = {facts, 3}, .techniques = {techniques, 1},
+    .target = {.easiest = 10, .hardest = 15}, .max_swaps = 1000, .seed = 1,
+  };
+
+  // The first argument is any pointer of yours, and is passed to your two functions.
+  thinner_PuzzleOrProblem result = thinner_thin(NULL, &request);
+  if (result.kind == thinner_PuzzleOrProblem_failed) {
+    thinner_Text why = thinner_explain(&result.failed);
+    fprintf(stderr, "%.*s\n", (int)why.size, why.data);
+    thinner_drop_Text(&why);
+    return 2;
+  }
+
+  // result.ok also has the `given` flags, the `hints` and the `difficulty`.
+  printf("%.*s\n", (int)result.ok.statement.size, result.ok.statement.data);
+  bool is_on_target = result.ok.verdict == thinner_Verdict_on_target;
+  thinner_drop_Puzzle(&result.ok);
+  return is_on_target ? 0 : 1;
+}
+```
+
+The header describes every field and problem. A `kind` that it doesn't list, or running out of
+memory, aborts the process unless you make the call inside `thinner_TRY`. Calls share no state, so
+threads can each thin their own puzzle.
+
+Most of the time goes to your solvers. With the sample's, a hard 9×9 sudoku takes about 20 ms and a
+16×16 about half a second. Chasing an impossible 9×9 target takes a minute for 100,000 swaps.
+
+## What's proved
+For every puzzle that's returned, whatever your solvers answer:
+
+- Your solver was asked about exactly those clues, and said that they have one solution.
+- The hints reach every part of the answer, and use only the allowed techniques.
+- Each hint's premises are clues or the conclusions of earlier hints. Your solver reported it when it
+  had been told of just the clues and those conclusions.
+- The difficulty is the total cost of the hints. The verdict is `too_easy` or `too_hard` exactly when
+  that's below or above the target, and just then the statement begins "Target missed".
+- It's only above the target if the puzzle that the search starts from is at least as hard.
+- No group is split, every fixed clue is printed, and no hidden fact is.
+
+A call ends if your solvers do, and no number in their answers can take the library's own indexes or
+sums out of range. Its one explicit panic would need a sheet of two billion hints.
+
+## What's only tested
+- That a puzzle is returned at all, and that the right problem is reported when one isn't.
+- That the search starts from every clue, remembers rivals, and reaches targets. It's a random search,
+  so a miss doesn't show that the target is impossible.
+- That the cheapest technique is always tried first, and the rest of the statement's wording.
+- The C interface and the sample caller. A separate solver checks the pages that it prints.
+
+Nothing can check that your solvers reason correctly. The library checks on every call that each
+answer is consistent with the question, and fails if it isn't.
