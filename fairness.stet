@@ -4,6 +4,7 @@
 import ./facts { Fact }
 import ./hints { Hint, Technique }
 import ./solver { Rules, Solver }
+import ./target { Target }
 
 // A member knows this fact after reading the clues and the first `count` hints.
 pub spec fn is_known(given: [Bool], hints: [Hint], count: Int, fact: Int) -> Bool {
@@ -64,5 +65,17 @@ pub spec fn respects_groups(facts: [Fact], given: [Bool]) -> Bool {
         if facts[other].clue == fact.clue { given[other] == given[at] }
       }
     }
+  }
+}
+
+// The sentence gives the difficulty, the target, and which side of it the puzzle is on.
+pub spec fn states_plainly(statement: Str, difficulty: Int, target: Target) -> Bool {
+  asked = "the {target.easiest} to {target.hardest} that was asked for."
+  if target.easiest <= difficulty <= target.hardest {
+    statement == "Target reached: difficulty {difficulty} is within {asked}"
+  } else if difficulty < target.easiest {
+    statement == "Target missed: difficulty {difficulty} is easier than {asked}"
+  } else {
+    statement == "Target missed: difficulty {difficulty} is harder than {asked}"
   }
 }

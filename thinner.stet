@@ -60,6 +60,10 @@ export fn thin(rules: Rules, request: Request) -> Puzzle fails Problem {
       and result.statement.starts_with("Target missed") == (result.verdict is not :on_target)
   }
 
+  claim if succeeds {
+    fairness.states_plainly(result.statement, result.difficulty, request.target)
+  }
+
   // The pattern is kept, and nothing that's hidden is given away.
   claim if succeeds { fairness.respects_groups(request.facts, result.given) }
 
