@@ -27,6 +27,7 @@ pub spec fn is_fair(setting: Setting, draft: Draft) -> Bool {
     and fairness.only_uses(setting.ladder.techniques, draft.hints)
     and fairness.never_looks_ahead(draft.given, draft.hints)
     and fairness.came_from_solver(setting.rules, draft.given, draft.hints)
+    and fairness.uses_cheapest(setting.rules, setting.ladder.techniques, draft.given, draft.hints)
 }
 
 pub type Finding = fair(Draft) | ambiguous | undecided | stuck

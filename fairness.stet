@@ -29,9 +29,37 @@ pub spec fn never_looks_ahead(given: [Bool], hints: [Hint]) -> Bool {
 // The solver reported each hint when it had been told of just the clues and the earlier hints.
 pub spec fn came_from_solver(rules: Rules, given: [Bool], hints: [Hint]) -> Bool {
   every at, hint in hints {
-    any Solver.next_deduction(asked_of, known, _) returned answer {
-      asked_of == rules and answer == hint.deduction and is_knowledge(known, given, hints, at)
+    any Solver.next_deduction(asked_of, known, offered) returned answer {
+      asked_of == rules
+        and answer == hint.deduction
+        and is_knowledge(known, given, hints, at)
+        and offered.has(hint.deduction.technique)
     }
+  }
+}
+
+// At each hint, the solver had said that every cheaper technique gets nowhere.
+pub spec fn uses_cheapest(
+  rules: Rules,
+  techniques: [Technique],
+  given: [Bool],
+  hints: [Hint],
+) -> Bool {
+  every at, hint in hints {
+    every technique in techniques {
+      if technique.cost < hint.cost {
+        any Solver.next_deduction(asked_of, known, offered) returned none {
+          asked_of == rules and offered.has(technique.id) and is_knowledge(known, given, hints, at)
+        }
+      }
+    }
+  }
+}
+
+// The solver said that this technique gets nowhere from these facts.
+pub spec fn got_nowhere(rules: Rules, known: [Bool], technique: Technique) -> Bool {
+  any Solver.next_deduction(asked_of, told, offered) returned none {
+    asked_of == rules and told == known and offered.has(technique.id)
   }
 }
 

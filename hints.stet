@@ -1,7 +1,10 @@
 // Works through a puzzle as a person would, to write its hints and measure its difficulty.
 
 import ./facts { Fact }
-import ./fairness { came_from_solver, finishes, is_knowledge, never_looks_ahead, only_uses }
+import ./fairness {
+  came_from_solver, finishes, got_nowhere, is_knowledge, never_looks_ahead, only_uses,
+  uses_cheapest,
+}
 import ./problem { Problem }
 import ./solver { Deduction, Rules, Solver }
 
@@ -14,10 +17,18 @@ pub data Hint { deduction: Deduction, cost: u32 }
 // The allowed techniques, cheapest first.
 pub type Ladder { pub readonly techniques: List<Technique>, ids: List<Int> }
   where ids.size == techniques.size
+  claim every at, technique in @techniques { @ids[at] == technique.id }
+  claim every later in 0..@techniques.size {
+    every earlier in 0..later { @techniques[earlier].cost <= @techniques[later].cost }
+  }
 
 pub fn Ladder.new(allowed: [Technique]) -> Ladder {
   claim if succeeds {
     every technique in result.techniques { allowed.has(technique) }
+  }
+
+  claim if succeeds {
+    every technique in allowed { result.techniques.has(technique) }
   }
 
   var seen = Set<Int>()
@@ -37,6 +48,7 @@ pub fn write_hints(rules: Rules, facts: [Fact], ladder: Ladder, given: [Bool]) -
       and only_uses(ladder.techniques, hints)
       and never_looks_ahead(given, hints)
       and came_from_solver(rules, given, hints)
+      and uses_cheapest(rules, ladder.techniques, given, hints)
   }
 
   var known = copy given, hints = List<Hint>()
@@ -48,6 +60,7 @@ pub fn write_hints(rules: Rules, facts: [Fact], ladder: Ladder, given: [Bool]) -
 
     invariant only_uses(ladder.techniques, hints) and never_looks_ahead(given, hints)
     invariant came_from_solver(rules, given, hints)
+    invariant uses_cheapest(rules, ladder.techniques, given, hints)
 
     while fact.is_answer and not known[at] {
       decreases known.count(is_known => not is_known)
@@ -71,12 +84,29 @@ pub fn difficulty_of(hints: [Hint]) -> Int {
 fn easiest_hint(rules: Rules, ladder: Ladder, known: [Bool]) -> Hint? {
   claim if succeeds and result is some(hint) {
     ladder.techniques.has(Technique { id: hint.deduction.technique, cost: hint.cost })
-      and any Solver.next_deduction(asked_of, told, _) returned answer {
-        asked_of == rules and told == known and answer == hint.deduction
+      and any Solver.next_deduction(asked_of, told, offered) returned answer {
+        asked_of == rules
+          and told == known
+          and answer == hint.deduction
+          and offered.has(hint.deduction.technique)
       }
   }
 
+  claim if succeeds {
+    every technique in ladder.techniques {
+      if result is none or (result is some(hint) and technique.cost < hint.cost) {
+        got_nowhere(rules, known, technique)
+      }
+    }
+  }
+
   for at, dearest in ladder.techniques {
+    invariant every technique in ladder.techniques {
+      if at == ladder.techniques.size or technique.cost < ladder.techniques[at].cost {
+        got_nowhere(rules, known, technique)
+      }
+    }
+
     if ladder.techniques.get(at + 1)?.cost == dearest.cost { continue }
     deduction = Solver.next_deduction(rules, known, ladder.ids[..at + 1]) else continue
     used = ladder.techniques[..at + 1].first_where(offered => offered.id == deduction.technique)

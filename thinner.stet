@@ -49,6 +49,11 @@ export fn thin(rules: Rules, request: Request) -> Puzzle fails Problem {
   claim if succeeds { fairness.never_looks_ahead(result.given, result.hints) }
   claim if succeeds { fairness.came_from_solver(rules, result.given, result.hints) }
 
+  // No hint is dearer than it has to be, so the difficulty isn't overstated.
+  claim if succeeds {
+    fairness.uses_cheapest(rules, request.techniques, result.given, result.hints)
+  }
+
   // The difficulty is that of the sheet, and a miss is never passed off as a success.
   claim if succeeds {
     result.difficulty == result.hints.sum(hint => Int(hint.cost))
