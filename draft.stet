@@ -23,11 +23,9 @@ pub type Draft {
 pub spec fn is_fair(setting: Setting, draft: Draft) -> Bool {
   fairness.respects_groups(setting.facts, draft.given)
     and fairness.was_called_unique(setting.rules, draft.given)
-    and fairness.finishes(setting.facts, draft.given, draft.hints)
-    and fairness.only_uses(setting.ladder.techniques, draft.hints)
-    and fairness.never_looks_ahead(draft.given, draft.hints)
-    and fairness.came_from_solver(setting.rules, draft.given, draft.hints)
-    and fairness.uses_cheapest(setting.rules, setting.ladder.techniques, draft.given, draft.hints)
+    and fairness.is_sheet(
+      setting.rules, setting.facts, setting.ladder.allowed, draft.given, draft.hints,
+    )
 }
 
 pub type Finding = fair(Draft) | ambiguous | undecided | stuck

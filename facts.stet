@@ -15,7 +15,17 @@ pub data Fact { clue: Clue, is_answer: Bool }
 // Clues that are removed and put back together.
 pub data Group { number: Int, clues: List<Size> }
 
+pub spec fn has_every_group(facts: [Fact], groups: [Group]) -> Bool {
+  every fact in facts {
+    if fact.clue is :in_group(number) {
+      any group in groups { group.number == number }
+    }
+  }
+}
+
 pub fn groups_of(facts: [Fact]) -> List<Group> {
+  claim has_every_group(facts, result)
+
   var members = Map<Int, List<Size>>()
   for at, fact in facts {
     if fact.clue is :in_group(number) { members.get_or_insert(number, []).push(at) }

@@ -2,7 +2,7 @@
 // of the code that it judges.
 
 import ./facts { Fact }
-import ./hints { Hint, Technique }
+import ./hints { Hint, Technique, write_hints }
 import ./solver { Rules, Solver }
 import ./target { Target }
 
@@ -73,6 +73,40 @@ pub spec fn finishes(facts: [Fact], given: [Bool], hints: [Hint]) -> Bool {
 pub spec fn only_uses(techniques: [Technique], hints: [Hint]) -> Bool {
   every hint in hints {
     techniques.has(Technique { id: hint.deduction.technique, cost: hint.cost })
+  }
+}
+
+// The hints are the solver's own way through the puzzle, by the cheapest techniques.
+pub spec fn is_sheet(
+  rules: Rules,
+  facts: [Fact],
+  techniques: [Technique],
+  given: [Bool],
+  hints: [Hint],
+) -> Bool {
+  finishes(facts, given, hints)
+    and only_uses(techniques, hints)
+    and never_looks_ahead(given, hints)
+    and came_from_solver(rules, given, hints)
+    and uses_cheapest(rules, techniques, given, hints)
+}
+
+// These flags print all that can be printed.
+pub spec fn is_every_clue(facts: [Fact], given: [Bool]) -> Bool {
+  given.size == facts.size and every at, fact in facts { given[at] == (fact.clue is not :hidden) }
+}
+
+// The puzzle was worked through with every clue given, and was at least this difficult.
+pub spec fn is_as_hard_with_every_clue(
+  rules: Rules,
+  facts: [Fact],
+  techniques: [Technique],
+  difficulty: Int,
+) -> Bool {
+  any write_hints(_, _, _, given) returned some(hints) {
+    is_every_clue(facts, given)
+      and is_sheet(rules, facts, techniques, given, hints)
+      and difficulty <= hints.sum(hint => Int(hint.cost))
   }
 }
 

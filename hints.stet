@@ -15,21 +15,21 @@ pub data Technique { id: Int, cost: u32 }
 pub data Hint { deduction: Deduction, cost: u32 }
 
 // The allowed techniques, cheapest first.
-pub type Ladder { pub readonly techniques: List<Technique>, ids: List<Int> }
-  where ids.size == techniques.size
+pub type Ladder {
+  // The techniques as the caller listed them, which is how the claims speak of them.
+  pub readonly allowed: ProofOnly<List<Technique>>,
+  techniques: List<Technique>,
+  ids: List<Int>,
+} where ids.size == techniques.size
+  claim every technique in @techniques { @allowed.has(technique) }
+  claim every technique in @allowed { @techniques.has(technique) }
   claim every at, technique in @techniques { @ids[at] == technique.id }
   claim every later in 0..@techniques.size {
     every earlier in 0..later { @techniques[earlier].cost <= @techniques[later].cost }
   }
 
 pub fn Ladder.new(allowed: [Technique]) -> Ladder {
-  claim if succeeds {
-    every technique in result.techniques { allowed.has(technique) }
-  }
-
-  claim if succeeds {
-    every technique in allowed { result.techniques.has(technique) }
-  }
+  claim if succeeds { result.allowed == allowed }
 
   var seen = Set<Int>()
   for technique in allowed {
@@ -37,7 +37,11 @@ pub fn Ladder.new(allowed: [Technique]) -> Ladder {
   }
 
   techniques = allowed.sorted_by(technique => technique.cost)
-  Ladder { techniques, ids: techniques.map(technique => technique.id) }
+  Ladder {
+    allowed: proof_only(allowed),
+    techniques,
+    ids: techniques.map(technique => technique.id),
+  }
 }
 
 // Returns the steps that finish the puzzle, or none if the techniques get stuck.
@@ -45,10 +49,10 @@ pub fn write_hints(rules: Rules, facts: [Fact], ladder: Ladder, given: [Bool]) -
   require given.size == facts.size
   claim if succeeds and result is some(hints) {
     finishes(facts, given, hints)
-      and only_uses(ladder.techniques, hints)
+      and only_uses(ladder.allowed, hints)
       and never_looks_ahead(given, hints)
       and came_from_solver(rules, given, hints)
-      and uses_cheapest(rules, ladder.techniques, given, hints)
+      and uses_cheapest(rules, ladder.allowed, given, hints)
   }
 
   var known = copy given, hints = List<Hint>()
@@ -58,9 +62,9 @@ pub fn write_hints(rules: Rules, facts: [Fact], ladder: Ladder, given: [Bool]) -
       if facts[done].is_answer { known[done] }
     }
 
-    invariant only_uses(ladder.techniques, hints) and never_looks_ahead(given, hints)
+    invariant only_uses(ladder.allowed, hints) and never_looks_ahead(given, hints)
     invariant came_from_solver(rules, given, hints)
-    invariant uses_cheapest(rules, ladder.techniques, given, hints)
+    invariant uses_cheapest(rules, ladder.allowed, given, hints)
 
     while fact.is_answer and not known[at] {
       decreases known.count(is_known => not is_known)
@@ -83,7 +87,7 @@ pub fn difficulty_of(hints: [Hint]) -> Int {
 // depend on which of them the solver tries first.
 fn easiest_hint(rules: Rules, ladder: Ladder, known: [Bool]) -> Hint? {
   claim if succeeds and result is some(hint) {
-    ladder.techniques.has(Technique { id: hint.deduction.technique, cost: hint.cost })
+    ladder.allowed.has(Technique { id: hint.deduction.technique, cost: hint.cost })
       and any Solver.next_deduction(asked_of, told, offered) returned answer {
         asked_of == rules
           and told == known
@@ -93,7 +97,7 @@ fn easiest_hint(rules: Rules, ladder: Ladder, known: [Bool]) -> Hint? {
   }
 
   claim if succeeds {
-    every technique in ladder.techniques {
+    every technique in ladder.allowed {
       if result is none or (result is some(hint) and technique.cost < hint.cost) {
         got_nowhere(rules, known, technique)
       }

@@ -2,7 +2,8 @@
 
 import random
 import ./draft { Draft, Setting, examine, is_fair }
-import ./facts { Group, given_facts, groups_of }
+import ./facts { Group, given_facts, groups_of, has_every_group }
+import ./fairness
 import ./problem { Problem }
 import ./rivals { Rivals }
 import ./target { Target }
@@ -17,9 +18,10 @@ type Search { target: Target, groups: List<Group>, rivals: Rivals, rng: random.R
 pub fn find_puzzle(setting: Setting, target: Target, seed: u64, max_swaps: u32) -> Draft {
   claim if succeeds { is_fair(setting, result) }
 
-  // Nobody gets a harder puzzle than they asked for, unless it's that hard with every clue given.
   claim if succeeds and result.difficulty > target.hardest {
-    any Search.keep_every_clue(_, _) returned start { result.difficulty <= start.difficulty }
+    fairness.is_as_hard_with_every_clue(
+      setting.rules, setting.facts, setting.ladder.allowed, result.difficulty,
+    )
   }
 
   var search = Search {
@@ -30,11 +32,13 @@ pub fn find_puzzle(setting: Setting, target: Target, seed: u64, max_swaps: u32) 
   }
 
   full = search.keep_every_clue(setting)
+  spec ceiling = max(target.hardest, full.difficulty)
   var current = search.remove_clues(setting, full)
   var best = copy current
   for _ in 0..max_swaps {
     // Only `examine` makes a draft, so however the search wanders, its best puzzle is fair.
     invariant is_fair(setting, best)
+    invariant best.difficulty <= ceiling
 
     if target.verdict(best.difficulty) is :on_target or current.kept.is_empty() { break }
     swapped = search.swap_clues(setting, current) else continue
@@ -51,7 +55,13 @@ pub fn find_puzzle(setting: Setting, target: Target, seed: u64, max_swaps: u32) 
 }
 
 fn Search.keep_every_clue(edit self, setting: Setting) -> Draft {
+  proved require has_every_group(setting.facts, @groups)
   claim if succeeds { is_fair(setting, result) }
+  claim if succeeds {
+    fairness.is_as_hard_with_every_clue(
+      setting.rules, setting.facts, setting.ladder.allowed, result.difficulty,
+    )
+  }
 
   every_group = Set.of(@groups.map(group => group.number))
   match examine(setting, edit @rivals, every_group) {

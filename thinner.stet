@@ -69,6 +69,11 @@ export fn thin(rules: Rules, request: Request) -> Puzzle fails Problem {
     fairness.states_plainly(result.statement, result.difficulty, request.target)
   }
 
+  // Nobody gets a harder puzzle than they asked for, unless it's that hard with every clue given.
+  claim if succeeds and result.difficulty > request.target.hardest {
+    fairness.is_as_hard_with_every_clue(rules, request.facts, request.techniques, result.difficulty)
+  }
+
   // The pattern is kept, and nothing that's hidden is given away.
   claim if succeeds { fairness.respects_groups(request.facts, result.given) }
 
