@@ -5,7 +5,7 @@ import ./facts { Fact, given_facts }
 import ./fairness
 import ./hints { Hint, Ladder, difficulty_of, write_hints }
 import ./problem { Problem }
-import ./rivals { Rivals }
+import ./rivals { Rivals, survives }
 import ./solver { Rules, Solver }
 
 // The puzzle's rules and facts, and the techniques that may be used on it.
@@ -28,10 +28,20 @@ pub spec fn is_fair(setting: Setting, draft: Draft) -> Bool {
     )
 }
 
+// The memory has gained just the rivals that the solver has reported since `before`.
+pub spec fn has_kept_up(facts: [Fact], before: Rivals, rivals: Rivals) -> Bool {
+  every given: List<Bool> {
+    if fairness.respects_groups(facts, given) {
+      rivals.rules_out(given) == (before.rules_out(given) or fairness.has_known_rival(given))
+    }
+  }
+}
+
 pub type Finding = fair(Draft) | ambiguous | undecided | stuck
 
 pub fn examine(setting: Setting, edit rivals: Rivals, kept: Set<Int>) -> Finding {
   claim if succeeds and result is :fair(draft) { is_fair(setting, draft) }
+  claim if succeeds { has_kept_up(setting.facts, old rivals, rivals) }
 
   given = given_facts(setting.facts, kept)
   if not rivals.survivors(given).is_empty() { return :ambiguous }
@@ -53,9 +63,22 @@ pub fn examine(setting: Setting, edit rivals: Rivals, kept: Set<Int>) -> Finding
 // Checks what the solver said is false of a rival, and returns the part that could be printed.
 fn defeating_clues(facts: [Fact], given: [Bool], false_facts: [Int]) -> List<Size> {
   require given.size == facts.size
+  proved require fairness.respects_groups(facts, given)
+  claim if succeeds {
+    every other: List<Bool> {
+      if fairness.respects_groups(facts, other) {
+        survives(result, other) == fairness.fits(false_facts, other)
+      }
+    }
+  }
 
   var clues = List<Size>()
-  for fact in false_facts {
+  for at, fact in false_facts {
+    invariant every clue in clues { false_facts[..at].has(clue) }
+    invariant every done in false_facts[..at] {
+      0 <= done < facts.size and (facts[done].clue is :hidden or clues.has(done))
+    }
+
     if not 0 <= fact < facts.size { fail Problem.no_such_fact(fact) }
     if given[fact] { fail Problem.rival_breaks_clue(fact) }
     if facts[fact].clue is :in_group(_) { clues.push(fact) }

@@ -117,6 +117,16 @@ pub spec fn was_called_unique(rules: Rules, given: [Bool]) -> Bool {
   }
 }
 
+// A rival is described by the facts that are false of it. It fits unless one of those is given.
+pub spec fn fits(false_facts: [Int], given: [Bool]) -> Bool {
+  every fact in false_facts { given.get(fact) != true }
+}
+
+// The solver has reported a rival, in answer to any question, that fits these clues.
+pub spec fn has_known_rival(given: [Bool]) -> Bool {
+  any Solver.find_rival(_, _) returned :rival(false_facts) { fits(false_facts, given) }
+}
+
 // No hidden fact is printed, every fixed one is, and no group is split.
 pub spec fn respects_groups(facts: [Fact], given: [Bool]) -> Bool {
   given.size == facts.size and every at, fact in facts {

@@ -1,7 +1,7 @@
 // Looks for a choice of clues that reaches the target.
 
 import random
-import ./draft { Draft, Setting, examine, is_fair }
+import ./draft { Draft, Setting, examine, has_kept_up, is_fair }
 import ./facts { Group, given_facts, groups_of, has_every_group }
 import ./fairness
 import ./problem { Problem }
@@ -17,6 +17,7 @@ type Search { target: Target, groups: List<Group>, rivals: Rivals, rng: random.R
 // Returns a fair puzzle that's on target, or else the best one that was found.
 pub fn find_puzzle(setting: Setting, target: Target, seed: u64, max_swaps: u32) -> Draft {
   claim if succeeds { is_fair(setting, result) }
+  claim if succeeds { not fairness.has_known_rival(result.given) }
 
   claim if succeeds and result.difficulty > target.hardest {
     fairness.is_as_hard_with_every_clue(
@@ -31,6 +32,7 @@ pub fn find_puzzle(setting: Setting, target: Target, seed: u64, max_swaps: u32) 
     rng: random.new(seed),
   }
 
+  spec blank = search.rivals
   full = search.keep_every_clue(setting)
   spec ceiling = max(target.hardest, full.difficulty)
   var current = search.remove_clues(setting, full)
@@ -39,6 +41,7 @@ pub fn find_puzzle(setting: Setting, target: Target, seed: u64, max_swaps: u32) 
     // Only `examine` makes a draft, so however the search wanders, its best puzzle is fair.
     invariant is_fair(setting, best)
     invariant best.difficulty <= ceiling
+    invariant has_kept_up(setting.facts, blank, search.rivals)
 
     if target.verdict(best.difficulty) is :on_target or current.kept.is_empty() { break }
     swapped = search.swap_clues(setting, current) else continue
@@ -57,6 +60,7 @@ pub fn find_puzzle(setting: Setting, target: Target, seed: u64, max_swaps: u32) 
 fn Search.keep_every_clue(edit self, setting: Setting) -> Draft {
   proved require has_every_group(setting.facts, @groups)
   claim if succeeds { is_fair(setting, result) }
+  claim if succeeds { has_kept_up(setting.facts, old @rivals, @rivals) }
   claim if succeeds {
     fairness.is_as_hard_with_every_clue(
       setting.rules, setting.facts, setting.ladder.allowed, result.difficulty,
@@ -77,6 +81,7 @@ fn Search.keep_every_clue(edit self, setting: Setting) -> Draft {
 // enough, since a group that fairness needs now is still needed once others have gone.
 fn Search.remove_clues(edit self, setting: Setting, take start: Draft) -> Draft {
   claim if succeeds { identical(result, old start) or is_fair(setting, result) }
+  claim if succeeds { has_kept_up(setting.facts, old @rivals, @rivals) }
   claim if succeeds {
     result.difficulty <= max(@target.hardest, old start.difficulty)
   }
@@ -85,6 +90,7 @@ fn Search.remove_clues(edit self, setting: Setting, take start: Draft) -> Draft 
   @rng.shuffle(edit order)
   for number in order {
     invariant identical(current, old start) or is_fair(setting, current)
+    invariant has_kept_up(setting.facts, old @rivals, @rivals)
 
     var kept = copy current.kept
     _ = kept.swap_remove(number)
@@ -99,6 +105,7 @@ fn Search.remove_clues(edit self, setting: Setting, take start: Draft) -> Draft 
 // Returns none if the others can't make up for it.
 fn Search.swap_clues(edit self, setting: Setting, current: Draft) -> Draft? {
   claim if succeeds and result is some(draft) { is_fair(setting, draft) }
+  claim if succeeds { has_kept_up(setting.facts, old @rivals, @rivals) }
 
   var spare = @groups.filter(group => not current.kept.has(group.number))
   @rng.shuffle(edit spare)
@@ -106,6 +113,7 @@ fn Search.swap_clues(edit self, setting: Setting, current: Draft) -> Draft? {
   var kept = copy current.kept
   _ = kept.swap_remove(try @rng.choice(kept.keys()))
   loop {
+    invariant has_kept_up(setting.facts, old @rivals, @rivals)
     decreases spare.size
 
     finding = examine(setting, edit @rivals, kept)

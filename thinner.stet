@@ -40,6 +40,7 @@ pub data Puzzle {
 export fn thin(rules: Rules, request: Request) -> Puzzle fails Problem {
   // It has exactly one solution, according to the caller.
   claim if succeeds { fairness.was_called_unique(rules, result.given) }
+  claim if succeeds { not fairness.has_known_rival(result.given) }
 
   // The hints finish it, with only the allowed techniques.
   claim if succeeds { fairness.finishes(request.facts, result.given, result.hints) }
