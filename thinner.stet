@@ -9,8 +9,12 @@ import ./fairness
 import ./hints { Hint, Ladder, Technique }
 import ./problem { Problem }
 import ./search { find_puzzle }
-import ./solver { Rules }
+import ./solver { Rules, Solver }
 import ./target { Target, Verdict }
+
+// No other export can get around what `thin` claims of its questions.
+claim never uses Solver.find_rival except [thin]
+claim never uses Solver.next_deduction except [thin]
 
 pub data Request {
   // One entry for each fact, in the order of their numbers.
@@ -77,6 +81,21 @@ export fn thin(rules: Rules, request: Request) -> Puzzle fails Problem {
 
   // The pattern is kept, and nothing that's hidden is given away.
   claim if succeeds { fairness.respects_groups(request.facts, result.given) }
+
+  // The solvers get the caller's own pointer, and a flag for each fact, which C reads unchecked.
+  // They're only asked about clues that could be printed, and techniques that are allowed.
+  claim before Solver.find_rival(asked_of, given) {
+    asked_of == rules and fairness.respects_groups(request.facts, given)
+  }
+
+  claim before Solver.next_deduction(asked_of, known, offered) {
+    asked_of == rules and known.size == request.facts.size and every id in offered {
+      any technique in request.techniques { technique.id == id }
+    }
+  }
+
+  // No time is spent on clues that an earlier rival fits.
+  claim before Solver.find_rival(_, given) { not fairness.has_known_rival(given) }
 
   claim terminates
 
