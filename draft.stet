@@ -3,6 +3,7 @@
 
 import ./facts { Fact, given_facts }
 import ./fairness
+import ./faults
 import ./hints { Hint, Ladder, difficulty_of, write_hints }
 import ./problem { Problem }
 import ./rivals { Rivals, survives }
@@ -42,6 +43,7 @@ pub type Finding = fair(Draft) | ambiguous | undecided | stuck
 pub fn examine(setting: Setting, edit rivals: Rivals, kept: Set<Int>) -> Finding {
   claim if succeeds and result is :fair(draft) { is_fair(setting, draft) }
   claim if succeeds { has_kept_up(setting.facts, old rivals, rivals) }
+  claim if succeeds { faults.answers_are_valid() }
 
   given = given_facts(setting.facts, kept)
   if not rivals.survivors(given).is_empty() { return :ambiguous }
@@ -64,6 +66,7 @@ pub fn examine(setting: Setting, edit rivals: Rivals, kept: Set<Int>) -> Finding
 fn defeating_clues(facts: [Fact], given: [Bool], false_facts: [Int]) -> List<Size> {
   require given.size == facts.size
   proved require fairness.respects_groups(facts, given)
+  claim succeeds == faults.is_valid_rival(false_facts, given)
   claim if succeeds {
     every other: List<Bool> {
       if fairness.respects_groups(facts, other) {

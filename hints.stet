@@ -5,6 +5,7 @@ import ./fairness {
   came_from_solver, finishes, got_nowhere, is_knowledge, never_looks_ahead, only_uses,
   uses_cheapest,
 }
+import ./faults
 import ./problem { Problem }
 import ./solver { Deduction, Rules, Solver }
 
@@ -55,6 +56,8 @@ pub fn write_hints(rules: Rules, facts: [Fact], ladder: Ladder, given: [Bool]) -
       and uses_cheapest(rules, ladder.allowed, given, hints)
   }
 
+  claim if succeeds { faults.answers_are_valid() }
+
   var known = copy given, hints = List<Hint>()
   for at, fact in facts {
     invariant is_knowledge(known, given, hints, hints.size)
@@ -65,6 +68,7 @@ pub fn write_hints(rules: Rules, facts: [Fact], ladder: Ladder, given: [Bool]) -
     invariant only_uses(ladder.allowed, hints) and never_looks_ahead(given, hints)
     invariant came_from_solver(rules, given, hints)
     invariant uses_cheapest(rules, ladder.allowed, given, hints)
+    invariant faults.answers_are_valid()
 
     while fact.is_answer and not known[at] {
       decreases known.count(is_known => not is_known)
@@ -104,6 +108,17 @@ fn easiest_hint(rules: Rules, ladder: Ladder, known: [Bool]) -> Hint? {
     }
   }
 
+  claim if succeeds {
+    every Solver.next_deduction(_, told, offered) returned answer {
+      if answer is some(deduction) {
+        told == known
+          and offered.has(deduction.technique)
+          and result is some(hint)
+          and hint.deduction == deduction
+      }
+    }
+  }
+
   for at, dearest in ladder.techniques {
     invariant every technique in ladder.techniques {
       if at == ladder.techniques.size or technique.cost < ladder.techniques[at].cost {
@@ -135,6 +150,11 @@ fn learn(edit known: [Bool], deduction: Deduction) {
     every fact in 0..known.size {
       known[fact] == ((old known)[fact] or deduction.conclusions.has(fact))
     }
+  }
+
+  claim if succeeds {
+    (every fact in deduction.conclusions { 0 <= fact < known.size })
+      and any fact in deduction.conclusions { (old known).get(fact) == false }
   }
 
   for fact in deduction.premises {

@@ -4,6 +4,7 @@ import random
 import ./draft { Draft, Setting, examine, has_kept_up, is_fair }
 import ./facts { Group, given_facts, groups_of, has_every_group }
 import ./fairness
+import ./faults
 import ./problem { Problem }
 import ./rivals { Rivals }
 import ./target { Target }
@@ -18,6 +19,7 @@ type Search { target: Target, groups: List<Group>, rivals: Rivals, rng: random.R
 pub fn find_puzzle(setting: Setting, target: Target, seed: u64, max_swaps: u32) -> Draft {
   claim if succeeds { is_fair(setting, result) }
   claim if succeeds { not fairness.has_known_rival(result.given) }
+  claim if succeeds { faults.answers_are_valid() }
 
   claim if succeeds and result.difficulty > target.hardest {
     fairness.is_as_hard_with_every_clue(
@@ -42,6 +44,7 @@ pub fn find_puzzle(setting: Setting, target: Target, seed: u64, max_swaps: u32) 
     invariant is_fair(setting, best)
     invariant best.difficulty <= ceiling
     invariant has_kept_up(setting.facts, blank, search.rivals)
+    invariant faults.answers_are_valid()
 
     if target.verdict(best.difficulty) is :on_target or current.kept.is_empty() { break }
     swapped = search.swap_clues(setting, current) else continue
@@ -61,6 +64,7 @@ fn Search.keep_every_clue(edit self, setting: Setting) -> Draft {
   proved require has_every_group(setting.facts, @groups)
   claim if succeeds { is_fair(setting, result) }
   claim if succeeds { has_kept_up(setting.facts, old @rivals, @rivals) }
+  claim if succeeds { faults.answers_are_valid() }
   claim if succeeds {
     fairness.is_as_hard_with_every_clue(
       setting.rules, setting.facts, setting.ladder.allowed, result.difficulty,
@@ -82,6 +86,7 @@ fn Search.keep_every_clue(edit self, setting: Setting) -> Draft {
 fn Search.remove_clues(edit self, setting: Setting, take start: Draft) -> Draft {
   claim if succeeds { identical(result, old start) or is_fair(setting, result) }
   claim if succeeds { has_kept_up(setting.facts, old @rivals, @rivals) }
+  claim if succeeds { faults.answers_are_valid() }
   claim if succeeds {
     result.difficulty <= max(@target.hardest, old start.difficulty)
   }
@@ -91,6 +96,7 @@ fn Search.remove_clues(edit self, setting: Setting, take start: Draft) -> Draft 
   for number in order {
     invariant identical(current, old start) or is_fair(setting, current)
     invariant has_kept_up(setting.facts, old @rivals, @rivals)
+    invariant faults.answers_are_valid()
 
     var kept = copy current.kept
     _ = kept.swap_remove(number)
@@ -106,6 +112,7 @@ fn Search.remove_clues(edit self, setting: Setting, take start: Draft) -> Draft 
 fn Search.swap_clues(edit self, setting: Setting, current: Draft) -> Draft? {
   claim if succeeds and result is some(draft) { is_fair(setting, draft) }
   claim if succeeds { has_kept_up(setting.facts, old @rivals, @rivals) }
+  claim if succeeds { faults.answers_are_valid() }
 
   var spare = @groups.filter(group => not current.kept.has(group.number))
   @rng.shuffle(edit spare)
@@ -114,6 +121,7 @@ fn Search.swap_clues(edit self, setting: Setting, current: Draft) -> Draft? {
   _ = kept.swap_remove(try @rng.choice(kept.keys()))
   loop {
     invariant has_kept_up(setting.facts, old @rivals, @rivals)
+    invariant faults.answers_are_valid()
     decreases spare.size
 
     finding = examine(setting, edit @rivals, kept)

@@ -6,6 +6,7 @@ must only panic explicitly
 import ./draft { Setting }
 import ./facts { Fact }
 import ./fairness
+import ./faults
 import ./hints { Hint, Ladder, Technique }
 import ./problem { Problem }
 import ./search { find_puzzle }
@@ -81,6 +82,9 @@ export fn thin(rules: Rules, request: Request) -> Puzzle fails Problem {
 
   // The pattern is kept, and nothing that's hidden is given away.
   claim if succeeds { fairness.respects_groups(request.facts, result.given) }
+
+  // An answer that doesn't suit its question is never passed over, wherever in the search it comes.
+  claim if succeeds { faults.answers_are_valid() }
 
   // The solvers get the caller's own pointer, and a flag for each fact, which C reads unchecked.
   // They're only asked about clues that could be printed, and techniques that are allowed.
