@@ -44,6 +44,19 @@ pub fn examine(setting: Setting, edit rivals: Rivals, kept: Set<Int>) -> Finding
   claim if succeeds and result is :fair(draft) { is_fair(setting, draft) }
   claim if succeeds { has_kept_up(setting.facts, old rivals, rivals) }
   claim if succeeds { faults.answers_are_valid() }
+  claim if fails problem { faults.is_faulty_answer(problem) }
+
+  // No choice of clues is turned down without a reason.
+  spec clues = given_facts(setting.facts, kept)
+  claim if succeeds {
+    match result {
+      :fair(draft) => draft.given == clues
+      :ambiguous => (old rivals).rules_out(clues)
+        or any Solver.find_rival(_, asked) returned :rival(_) { asked == clues }
+      :undecided => any Solver.find_rival(_, asked) returned :gave_up { asked == clues }
+      :stuck => faults.got_stuck(setting.rules, setting.facts, setting.ladder.allowed, clues)
+    }
+  }
 
   given = given_facts(setting.facts, kept)
   if not rivals.survivors(given).is_empty() { return :ambiguous }
@@ -67,6 +80,7 @@ fn defeating_clues(facts: [Fact], given: [Bool], false_facts: [Int]) -> List<Siz
   require given.size == facts.size
   proved require fairness.respects_groups(facts, given)
   claim succeeds == faults.is_valid_rival(false_facts, given)
+  claim if fails problem { faults.is_fault_of_rival(problem, false_facts, given) }
   claim if succeeds {
     every other: List<Bool> {
       if fairness.respects_groups(facts, other) {

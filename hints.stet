@@ -31,9 +31,17 @@ pub type Ladder {
 
 pub fn Ladder.new(allowed: [Technique]) -> Ladder {
   claim if succeeds { result.allowed == allowed }
+  claim succeeds == allowed.all_distinct(technique => technique.id)
+  claim if fails problem {
+    problem is :repeated_technique(id) and allowed.count(technique => technique.id == id) > 1
+  }
 
   var seen = Set<Int>()
-  for technique in allowed {
+  for at, technique in allowed {
+    invariant every id: Int {
+      seen.has(id) == (allowed[..at].count(earlier => earlier.id == id) > 0)
+    }
+
     if not seen.add(technique.id) { fail Problem.repeated_technique(technique.id) }
   }
 
@@ -57,6 +65,8 @@ pub fn write_hints(rules: Rules, facts: [Fact], ladder: Ladder, given: [Bool]) -
   }
 
   claim if succeeds { faults.answers_are_valid() }
+  claim if fails problem { faults.is_faulty_answer(problem) }
+  claim if succeeds and result is none { faults.got_stuck(rules, facts, ladder.allowed, given) }
 
   var known = copy given, hints = List<Hint>()
   for at, fact in facts {
@@ -68,7 +78,7 @@ pub fn write_hints(rules: Rules, facts: [Fact], ladder: Ladder, given: [Bool]) -
     invariant only_uses(ladder.allowed, hints) and never_looks_ahead(given, hints)
     invariant came_from_solver(rules, given, hints)
     invariant uses_cheapest(rules, ladder.allowed, given, hints)
-    invariant faults.answers_are_valid()
+    invariant faults.answers_are_valid() and faults.is_all_that_is_known(known, given)
 
     while fact.is_answer and not known[at] {
       decreases known.count(is_known => not is_known)
@@ -119,6 +129,8 @@ fn easiest_hint(rules: Rules, ladder: Ladder, known: [Bool]) -> Hint? {
     }
   }
 
+  claim if fails problem { faults.is_faulty_answer(problem) }
+
   for at, dearest in ladder.techniques {
     invariant every technique in ladder.techniques {
       if at == ladder.techniques.size or technique.cost < ladder.techniques[at].cost {
@@ -156,6 +168,8 @@ fn learn(edit known: [Bool], deduction: Deduction) {
     (every fact in deduction.conclusions { 0 <= fact < known.size })
       and any fact in deduction.conclusions { (old known).get(fact) == false }
   }
+
+  claim if fails problem { faults.is_fault_of_deduction(problem, deduction, old known) }
 
   for fact in deduction.premises {
     is_known = known.get(fact) else fail Problem.no_such_fact(fact)

@@ -20,6 +20,9 @@ pub fn find_puzzle(setting: Setting, target: Target, seed: u64, max_swaps: u32) 
   claim if succeeds { is_fair(setting, result) }
   claim if succeeds { not fairness.has_known_rival(result.given) }
   claim if succeeds { faults.answers_are_valid() }
+  claim if fails problem {
+    faults.solvers_showed(problem, setting.rules, setting.facts, setting.ladder.allowed)
+  }
 
   claim if succeeds and result.difficulty > target.hardest {
     fairness.is_as_hard_with_every_clue(
@@ -62,9 +65,14 @@ pub fn find_puzzle(setting: Setting, target: Target, seed: u64, max_swaps: u32) 
 
 fn Search.keep_every_clue(edit self, setting: Setting) -> Draft {
   proved require has_every_group(setting.facts, @groups)
+  proved require @rivals.found.is_empty()
   claim if succeeds { is_fair(setting, result) }
   claim if succeeds { has_kept_up(setting.facts, old @rivals, @rivals) }
   claim if succeeds { faults.answers_are_valid() }
+  claim if fails problem {
+    faults.solvers_showed(problem, setting.rules, setting.facts, setting.ladder.allowed)
+  }
+
   claim if succeeds {
     fairness.is_as_hard_with_every_clue(
       setting.rules, setting.facts, setting.ladder.allowed, result.difficulty,
@@ -87,6 +95,7 @@ fn Search.remove_clues(edit self, setting: Setting, take start: Draft) -> Draft 
   claim if succeeds { identical(result, old start) or is_fair(setting, result) }
   claim if succeeds { has_kept_up(setting.facts, old @rivals, @rivals) }
   claim if succeeds { faults.answers_are_valid() }
+  claim if fails problem { faults.is_faulty_answer(problem) }
   claim if succeeds {
     result.difficulty <= max(@target.hardest, old start.difficulty)
   }
@@ -113,6 +122,7 @@ fn Search.swap_clues(edit self, setting: Setting, current: Draft) -> Draft? {
   claim if succeeds and result is some(draft) { is_fair(setting, draft) }
   claim if succeeds { has_kept_up(setting.facts, old @rivals, @rivals) }
   claim if succeeds { faults.answers_are_valid() }
+  claim if fails problem { faults.is_faulty_answer(problem) }
 
   var spare = @groups.filter(group => not current.kept.has(group.number))
   @rng.shuffle(edit spare)

@@ -86,6 +86,15 @@ export fn thin(rules: Rules, request: Request) -> Puzzle fails Problem {
   // An answer that doesn't suit its question is never passed over, wherever in the search it comes.
   claim if succeeds { faults.answers_are_valid() }
 
+  // A problem that's reported is true.
+  claim if fails problem {
+    match problem {
+      :empty_target => request.target.easiest > request.target.hardest
+      :repeated_technique(id) => request.techniques.count(technique => technique.id == id) > 1
+      else => faults.solvers_showed(problem, rules, request.facts, request.techniques)
+    }
+  }
+
   // The solvers get the caller's own pointer, and a flag for each fact, which C reads unchecked.
   // They're only asked about clues that could be printed, and techniques that are allowed.
   claim before Solver.find_rival(asked_of, given) {
