@@ -114,3 +114,14 @@ pub spec fn solvers_showed(
     else => is_faulty_answer(problem)
   }
 }
+
+// The answers suit their questions and agree with each other, and none says that the puzzle is
+// unfair with every clue given. With fewer clues, the solvers are free to give up or get stuck.
+pub spec fn solvers_are_sound(rules: Rules, facts: [Fact], techniques: [Technique]) -> Bool {
+  answers_are_valid()
+    and not is_contradicted()
+    and not got_stuck_with_every_clue(rules, facts, techniques)
+    and every Solver.find_rival(_, given) returned answer {
+      if is_every_clue(facts, given) { answer is :unique }
+    }
+}

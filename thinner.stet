@@ -43,6 +43,16 @@ pub data Puzzle {
 
 // Returns a fair puzzle, even if it misses the target, so look at its verdict.
 export fn thin(rules: Rules, request: Request) -> Puzzle fails Problem {
+  // A valid request gets a puzzle if the solvers are sound, and an invalid one never does.
+  spec is_valid = request.target.easiest <= request.target.hardest
+    and request.techniques.all_distinct(technique => technique.id)
+
+  claim if is_valid and faults.solvers_are_sound(rules, request.facts, request.techniques) {
+    succeeds
+  }
+
+  claim if succeeds { is_valid }
+
   // It has exactly one solution, according to the caller.
   claim if succeeds { fairness.was_called_unique(rules, result.given) }
   claim if succeeds { not fairness.has_known_rival(result.given) }
