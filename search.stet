@@ -15,6 +15,27 @@ const setback_odds = 20
 
 type Search { target: Target, groups: List<Group>, rivals: Rivals, rng: random.Rng }
 
+spec fn is_within(target: Target, difficulty: Int) -> Bool {
+  target.easiest <= difficulty <= target.hardest
+}
+
+// One of the fair puzzles that the search came across was on target.
+pub spec fn came_across_target(target: Target) -> Bool {
+  any examine(_, _, _) returned :fair(draft) { is_within(target, draft.difficulty) }
+}
+
+// Of the puzzles that were fully thinned, this is the hardest that isn't above the target, or if
+// they all are, the easiest.
+pub spec fn is_best_thinned(target: Target, difficulty: Int) -> Bool {
+  every Search.remove_clues(_, _, _) returned thinned {
+    if thinned.difficulty <= target.hardest {
+      thinned.difficulty <= difficulty <= target.hardest
+    } else {
+      difficulty <= thinned.difficulty
+    }
+  }
+}
+
 // Returns a fair puzzle that's on target, or else the best one that was found.
 pub fn find_puzzle(setting: Setting, target: Target, seed: u64, max_swaps: u32) -> Draft {
   claim if succeeds { is_fair(setting, result) }
@@ -29,6 +50,9 @@ pub fn find_puzzle(setting: Setting, target: Target, seed: u64, max_swaps: u32) 
       setting.rules, setting.facts, setting.ladder.allowed, result.difficulty,
     )
   }
+
+  claim if succeeds and came_across_target(target) { is_within(target, result.difficulty) }
+  claim if succeeds { is_best_thinned(target, result.difficulty) }
 
   var search = Search {
     target,
@@ -46,6 +70,11 @@ pub fn find_puzzle(setting: Setting, target: Target, seed: u64, max_swaps: u32) 
     // Only `examine` makes a draft, so however the search wanders, its best puzzle is fair.
     invariant is_fair(setting, best)
     invariant best.difficulty <= ceiling
+    invariant search.target == target and is_best_thinned(target, best.difficulty)
+    invariant if came_across_target(target) or is_within(target, current.difficulty) {
+      is_within(target, best.difficulty)
+    }
+
     invariant has_kept_up(setting.facts, blank, search.rivals)
     invariant faults.answers_are_valid()
 
@@ -79,6 +108,8 @@ fn Search.keep_every_clue(edit self, setting: Setting) -> Draft {
     )
   }
 
+  claim if succeeds and came_across_target(@target) { is_within(@target, result.difficulty) }
+
   every_group = Set.of(@groups.map(group => group.number))
   match examine(setting, edit @rivals, every_group) {
     :fair(full) => full
@@ -100,10 +131,18 @@ fn Search.remove_clues(edit self, setting: Setting, take start: Draft) -> Draft 
     result.difficulty <= max(@target.hardest, old start.difficulty)
   }
 
+  claim if succeeds and (came_across_target(@target) or is_within(@target, old start.difficulty)) {
+    is_within(@target, result.difficulty)
+  }
+
   var current = start, order = current.kept.keys()
   @rng.shuffle(edit order)
   for number in order {
     invariant identical(current, old start) or is_fair(setting, current)
+    invariant if came_across_target(@target) or is_within(@target, old start.difficulty) {
+      is_within(@target, current.difficulty)
+    }
+
     invariant has_kept_up(setting.facts, old @rivals, @rivals)
     invariant faults.answers_are_valid()
 
@@ -123,6 +162,10 @@ fn Search.swap_clues(edit self, setting: Setting, current: Draft) -> Draft? {
   claim if succeeds { has_kept_up(setting.facts, old @rivals, @rivals) }
   claim if succeeds { faults.answers_are_valid() }
   claim if fails problem { faults.is_faulty_answer(problem) }
+
+  claim if succeeds and came_across_target(@target) and not is_within(@target, current.difficulty) {
+    result is some(draft) and is_within(@target, draft.difficulty)
+  }
 
   var spare = @groups.filter(group => not current.kept.has(group.number))
   @rng.shuffle(edit spare)

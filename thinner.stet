@@ -9,7 +9,7 @@ import ./fairness
 import ./faults
 import ./hints { Hint, Ladder, Technique }
 import ./problem { Problem }
-import ./search { find_puzzle }
+import ./search { came_across_target, find_puzzle, is_best_thinned }
 import ./solver { Rules, Solver }
 import ./target { Target, Verdict }
 
@@ -89,6 +89,10 @@ export fn thin(rules: Rules, request: Request) -> Puzzle fails Problem {
   claim if succeeds and result.difficulty > request.target.hardest {
     fairness.is_as_hard_with_every_clue(rules, request.facts, request.techniques, result.difficulty)
   }
+
+  // A puzzle that's on target is never passed over, and a miss is the best that was thinned.
+  claim if succeeds and came_across_target(request.target) { result.verdict is :on_target }
+  claim if succeeds { is_best_thinned(request.target, result.difficulty) }
 
   // The pattern is kept, and nothing that's hidden is given away.
   claim if succeeds { fairness.respects_groups(request.facts, result.given) }
