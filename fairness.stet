@@ -69,6 +69,13 @@ pub spec fn finishes(facts: [Fact], given: [Bool], hints: [Hint]) -> Bool {
   }
 }
 
+// Some of the answer is still unknown when each hint is read.
+pub spec fn stops_when_finished(facts: [Fact], given: [Bool], hints: [Hint]) -> Bool {
+  every count in 0..hints.size {
+    any at, fact in facts { fact.is_answer and not is_known(given, hints, count, at) }
+  }
+}
+
 // Each hint uses one of these techniques, and has its cost.
 pub spec fn only_uses(techniques: [Technique], hints: [Hint]) -> Bool {
   every hint in hints {
@@ -85,6 +92,7 @@ pub spec fn is_sheet(
   hints: [Hint],
 ) -> Bool {
   finishes(facts, given, hints)
+    and stops_when_finished(facts, given, hints)
     and only_uses(techniques, hints)
     and never_looks_ahead(given, hints)
     and came_from_solver(rules, given, hints)

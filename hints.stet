@@ -3,7 +3,7 @@
 import ./facts { Fact }
 import ./fairness {
   came_from_solver, finishes, got_nowhere, is_knowledge, never_looks_ahead, only_uses,
-  uses_cheapest,
+  stops_when_finished, uses_cheapest,
 }
 import ./faults
 import ./problem { Problem }
@@ -58,6 +58,7 @@ pub fn write_hints(rules: Rules, facts: [Fact], ladder: Ladder, given: [Bool]) -
   require given.size == facts.size
   claim if succeeds and result is some(hints) {
     finishes(facts, given, hints)
+      and stops_when_finished(facts, given, hints)
       and only_uses(ladder.allowed, hints)
       and never_looks_ahead(given, hints)
       and came_from_solver(rules, given, hints)
@@ -76,6 +77,7 @@ pub fn write_hints(rules: Rules, facts: [Fact], ladder: Ladder, given: [Bool]) -
     }
 
     invariant only_uses(ladder.allowed, hints) and never_looks_ahead(given, hints)
+    invariant stops_when_finished(facts, given, hints)
     invariant came_from_solver(rules, given, hints)
     invariant uses_cheapest(rules, ladder.allowed, given, hints)
     invariant faults.answers_are_valid() and faults.is_all_that_is_known(known, given)

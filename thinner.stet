@@ -65,7 +65,12 @@ export fn thin(rules: Rules, request: Request) -> Puzzle fails Problem {
   claim if succeeds { fairness.never_looks_ahead(result.given, result.hints) }
   claim if succeeds { fairness.came_from_solver(rules, result.given, result.hints) }
 
-  // No hint is dearer than it has to be, so the difficulty isn't overstated.
+  // No hint is dearer than it has to be or comes after the end, which would overstate the
+  // difficulty.
+  claim if succeeds {
+    fairness.stops_when_finished(request.facts, result.given, result.hints)
+  }
+
   claim if succeeds {
     fairness.uses_cheapest(rules, request.techniques, result.given, result.hints)
   }
