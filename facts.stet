@@ -25,6 +25,11 @@ pub spec fn has_every_group(facts: [Fact], groups: [Group]) -> Bool {
 
 pub fn groups_of(facts: [Fact]) -> List<Group> {
   claim has_every_group(facts, result)
+  claim every group in result {
+    every at: Size {
+      group.clues.has(at) == (at < facts.size and facts[at].clue == :in_group(group.number))
+    }
+  }
 
   var members = Map<Int, List<Size>>()
   for at, fact in facts {

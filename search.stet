@@ -54,6 +54,18 @@ pub fn find_puzzle(setting: Setting, target: Target, seed: u64, max_swaps: u32) 
   claim if succeeds and came_across_target(target) { is_within(target, result.difficulty) }
   claim if succeeds { is_best_thinned(target, result.difficulty) }
 
+  claim if succeeds {
+    any Search.remove_clues(_, _, _) returned thinned { thinned.given == result.given }
+  }
+
+  // Swapping goes on until the target is reached, the swaps are used up or no clue is left to swap.
+  claim before Search.swap_clues(_, _, _) { not came_across_target(target) }
+  claim Search.swap_clues.calls.size <= max_swaps
+  claim if succeeds and not is_within(target, result.difficulty) {
+    Search.swap_clues.calls.size == max_swaps
+      or any Search.remove_clues(_, _, _) returned thinned { thinned.kept.is_empty() }
+  }
+
   var search = Search {
     target,
     groups: groups_of(setting.facts),
@@ -66,10 +78,16 @@ pub fn find_puzzle(setting: Setting, target: Target, seed: u64, max_swaps: u32) 
   spec ceiling = max(target.hardest, full.difficulty)
   var current = search.remove_clues(setting, full)
   var best = copy current
-  for _ in 0..max_swaps {
+  for swaps in 0..max_swaps {
     // Only `examine` makes a draft, so however the search wanders, its best puzzle is fair.
     invariant is_fair(setting, best)
     invariant best.difficulty <= ceiling
+    invariant Search.swap_clues.calls.size == swaps
+    invariant any Search.remove_clues(_, _, _) returned thinned { thinned.given == best.given }
+    invariant any Search.remove_clues(_, _, _) returned thinned {
+      thinned.kept.size == current.kept.size
+    }
+
     invariant search.target == target and is_best_thinned(target, best.difficulty)
     invariant if came_across_target(target) or is_within(target, current.difficulty) {
       is_within(target, best.difficulty)
