@@ -35,6 +35,26 @@ pub fn Lamps.solutions(self, given: [Bool]) -> List<Int> {
   found
 }
 
+// Says whether both techniques together can find every lamp. It shares nothing with the solver.
+pub fn Lamps.can_finish(self, given: [Bool]) -> Bool {
+  var known = 0, sums: List<Int> = [0]
+  for fact, mask in @masks {
+    if not given[fact] { continue }
+    if fact < @count { known |= mask } else { sums.push(mask) }
+  }
+
+  for _ in 0..@count {
+    for a in sums {
+      for b in sums {
+        unknown = (a ^ b) & ~known
+        if u64(unknown).count_ones() == 1 { known |= unknown }
+      }
+    }
+  }
+
+  known == (1 << @count) - 1
+}
+
 fn Lamps.false_facts(self, lit: Int) -> List<Int> {
   var found = List<Int>()
   for fact, mask in @masks {

@@ -218,6 +218,23 @@ test "any puzzle is thinned fairly" (
   }
 }
 
+test "short of its target, a puzzle keeps no group that it could do without" (
+  sums: Sums,
+  groups: [Role; 12],
+  swaps: Level,
+  seed: u64,
+) {
+  lamps = Lamps.new(4, sums.map(sum => Int(sum)))
+  with Solver = lamps {
+    given = thin_to(1000, 2000, lamps.facts(at => :in_group(groups[at])), seed, u32(swaps)).given
+    expect lamps.can_finish(given)
+    for clue, is_given in given {
+      without = List.filled_by(given.size, at => given[at] and groups[at] != groups[clue])
+      if is_given { expect not lamps.can_finish(without) }
+    }
+  }
+}
+
 // These answers are arbitrary, but their numbers are often those of real facts and techniques.
 type Number = Int where -1 <= it <= 10
 type Numbers = List<Number> where it.size <= 3
