@@ -28,5 +28,5 @@ The spec is a brief, so these were decided here. The owner may want them otherwi
 - If the solver gives up on a choice of clues, that choice isn't used, and the search goes on.
 - The sheet has every step that was taken, even one that no later hint uses, and each adds its cost.
 - A deduction may repeat known facts, but has to conclude at least one new one.
-- A call fails if the target is empty, if a technique is listed twice, or if a rival turns out to fit the
-  puzzle that was about to be returned.
+- A call fails if the target is empty, if a technique is listed twice, or if a rival fits any clues that
+  the solver had called unique, even ones that weren't going to be returned.

@@ -5,6 +5,7 @@ import ./facts { Fact, given_facts }
 import ./fairness
 import ./faults
 import ./hints { Hint, Ladder, difficulty_of, write_hints }
+import ./memory { Memory }
 import ./problem { Problem }
 import ./rivals { Rivals, survives }
 import ./solver { Rules, Solver }
@@ -29,8 +30,12 @@ pub spec fn is_fair(setting: Setting, draft: Draft) -> Bool {
     )
 }
 
-// The memory has gained just the rivals that the solver has reported since `before`.
-pub spec fn has_kept_up(facts: [Fact], before: Rivals, rivals: Rivals) -> Bool {
+// The memory has gained just what the solver has said since `before`.
+pub spec fn has_kept_up(facts: [Fact], before: Memory, memory: Memory) -> Bool {
+  has_new_rivals(facts, before.rivals, memory.rivals) and has_new_choices(facts, before, memory)
+}
+
+spec fn has_new_rivals(facts: [Fact], before: Rivals, rivals: Rivals) -> Bool {
   every given: List<Bool> {
     if fairness.respects_groups(facts, given) {
       rivals.rules_out(given) == (before.rules_out(given) or fairness.has_known_rival(given))
@@ -38,11 +43,27 @@ pub spec fn has_kept_up(facts: [Fact], before: Rivals, rivals: Rivals) -> Bool {
   }
 }
 
+spec fn has_new_choices(facts: [Fact], before: Memory, memory: Memory) -> Bool {
+  keeps_old = every given in before.called_unique { memory.called_unique.has(given) }
+  has_new = every Solver.find_rival(_, given) returned answer {
+    if answer is :unique {
+      memory.called_unique.has(given) and fairness.respects_groups(facts, given)
+    }
+  }
+
+  has_no_other = every given in memory.called_unique {
+    before.called_unique.has(given)
+      or any Solver.find_rival(_, asked) returned :unique { asked == given }
+  }
+
+  keeps_old and has_new and has_no_other
+}
+
 pub type Finding = fair(Draft) | ambiguous | undecided | stuck
 
-pub fn examine(setting: Setting, edit rivals: Rivals, kept: Set<Int>) -> Finding {
+pub fn examine(setting: Setting, edit memory: Memory, kept: Set<Int>) -> Finding {
   claim if succeeds and result is :fair(draft) { is_fair(setting, draft) }
-  claim if succeeds { has_kept_up(setting.facts, old rivals, rivals) }
+  claim if succeeds { has_kept_up(setting.facts, old memory, memory) }
   claim if succeeds { faults.answers_are_valid() }
   claim if fails problem { faults.is_faulty_answer(problem) }
 
@@ -51,7 +72,7 @@ pub fn examine(setting: Setting, edit rivals: Rivals, kept: Set<Int>) -> Finding
   claim if succeeds {
     match result {
       :fair(draft) => draft.given == clues
-      :ambiguous => (old rivals).rules_out(clues)
+      :ambiguous => (old memory).rivals.rules_out(clues)
         or any Solver.find_rival(_, asked) returned :rival(_) { asked == clues }
       :undecided => any Solver.find_rival(_, asked) returned :gave_up { asked == clues }
       :stuck => faults.got_stuck(setting.rules, setting.facts, setting.ladder.allowed, clues)
@@ -59,13 +80,13 @@ pub fn examine(setting: Setting, edit rivals: Rivals, kept: Set<Int>) -> Finding
   }
 
   given = given_facts(setting.facts, kept)
-  if not rivals.survivors(given).is_empty() { return :ambiguous }
+  if not memory.rivals.survivors(given).is_empty() { return :ambiguous }
 
   match Solver.find_rival(setting.rules, given) {
-    :unique => {}
+    :unique => memory.add_unique(given)
     :gave_up => return :undecided
     :rival(false_facts) => {
-      rivals.remember(defeating_clues(setting.facts, given, false_facts))
+      memory.add_rival(defeating_clues(setting.facts, given, false_facts))
       return :ambiguous
     }
   }

@@ -76,6 +76,23 @@ pub fn Rivals.survivors(self, given: [Bool]) -> List<Size> {
   defeated.complement(@count).list()
 }
 
+pub fn Rivals.are_all_defeated(self, clues: [Size]) -> Bool {
+  claim result == every defeating_clues in @found {
+    any clue in clues { defeating_clues.has(clue) }
+  }
+
+  var defeated = BitSet()
+  for at, clue in clues {
+    invariant every rival in 0..@count {
+      defeated.has(rival) == any done in clues[..at] { @found[rival].has(done) }
+    }
+
+    if @defeated_by.get(clue) is some(rivals) { defeated.add_all(rivals) }
+  }
+
+  defeated.complement(@count).first_from(0) is none
+}
+
 // Returns how many of these rivals are defeated by at least one of the clues.
 pub fn Rivals.count_defeated(self, rivals: [Size], clues: [Size]) -> Size {
   claim result

@@ -27,6 +27,7 @@ test "it agrees with a plain list" (found: List<List<Clue>>, given: [Bool; 5], c
   }
 
   expect rivals.survivors(given) == expected
+  expect rivals.are_all_defeated([1, 3]) == model.all(clues => clues.has(1) or clues.has(3))
   expect rivals.count_defeated(expected, [1, 3])
     == expected.count(rival => model[rival].has(1) or model[rival].has(3))
 }

@@ -5,15 +5,17 @@ import ./draft { Draft, Setting, examine, has_kept_up, is_fair }
 import ./facts { Group, given_facts, groups_of, has_every_group }
 import ./fairness
 import ./faults
+import ./memory { Memory }
 import ./problem { Problem }
 import ./rivals { Rivals }
+import ./solver { Solver }
 import ./target { Target }
 
 // One swap in this many is kept even though it loses ground, so that the search can leave a dead
 // end.
 const setback_odds = 20
 
-type Search { target: Target, groups: List<Group>, rivals: Rivals, rng: random.Rng }
+type Search { target: Target, groups: List<Group>, memory: Memory, rng: random.Rng }
 
 spec fn is_within(target: Target, difficulty: Int) -> Bool {
   target.easiest <= difficulty <= target.hardest
@@ -39,7 +41,7 @@ pub spec fn is_best_thinned(target: Target, difficulty: Int) -> Bool {
 // Returns a fair puzzle that's on target, or else the best one that was found.
 pub fn find_puzzle(setting: Setting, target: Target, seed: u64, max_swaps: u32) -> Draft {
   claim if succeeds { is_fair(setting, result) }
-  claim if succeeds { not fairness.has_known_rival(result.given) }
+  claim if succeeds { not faults.is_contradicted() }
   claim if succeeds { faults.answers_are_valid() }
   claim if fails problem {
     faults.solvers_showed(problem, setting.rules, setting.facts, setting.ladder.allowed)
@@ -69,14 +71,15 @@ pub fn find_puzzle(setting: Setting, target: Target, seed: u64, max_swaps: u32) 
   var search = Search {
     target,
     groups: groups_of(setting.facts),
-    rivals: Rivals(),
+    memory: Memory(),
     rng: random.new(seed),
   }
 
-  spec blank = search.rivals
+  spec blank = search.memory
   full = search.keep_every_clue(setting)
   spec ceiling = max(target.hardest, full.difficulty)
   var current = search.remove_clues(setting, full)
+  prove has_kept_up(setting.facts, blank, search.memory)
   var best = copy current
   for swaps in 0..max_swaps {
     // Only `examine` makes a draft, so however the search wanders, its best puzzle is fair.
@@ -93,28 +96,48 @@ pub fn find_puzzle(setting: Setting, target: Target, seed: u64, max_swaps: u32) 
       is_within(target, best.difficulty)
     }
 
-    invariant has_kept_up(setting.facts, blank, search.rivals)
+    invariant has_kept_up(setting.facts, blank, search.memory)
     invariant faults.answers_are_valid()
 
     if target.verdict(best.difficulty) is :on_target or current.kept.is_empty() { break }
     swapped = search.swap_clues(setting, current) else continue
+    prove has_kept_up(setting.facts, blank, search.memory)
     next = search.remove_clues(setting, swapped)
+    prove has_kept_up(setting.facts, blank, search.memory)
     if target.prefers(next.difficulty, best.difficulty) { best = next }
 
     is_setback = target.prefers(current.difficulty, next.difficulty)
     if not is_setback or search.rng.below(setback_odds) == 0 { current = next }
   }
 
-  // A rival that was found later may show that the solver was wrong to call this puzzle unique.
-  if not search.rivals.survivors(best.given).is_empty() { fail Problem.contradiction }
+  spec called_unique = search.memory.called_unique
+  prove every given in called_unique {
+    any Solver.find_rival(_, asked) returned :unique { asked == given }
+  }
+
+  prove every given in called_unique { fairness.respects_groups(setting.facts, given) }
+  prove every given in called_unique {
+    search.memory.rivals.rules_out(given) == fairness.has_known_rival(given)
+  }
+
+  prove every Solver.find_rival(_, given) returned answer {
+    if answer is :unique { called_unique.has(given) }
+  }
+
+  prove search.memory.is_contradicted
+    == any given in called_unique { fairness.has_known_rival(given) }
+  prove search.memory.is_contradicted == faults.is_contradicted()
+
+  // A solver that was wrong to call any clues unique can't be trusted about these ones.
+  if search.memory.is_contradicted { fail Problem.contradiction }
   best
 }
 
 fn Search.keep_every_clue(edit self, setting: Setting) -> Draft {
   proved require has_every_group(setting.facts, @groups)
-  proved require @rivals.found.is_empty()
+  proved require @memory.rivals.found.is_empty()
   claim if succeeds { is_fair(setting, result) }
-  claim if succeeds { has_kept_up(setting.facts, old @rivals, @rivals) }
+  claim if succeeds { has_kept_up(setting.facts, old @memory, @memory) }
   claim if succeeds { faults.answers_are_valid() }
   claim if fails problem {
     faults.solvers_showed(problem, setting.rules, setting.facts, setting.ladder.allowed)
@@ -129,7 +152,7 @@ fn Search.keep_every_clue(edit self, setting: Setting) -> Draft {
   claim if succeeds and came_across_target(@target) { is_within(@target, result.difficulty) }
 
   every_group = Set.of(@groups.map(group => group.number))
-  match examine(setting, edit @rivals, every_group) {
+  match examine(setting, edit @memory, every_group) {
     :fair(full) => full
     :ambiguous => fail Problem.ambiguous
     :undecided => fail Problem.undecided
@@ -142,7 +165,7 @@ fn Search.keep_every_clue(edit self, setting: Setting) -> Draft {
 // enough, since a group that fairness needs now is still needed once others have gone.
 fn Search.remove_clues(edit self, setting: Setting, take start: Draft) -> Draft {
   claim if succeeds { identical(result, old start) or is_fair(setting, result) }
-  claim if succeeds { has_kept_up(setting.facts, old @rivals, @rivals) }
+  claim if succeeds { has_kept_up(setting.facts, old @memory, @memory) }
   claim if succeeds { faults.answers_are_valid() }
   claim if fails problem { faults.is_faulty_answer(problem) }
   claim if succeeds {
@@ -161,12 +184,12 @@ fn Search.remove_clues(edit self, setting: Setting, take start: Draft) -> Draft 
       is_within(@target, current.difficulty)
     }
 
-    invariant has_kept_up(setting.facts, old @rivals, @rivals)
+    invariant has_kept_up(setting.facts, old @memory, @memory)
     invariant faults.answers_are_valid()
 
     var kept = copy current.kept
     _ = kept.swap_remove(number)
-    :fair(thinner) = examine(setting, edit @rivals, kept) else continue
+    :fair(thinner) = examine(setting, edit @memory, kept) else continue
     if @target.allows(current.difficulty, thinner.difficulty) { current = thinner }
   }
 
@@ -177,7 +200,7 @@ fn Search.remove_clues(edit self, setting: Setting, take start: Draft) -> Draft 
 // Returns none if the others can't make up for it.
 fn Search.swap_clues(edit self, setting: Setting, current: Draft) -> Draft? {
   claim if succeeds and result is some(draft) { is_fair(setting, draft) }
-  claim if succeeds { has_kept_up(setting.facts, old @rivals, @rivals) }
+  claim if succeeds { has_kept_up(setting.facts, old @memory, @memory) }
   claim if succeeds { faults.answers_are_valid() }
   claim if fails problem { faults.is_faulty_answer(problem) }
 
@@ -191,16 +214,16 @@ fn Search.swap_clues(edit self, setting: Setting, current: Draft) -> Draft? {
   var kept = copy current.kept
   _ = kept.swap_remove(try @rng.choice(kept.keys()))
   loop {
-    invariant has_kept_up(setting.facts, old @rivals, @rivals)
+    invariant has_kept_up(setting.facts, old @memory, @memory)
     invariant faults.answers_are_valid()
     decreases spare.size
 
-    finding = examine(setting, edit @rivals, kept)
+    finding = examine(setting, edit @memory, kept)
     if finding is :fair(draft) and @target.allows(current.difficulty, draft.difficulty) {
       return draft
     }
 
-    at = try choose_replacement(@rivals, given_facts(setting.facts, kept), spare)
+    at = try choose_replacement(@memory.rivals, given_facts(setting.facts, kept), spare)
     kept.add(spare.swap_remove(at).number)
   }
 }

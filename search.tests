@@ -26,11 +26,11 @@ fn swap_once(facts: [Fact], allowed: [Technique], seed: Int) -> List<Int>? {
   var search = Search {
     target: Target { easiest: 5, hardest: 5 },
     groups: groups_of(facts),
-    rivals: Rivals(),
+    memory: Memory(),
     rng: random.new(u64(seed)),
   }
 
-  :fair(start) = examine(setting, edit search.rivals, Set.of([0])) else panic("it starts fair")
+  :fair(start) = examine(setting, edit search.memory, Set.of([0])) else panic("it starts fair")
   swapped = try search.swap_clues(setting, start)
   swapped.kept.keys()
 }

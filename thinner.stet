@@ -102,8 +102,10 @@ export fn thin(rules: Rules, request: Request) -> Puzzle fails Problem {
   // The pattern is kept, and nothing that's hidden is given away.
   claim if succeeds { fairness.respects_groups(request.facts, result.given) }
 
-  // An answer that doesn't suit its question is never passed over, wherever in the search it comes.
+  // An answer that doesn't suit its question is never passed over, wherever in the search it comes,
+  // and nor is a rival that fits clues that were called unique.
   claim if succeeds { faults.answers_are_valid() }
+  claim if succeeds { not faults.is_contradicted() }
 
   // A problem that's reported is true.
   claim if fails problem {

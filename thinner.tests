@@ -284,3 +284,21 @@ test "a wrong answer in the middle of a search gives a problem or a fair puzzle"
     expect_fair(four_lamps, request, puzzle)
   }
 }
+
+test "a rival that fits any clues that were called unique is reported" {
+  target = Target { easiest: 12, hardest: 13 }
+  request = Request { facts: four_facts, techniques: [easy, hard], target, max_swaps: 5, seed: 1 }
+  false_fact = each(0..10)
+  var liar = Liar { lie: :rival([Number(false_fact)]), honest_answers: each(1..10) }
+  with Solver = edit liar {
+    _ = thin(Rules(0), request) catch problem {
+      expect problem == :contradiction or problem == :rival_breaks_clue(false_fact)
+      return
+    }
+  }
+
+  expect liar.honest_answers < 0
+  for call in Solver.find_rival.calls {
+    if call.result is :unique { expect call.args.given[false_fact] }
+  }
+}

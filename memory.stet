@@ -1,0 +1,50 @@
+// Remembers what the solver has said about uniqueness, and notices if it contradicts itself.
+
+import ./rivals { Rivals, survives }
+
+pub type Memory {
+  pub readonly rivals: Rivals,
+  // Each choice of clues that was called unique has to share a clue with each rival. That's the
+  // same test from either side, so the choices are kept as rivals are, at one bit for each clue.
+  choices: Rivals,
+  // The plain version of `choices`.
+  pub readonly called_unique: ProofOnly<List<List<Bool>>>,
+  pub readonly is_contradicted: Bool,
+}
+  claim @is_contradicted == any given in @called_unique { @rivals.rules_out(given) }
+  claim @choices.found.size == @called_unique.size
+  claim every at, given in @called_unique {
+    every clue: Size { @choices.found[at].has(clue) == (given.get(clue) == true) }
+  }
+
+pub fn Memory.new() -> Memory {
+  claim result.rivals.found.is_empty() and result.called_unique.is_empty()
+
+  Memory {
+    rivals: Rivals(),
+    choices: Rivals(),
+    called_unique: proof_only([]),
+    is_contradicted: false,
+  }
+}
+
+pub fn Memory.add_unique(edit self, given: [Bool]) {
+  proved require not @rivals.rules_out(given)
+  claim @called_unique == old @called_unique + [given] and identical(@rivals, old @rivals)
+
+  var clues = List<Size>()
+  for clue, is_given in given {
+    if is_given { clues.push(clue) }
+  }
+
+  @choices.remember(clues)
+  @called_unique = proof_only(@called_unique + [given])
+}
+
+pub fn Memory.add_rival(edit self, defeating_clues: [Size]) {
+  claim @rivals.found == old @rivals.found + [defeating_clues]
+  claim @called_unique == old @called_unique
+
+  if not @choices.are_all_defeated(defeating_clues) { @is_contradicted = true }
+  @rivals.remember(defeating_clues)
+}
