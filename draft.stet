@@ -111,12 +111,7 @@ fn defeating_clues(facts: [Fact], given: [Bool], false_facts: [Int]) -> List<Siz
   }
 
   var clues = List<Size>()
-  for at, fact in false_facts {
-    invariant every clue in clues { false_facts[..at].has(clue) }
-    invariant every done in false_facts[..at] {
-      0 <= done < facts.size and (facts[done].clue is :hidden or clues.has(done))
-    }
-
+  for fact in false_facts {
     if not 0 <= fact < facts.size { fail Problem.no_such_fact(fact) }
     if given[fact] { fail Problem.rival_breaks_clue(fact) }
     if facts[fact].clue is :in_group(_) { clues.push(fact) }

@@ -99,7 +99,7 @@ pub fn difficulty_of(hints: [Hint]) -> Int {
   Int.of(total) else panic("a sheet has fewer than two billion hints")
 }
 
-// A dearer technique is only offered once the cheaper ones are stuck, so the difficulty doesn't
+// A dearer technique is only offered once the cheaper ones are stuck, so a hint's cost doesn't
 // depend on which of them the solver tries first.
 fn easiest_hint(rules: Rules, ladder: Ladder, known: [Bool]) -> Hint? {
   claim if succeeds and result is some(hint) {

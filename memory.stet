@@ -45,6 +45,17 @@ pub fn Memory.add_rival(edit self, defeating_clues: [Size]) {
   claim @rivals.found == old @rivals.found + [defeating_clues]
   claim @called_unique == old @called_unique
 
+  // A choice and a rival share a clue just when that choice defeats the rival.
+  prove every at, given in @called_unique {
+    survives(defeating_clues, given)
+      == not any clue in defeating_clues { @choices.found[at].has(clue) }
+  }
+
+  prove (any given in @called_unique { survives(defeating_clues, given) })
+    == not every clues in @choices.found {
+      any clue in defeating_clues { clues.has(clue) }
+    }
+
   if not @choices.are_all_defeated(defeating_clues) { @is_contradicted = true }
   @rivals.remember(defeating_clues)
 }

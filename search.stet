@@ -110,6 +110,7 @@ pub fn find_puzzle(setting: Setting, target: Target, seed: u64, max_swaps: u32) 
     if not is_setback or search.rng.below(setback_odds) == 0 { current = next }
   }
 
+  // The memory began blank and has kept up, so what it noticed is what the solver said.
   spec called_unique = search.memory.called_unique
   prove every given in called_unique {
     any Solver.find_rival(_, asked) returned :unique { asked == given }
