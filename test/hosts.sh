@@ -11,6 +11,12 @@ build() {
 build hosts/c/*.c -o dist/circle
 python3 test/pages.py dist/circle
 
+# Callers start from the example in the README, so it has to work as it's printed there.
+sed -n '/^```c$/,/^```$/p' README.md | sed '/^```/d' > dist/example.c
+build -Wno-unused-parameter -Wno-missing-field-initializers dist/example.c -o dist/example
+statement=$(dist/example)
+test "$statement" = "Target reached: difficulty 10 is within the 10 to 15 that was asked for."
+
 # The sanitizers also fail the test if the library leaks.
 build -fsanitize=address,undefined -fno-sanitize-recover=all test/interface.c -o dist/interface
 dist/interface
