@@ -99,26 +99,53 @@ Most of the time goes to your solvers. With the sample's, a hard 9×9 sudoku tak
 16×16 about half a second. Chasing an impossible 9×9 target takes a minute for 100,000 swaps.
 
 ## What's proved
-For every puzzle that's returned, whatever your solvers answer:
+The claims are on `thin`, in thinner.stet, and fairness.stet and faults.stet define most of their words.
+
+**For every puzzle that's returned,** whatever your solvers answer:
 
 - Your solver was asked about exactly those clues, and said that they have one solution.
-- The hints reach every part of the answer, and use only the allowed techniques.
+- The hints reach every part of the answer, stop there, and use only the allowed techniques.
 - Each hint's premises are clues or the conclusions of earlier hints. Your solver reported it when it
   had been told of just the clues and those conclusions.
+- At each hint, your solver had said that every cheaper technique gets nowhere.
 - The difficulty is the total cost of the hints. The verdict is `too_easy` or `too_hard` exactly when
-  that's below or above the target, and just then the statement begins "Target missed".
-- It's only above the target if the puzzle that the search starts from is at least as hard.
+  that's below or above the target, and the statement gives those numbers and that side.
+- It's only above the target if the puzzle was at least as hard with every clue given.
+- It's on target if any fair puzzle that the search came across was. Otherwise it's the hardest of the
+  thinned puzzles that isn't above the target, or the easiest if they all are, and the search made all
+  `max_swaps` swaps or had no clue left to swap.
 - No group is split, every fixed clue is printed, and no hidden fact is.
+
+**A puzzle is returned** if the target isn't empty, no technique is listed twice, and your solvers'
+answers pass the checks below and don't find the puzzle ambiguous, undecided or stuck with every clue
+given. When a call fails, the problem is true of your request or of the answers that it was given.
+
+**Your solvers** always get your own pointer and one flag for each fact, and are only offered allowed
+techniques. They're never asked about clues that an earlier rival fits. The library's memory holds just
+the rivals that they reported, and a rival survives there just when no given clue defeats it.
 
 A call ends if your solvers do, and no number in their answers can take the library's own indexes or
 sums out of range. Its one explicit panic would need a sheet of two billion hints.
 
-## What's only tested
-- That a puzzle is returned at all, and that the right problem is reported when one isn't.
-- That the search starts from every clue, remembers rivals, and reaches targets. It's a random search,
-  so a miss doesn't show that the target is impossible.
-- That the cheapest technique is always tried first, and the rest of the statement's wording.
-- The C interface and the sample caller. A separate solver checks the pages that it prints.
+## What's checked on every call
+It's proved that these checks miss nothing of their kind, and that no puzzle is returned if one fails:
 
-Nothing can check that your solvers reason correctly. The library checks on every call that each
-answer is consistent with the question, and fails if it isn't.
+- A rival is only false of facts that exist and weren't given.
+- A deduction uses a technique that was offered, relies on known facts, and concludes facts that exist,
+  at least one of them new.
+- No rival fits the returned puzzle, or any other clues that your solver called unique.
+
+The proofs stop at your solvers' answers. Nothing can check that they reason correctly, and a deduction
+isn't compared with other deductions or with the rivals.
+
+## What's only tested
+- That the search removes the clues that can be spared, picks useful ones to put back, and reaches
+  targets. It's a random search, so a miss doesn't show that the target is impossible.
+- That techniques of one cost are offered together, that a puzzle gets no harder once it's on target,
+  and that a seed repeats its puzzle.
+- The words that `thinner_explain` gives for each problem.
+- The C interface, the example above and the sample caller. A separate solver checks the pages that the
+  sample prints.
+
+No test pins how often the search keeps a swap that loses ground. That only affects how often, and how
+soon, a hard target is reached.
