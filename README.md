@@ -99,7 +99,8 @@ Most of the time goes to your solvers. With the sample's, a hard 9×9 sudoku tak
 16×16 about half a second. Chasing an impossible 9×9 target takes a minute for 100,000 swaps.
 
 ## What's proved
-The claims are on `thin`, in thinner.stet, and fairness.stet and faults.stet define most of their words.
+Most of the claims are on `thin`, in thinner.stet, and fairness.stet and faults.stet define their words.
+Those about swapping are in search.stet, and those about the memory are in rivals.stet and draft.stet.
 
 **For every puzzle that's returned,** whatever your solvers answer:
 

@@ -71,7 +71,7 @@ pub fn examine(setting: Setting, edit memory: Memory, kept: Set<Int>) -> Finding
   spec clues = given_facts(setting.facts, kept)
   claim if succeeds {
     match result {
-      :fair(draft) => draft.given == clues
+      :fair(draft) => draft.given == clues and draft.kept == kept
       :ambiguous => (old memory).rivals.rules_out(clues)
         or any Solver.find_rival(_, asked) returned :rival(_) { asked == clues }
       :undecided => any Solver.find_rival(_, asked) returned :gave_up { asked == clues }
