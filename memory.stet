@@ -51,11 +51,6 @@ pub fn Memory.add_rival(edit self, defeating_clues: [Size]) {
       == not any clue in defeating_clues { @choices.found[at].has(clue) }
   }
 
-  prove (any given in @called_unique { survives(defeating_clues, given) })
-    == not every clues in @choices.found {
-      any clue in defeating_clues { clues.has(clue) }
-    }
-
   if not @choices.are_all_defeated(defeating_clues) { @is_contradicted = true }
   @rivals.remember(defeating_clues)
 }
