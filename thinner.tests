@@ -302,3 +302,9 @@ test "a rival that fits any clues that were called unique is reported" {
     if call.result is :unique { expect call.args.given[false_fact] }
   }
 }
+
+test "a contradiction is reported at once, however many swaps are allowed" {
+  Solver.find_rival.answer_next(:unique)
+  Solver.find_rival.answer_next(:rival([]))
+  expect thin_to(1, 9, max_swaps: u32.max_value()) fails :contradiction
+}
