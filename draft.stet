@@ -59,13 +59,24 @@ spec fn has_new_choices(facts: [Fact], before: Memory, memory: Memory) -> Bool {
   keeps_old and has_new and has_no_other
 }
 
+// The problem is a fault in one answer, or else a rival fits clues that were called unique, either
+// since `before` or in it.
+pub spec fn is_wrong_answer(problem: Problem, facts: [Fact], before: Memory) -> Bool {
+  match problem {
+    :contradiction => faults.is_contradicted() or any given in before.called_unique {
+      if fairness.respects_groups(facts, given) { fairness.has_known_rival(given) }
+    }
+    else => faults.is_faulty_answer(problem)
+  }
+}
+
 pub type Finding = fair(Draft) | ambiguous | undecided | stuck
 
 pub fn examine(setting: Setting, edit memory: Memory, kept: Set<Int>) -> Finding {
   claim if succeeds and result is :fair(draft) { is_fair(setting, draft) }
   claim if succeeds { has_kept_up(setting.facts, old memory, memory) }
   claim if succeeds { faults.answers_are_valid() }
-  claim if fails problem { faults.is_faulty_answer(problem) }
+  claim if fails problem { is_wrong_answer(problem, setting.facts, old memory) }
 
   // No choice of clues is turned down without a reason.
   spec clues = given_facts(setting.facts, kept)

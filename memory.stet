@@ -1,5 +1,6 @@
-// Remembers what the solver has said about uniqueness, and notices if it contradicts itself.
+// Remembers what the solver has said about uniqueness, and refuses an answer that contradicts it.
 
+import ./problem { Problem }
 import ./rivals { Rivals, survives }
 
 pub type Memory {
@@ -9,9 +10,8 @@ pub type Memory {
   choices: Rivals,
   // The plain version of `choices`.
   pub readonly called_unique: ProofOnly<List<List<Bool>>>,
-  pub readonly is_contradicted: Bool,
 }
-  claim @is_contradicted == any given in @called_unique { @rivals.rules_out(given) }
+  claim every given in @called_unique { not @rivals.rules_out(given) }
   claim @choices.found.size == @called_unique.size
   claim every at, given in @called_unique {
     every clue: Size { @choices.found[at].has(clue) == (given.get(clue) == true) }
@@ -20,12 +20,7 @@ pub type Memory {
 pub fn Memory.new() -> Memory {
   claim result.rivals.found.is_empty() and result.called_unique.is_empty()
 
-  Memory {
-    rivals: Rivals(),
-    choices: Rivals(),
-    called_unique: proof_only([]),
-    is_contradicted: false,
-  }
+  Memory { rivals: Rivals(), choices: Rivals(), called_unique: proof_only([]) }
 }
 
 pub fn Memory.add_unique(edit self, given: [Bool]) {
@@ -42,7 +37,9 @@ pub fn Memory.add_unique(edit self, given: [Bool]) {
 }
 
 pub fn Memory.add_rival(edit self, defeating_clues: [Size]) {
-  claim @rivals.found == old @rivals.found + [defeating_clues]
+  claim fails == any given in old @called_unique { survives(defeating_clues, given) }
+  claim if fails problem { problem is :contradiction }
+  claim if succeeds { @rivals.found == old @rivals.found + [defeating_clues] }
   claim @called_unique == old @called_unique
 
   // A choice and a rival share a clue just when that choice defeats the rival.
@@ -51,6 +48,7 @@ pub fn Memory.add_rival(edit self, defeating_clues: [Size]) {
       == not any clue in defeating_clues { @choices.found[at].has(clue) }
   }
 
-  if not @choices.are_all_defeated(defeating_clues) { @is_contradicted = true }
+  // A solver that was wrong to call any clues unique can't be trusted about others.
+  if not @choices.are_all_defeated(defeating_clues) { fail Problem.contradiction }
   @rivals.remember(defeating_clues)
 }

@@ -1,7 +1,7 @@
 // Looks for a choice of clues that reaches the target.
 
 import random
-import ./draft { Draft, Setting, examine, has_kept_up, is_fair }
+import ./draft { Draft, Setting, examine, has_kept_up, is_fair, is_wrong_answer }
 import ./facts { Group, given_facts, groups_of, has_every_group }
 import ./fairness
 import ./faults
@@ -68,6 +68,9 @@ pub fn find_puzzle(setting: Setting, target: Target, seed: u64, max_swaps: u32) 
       or any Search.remove_clues(_, _, _) returned thinned { thinned.kept.is_empty() }
   }
 
+  // Once a wrong answer can be seen, no other choice of clues is tried.
+  claim before examine(_, _, _) { faults.answers_are_valid() and not faults.is_contradicted() }
+
   var search = Search {
     target,
     groups: groups_of(setting.facts),
@@ -110,33 +113,12 @@ pub fn find_puzzle(setting: Setting, target: Target, seed: u64, max_swaps: u32) 
     if not is_setback or search.rng.below(setback_odds) == 0 { current = next }
   }
 
-  // The memory began blank and has kept up, so what it noticed is what the solver said.
-  spec called_unique = search.memory.called_unique
-  prove every given in called_unique {
-    any Solver.find_rival(_, asked) returned :unique { asked == given }
-  }
-
-  prove every given in called_unique { fairness.respects_groups(setting.facts, given) }
-  prove every given in called_unique {
-    search.memory.rivals.rules_out(given) == fairness.has_known_rival(given)
-  }
-
-  prove every Solver.find_rival(_, given) returned answer {
-    if answer is :unique { called_unique.has(given) }
-  }
-
-  prove search.memory.is_contradicted
-    == any given in called_unique { fairness.has_known_rival(given) }
-  prove search.memory.is_contradicted == faults.is_contradicted()
-
-  // A solver that was wrong to call any clues unique can't be trusted about these ones.
-  if search.memory.is_contradicted { fail Problem.contradiction }
   best
 }
 
 fn Search.keep_every_clue(edit self, setting: Setting) -> Draft {
   proved require has_every_group(setting.facts, @groups)
-  proved require @memory.rivals.found.is_empty()
+  proved require @memory.rivals.found.is_empty() and @memory.called_unique.is_empty()
   claim if succeeds { is_fair(setting, result) }
   claim if succeeds { has_kept_up(setting.facts, old @memory, @memory) }
   claim if succeeds { faults.answers_are_valid() }
@@ -168,7 +150,11 @@ fn Search.remove_clues(edit self, setting: Setting, take start: Draft) -> Draft 
   claim if succeeds { identical(result, old start) or is_fair(setting, result) }
   claim if succeeds { has_kept_up(setting.facts, old @memory, @memory) }
   claim if succeeds { faults.answers_are_valid() }
-  claim if fails problem { faults.is_faulty_answer(problem) }
+  claim if fails problem { is_wrong_answer(problem, setting.facts, old @memory) }
+  claim before examine(_, memory, _) {
+    faults.answers_are_valid() and has_kept_up(setting.facts, old @memory, memory)
+  }
+
   claim if succeeds {
     result.difficulty <= max(@target.hardest, old start.difficulty)
   }
@@ -203,7 +189,10 @@ fn Search.swap_clues(edit self, setting: Setting, current: Draft) -> Draft? {
   claim if succeeds and result is some(draft) { is_fair(setting, draft) }
   claim if succeeds { has_kept_up(setting.facts, old @memory, @memory) }
   claim if succeeds { faults.answers_are_valid() }
-  claim if fails problem { faults.is_faulty_answer(problem) }
+  claim if fails problem { is_wrong_answer(problem, setting.facts, old @memory) }
+  claim before examine(_, memory, _) {
+    faults.answers_are_valid() and has_kept_up(setting.facts, old @memory, memory)
+  }
 
   claim if succeeds and came_across_target(@target) and not is_within(@target, current.difficulty) {
     result is some(draft) and is_within(@target, draft.difficulty)

@@ -3,7 +3,7 @@
 // A panic would end the caller's process, so each index and sum has to be proved.
 must only panic explicitly
 
-import ./draft { Setting, examine }
+import ./draft { Setting }
 import ./facts { Fact }
 import ./fairness
 import ./faults
@@ -106,9 +106,6 @@ export fn thin(rules: Rules, request: Request) -> Puzzle fails Problem {
   // and nor is a rival that fits clues that were called unique.
   claim if succeeds { faults.answers_are_valid() }
   claim if succeeds { not faults.is_contradicted() }
-
-  // The search stops there, and doesn't try another choice of clues first.
-  claim before examine(_, _, _) { faults.answers_are_valid() and not faults.is_contradicted() }
 
   // A problem that's reported is true.
   claim if fails problem {
