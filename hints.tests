@@ -1,4 +1,5 @@
 import ./lamps { Lamps, one_sum, two_sums }
+import ./solver { Uniqueness }
 
 // Facts 0 to 2 are the lamps, and 3 to 5 are these sums.
 const puzzle = Lamps.new(3, [0b011, 0b111, 0b110])
@@ -57,4 +58,19 @@ test "a faulty deduction is reported" {
 
 test "a deduction may conclude several facts, even if some were known" {
   expect hints_after(one_sum, [0, 3, 5], [0, 1, 2]) is some(hints) and hints.size == 1
+}
+
+// Needs the hard technique, but puts that step down to the easy one.
+type Mislabeler {}
+
+Mislabeler is Solver {
+  fn find_rival(self, rules: Rules, given: [Bool]) -> Uniqueness { Solver.find_rival(rules, given) }
+
+  fn next_deduction(self, rules: Rules, known: [Bool], techniques: [Int]) -> Deduction? {
+    Deduction { ..try Solver.next_deduction(rules, known, techniques), technique: one_sum }
+  }
+}
+
+test "a hard step can't be passed off as one by a technique that was stuck" {
+  with Solver = Mislabeler {} { expect hints_from([3, 4, 5], [easy, hard]) fails _ }
 }
