@@ -56,6 +56,23 @@ pub spec fn uses_cheapest(
   }
 }
 
+// The solver found each hint when it had been offered nothing dearer than that hint's cost.
+pub spec fn needs_nothing_dearer(techniques: [Technique], given: [Bool], hints: [Hint]) -> Bool {
+  every at, hint in hints {
+    any Solver.next_deduction(_, known, offered) returned answer {
+      answer == hint.deduction
+        and is_knowledge(known, given, hints, at)
+        and costs_at_most(techniques, offered, hint.cost)
+    }
+  }
+}
+
+pub spec fn costs_at_most(techniques: [Technique], ids: [Int], cost: u32) -> Bool {
+  every id in ids {
+    any technique in techniques { technique.id == id and technique.cost <= cost }
+  }
+}
+
 // The solver said that this technique gets nowhere from these facts.
 pub spec fn got_nowhere(rules: Rules, known: [Bool], technique: Technique) -> Bool {
   any Solver.next_deduction(asked_of, told, offered) returned none {
@@ -97,6 +114,7 @@ pub spec fn is_sheet(
     and never_looks_ahead(given, hints)
     and came_from_solver(rules, given, hints)
     and uses_cheapest(rules, techniques, given, hints)
+    and needs_nothing_dearer(techniques, given, hints)
 }
 
 // These flags print all that can be printed.

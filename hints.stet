@@ -2,8 +2,8 @@
 
 import ./facts { Fact }
 import ./fairness {
-  came_from_solver, finishes, got_nowhere, is_knowledge, never_looks_ahead, only_uses,
-  stops_when_finished, uses_cheapest,
+  came_from_solver, costs_at_most, finishes, got_nowhere, is_knowledge, needs_nothing_dearer,
+  never_looks_ahead, only_uses, stops_when_finished, uses_cheapest,
 }
 import ./faults
 import ./problem { Problem }
@@ -63,6 +63,7 @@ pub fn write_hints(rules: Rules, facts: [Fact], ladder: Ladder, given: [Bool]) -
       and never_looks_ahead(given, hints)
       and came_from_solver(rules, given, hints)
       and uses_cheapest(rules, ladder.allowed, given, hints)
+      and needs_nothing_dearer(ladder.allowed, given, hints)
   }
 
   claim if succeeds { faults.answers_are_valid() }
@@ -80,6 +81,7 @@ pub fn write_hints(rules: Rules, facts: [Fact], ladder: Ladder, given: [Bool]) -
     invariant stops_when_finished(facts, given, hints)
     invariant came_from_solver(rules, given, hints)
     invariant uses_cheapest(rules, ladder.allowed, given, hints)
+    invariant needs_nothing_dearer(ladder.allowed, given, hints)
     invariant faults.answers_are_valid() and faults.is_all_that_is_known(known, given)
 
     while fact.is_answer and not known[at] {
@@ -109,6 +111,7 @@ fn easiest_hint(rules: Rules, ladder: Ladder, known: [Bool]) -> Hint? {
           and told == known
           and answer == hint.deduction
           and offered.has(hint.deduction.technique)
+          and costs_at_most(ladder.allowed, offered, hint.cost)
       }
   }
 

@@ -75,6 +75,11 @@ export fn thin(rules: Rules, request: Request) -> Puzzle fails Problem {
     fairness.uses_cheapest(rules, request.techniques, result.given, result.hints)
   }
 
+  // Nor is a hint cheaper than what the solver needed to find it, which would understate it.
+  claim if succeeds {
+    fairness.needs_nothing_dearer(request.techniques, result.given, result.hints)
+  }
+
   // The difficulty is that of the sheet, and a miss is never passed off as a success.
   claim if succeeds {
     result.difficulty == result.hints.sum(hint => Int(hint.cost))
