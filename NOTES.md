@@ -13,9 +13,9 @@ The spec is a brief, so these were decided here. The owner may want them otherwi
   been tried yet are still removed if the puzzle stays on target and gets no harder, so puzzles tend to
   land near the easy end of the range.
 - **What if the puzzle is unfair even with every clue given?** The call fails, and returns no puzzle.
-- **Which wrong answers "can be seen" (rule 6)?** One that doesn't suit its own question, and a rival
-  that fits clues that were called unique. Deductions aren't compared with other answers, so a solver
-  may get nowhere with a technique and then use it from the same facts.
+- **Which wrong answers "can be seen" (rule 6)?** One that doesn't suit its own question, a rival that
+  fits clues that were called unique, and a step by a technique that has just got nowhere. Deductions
+  aren't otherwise compared with other answers.
 
 ## Rules that must always hold
 1. A puzzle that I'm given has exactly one solution, according to the circle's own program.

@@ -34,7 +34,7 @@ You define two functions, and each is given one flag for each fact:
 | Function | It returns |
 |-|-|
 | `thinner_Solver_find_rival` | `unique`, `gave_up`, or a `rival` solution, as a list of **all** the clues that are false of it, none of which may be given. The library remembers it, and doesn't ask about any choice of clues that it fits. |
-| `thinner_Solver_next_deduction` | A deduction by one of the techniques offered, with its premises and conclusions, or none. Work only from the facts that are flagged as known. |
+| `thinner_Solver_next_deduction` | A deduction by one of the techniques offered, with its premises and conclusions, or none. Work only from the facts that are flagged as known, and only answer none if they're really stuck. |
 
 Each allowed technique has a cost. A dearer one is only offered when the cheaper ones are stuck, and
 the **difficulty** is the total cost of the hints. To insist on a technique, give it a cost far above
@@ -108,7 +108,8 @@ Those about swapping are in search.stet, and those about the memory are in rival
 - The hints reach every part of the answer, stop there, and use only the allowed techniques.
 - Each hint's premises are clues or the conclusions of earlier hints. Your solver reported it when it
   had been told of just the clues and those conclusions.
-- At each hint, your solver had said that every cheaper technique gets nowhere.
+- At each hint, your solver had said that every cheaper technique gets nowhere, and it found the hint
+  when it was offered no dearer one.
 - The difficulty is the total cost of the hints. The verdict is `too_easy` or `too_hard` exactly when
   that's below or above the target, and the statement gives those numbers and that side.
 - It's only above the target if the puzzle was at least as hard with every clue given.
@@ -118,8 +119,8 @@ Those about swapping are in search.stet, and those about the memory are in rival
 - No group is split, every fixed clue is printed, and no hidden fact is.
 
 **A puzzle is returned** if the target isn't empty, no technique is listed twice, and your solvers'
-answers pass the checks below and don't find the puzzle ambiguous, undecided or stuck with every clue
-given. When a call fails, the problem is true of your request or of the answers that it was given.
+answers pass the checks below, never use a technique from facts where they say that it gets nowhere,
+and don't find the puzzle ambiguous, undecided or stuck with every clue given. When a call fails, the problem is true of your request or of the answers that it was given.
 
 **Your solvers** always get your own pointer and one flag for each fact, and are only offered allowed
 techniques. They're never asked about clues that an earlier rival fits. The library's memory holds just
@@ -134,10 +135,11 @@ It's proved that these checks miss nothing of their kind, and that no puzzle is 
 - A rival is only false of facts that exist and weren't given.
 - A deduction uses a technique that was offered, relies on known facts, and concludes facts that exist,
   at least one of them new.
+- No hint uses one of the cheaper techniques that had just got nowhere.
 - No rival fits the returned puzzle, or any other clues that your solver called unique.
 
 The proofs stop at your solvers' answers. Nothing can check that they reason correctly, and a deduction
-isn't compared with other deductions or with the rivals.
+isn't compared with the rivals, or with the answers about other choices of clues.
 
 ## What's only tested
 - That the search removes the clues that can be spared, picks useful ones to put back, and reaches

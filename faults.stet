@@ -40,7 +40,15 @@ pub spec fn is_faulty_answer(problem: Problem) -> Bool {
         or (problem is :technique_not_offered(id)
           and id == deduction.technique
           and not offered.has(id))
+        or (problem is :technique_was_stuck(id)
+          and id == deduction.technique
+          and was_stuck(id, known))
     }
+}
+
+// The solver said that this technique gets nowhere from these facts.
+spec fn was_stuck(id: Int, known: [Bool]) -> Bool {
+  any Solver.next_deduction(_, told, offered) returned none { told == known and offered.has(id) }
 }
 
 pub spec fn is_fault_of_rival(problem: Problem, false_facts: [Int], given: [Bool]) -> Bool {
@@ -120,6 +128,9 @@ pub spec fn solvers_showed(
 pub spec fn solvers_are_sound(rules: Rules, facts: [Fact], techniques: [Technique]) -> Bool {
   answers_are_valid()
     and not is_contradicted()
+    and (every Solver.next_deduction(_, known, _) returned answer {
+      if answer is some(deduction) { not was_stuck(deduction.technique, known) }
+    })
     and not got_stuck_with_every_clue(rules, facts, techniques)
     and every Solver.find_rival(_, given) returned answer {
       if is_every_clue(facts, given) { answer is :unique }

@@ -147,6 +147,9 @@ fn easiest_hint(rules: Rules, ladder: Ladder, known: [Bool]) -> Hint? {
     deduction = Solver.next_deduction(rules, known, ladder.ids[..at + 1]) else continue
     used = ladder.techniques[..at + 1].first_where(offered => offered.id == deduction.technique)
       else fail Problem.technique_not_offered(deduction.technique)
+
+    // The step needed something dearer, so its price would make the puzzle look easier than it is.
+    if used.cost < dearest.cost { fail Problem.technique_was_stuck(used.id) }
     return Hint { deduction, cost: used.cost }
   }
 

@@ -72,5 +72,7 @@ Mislabeler is Solver {
 }
 
 test "a hard step can't be passed off as one by a technique that was stuck" {
-  with Solver = Mislabeler {} { expect hints_from([3, 4, 5], [easy, hard]) fails _ }
+  with Solver = Mislabeler {} {
+    expect hints_from([3, 4, 5], [easy, hard]) fails :technique_was_stuck(1)
+  }
 }

@@ -23,6 +23,8 @@ pub type Problem =
   | unknown_premise(Int)
   // A deduction by this technique concluded nothing new.
   | nothing_new(Int)
+  // A deduction used this technique, which the solver had just said gets nowhere.
+  | technique_was_stuck(Int)
 
 Problem is Shown {
   fn text(self) -> Text {
@@ -39,6 +41,8 @@ Problem is Shown {
       :technique_not_offered(id) => "the solver used technique {id}, which wasn't offered"
       :unknown_premise(fact) => "the solver relied on fact {fact}, which wasn't known yet"
       :nothing_new(id) => "the solver concluded nothing new by technique {id}"
+      :technique_was_stuck(id) =>
+        "the solver used technique {id}, which it had just said gets nowhere"
     }
   }
 }

@@ -12,4 +12,5 @@ test words {
   :technique_not_offered(7) => "the solver used technique 7, which wasn't offered"
   :unknown_premise(7)       => "the solver relied on fact 7, which wasn't known yet"
   :nothing_new(7)           => "the solver concluded nothing new by technique 7"
+  :technique_was_stuck(7)   => "the solver used technique 7, which it had just said gets nowhere"
 }

@@ -30,6 +30,6 @@ pub port Solver {
   find_rival(rules: Rules, given: [Bool]) readonly -> Uniqueness
 
   // Returns a deduction of something new from the known facts, by one of these techniques, or none
-  // if they get no further.
+  // if they get no further. The cheaper ones among them are those that have just got no further.
   next_deduction(rules: Rules, known: [Bool], techniques: [Int]) readonly -> Deduction?
 }

@@ -277,7 +277,8 @@ test "a wrong answer in the middle of a search gives a problem or a fair puzzle"
   var liar = Liar { lie, honest_answers }
   with Solver = edit liar {
     puzzle = thin(Rules(0), request) catch problem {
-      expect lie is :rival(_) | :deduction(_, _, _) or problem == :undecided
+      if lie is :gave_up { expect problem == :undecided }
+      if lie is :stuck { expect problem == :technique_was_stuck(one_sum) }
       return
     }
 
