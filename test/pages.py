@@ -2,13 +2,15 @@
 nothing with the library or with the caller's solvers. hosts.sh runs it with the caller's path."""
 import itertools
 import math
+import os
 import re
 import subprocess
 import sys
 
 
-def run(*args):
-    return subprocess.run([sys.argv[1], *map(str, args)], capture_output=True, text=True, timeout=120)
+def run(*args, stdout=subprocess.PIPE):
+    command = [sys.argv[1], *map(str, args)]
+    return subprocess.run(command, stdout=stdout, stderr=subprocess.PIPE, text=True, timeout=120)
 
 
 class Sudoku:
@@ -146,4 +148,10 @@ assert (refused.returncode, refused.stdout) == (2, "")
 assert refused.stderr == "No puzzle: the target's easiest difficulty is above its hardest.\n"
 assert run("sudoku", "easy", "one").returncode == 2
 assert run("sudoku", "hard", 3).stdout == run("sudoku", "hard", 3).stdout
+
+# Writes fail here, as on a full disk. A short page only fails at the end, and a long one partway.
+with open(os.devnull) as read_only:
+    for kind in "mini", "sudoku":
+        lost = run(kind, "easy", 1, stdout=read_only)
+        assert (lost.returncode, lost.stderr) == (2, "No puzzle: the page couldn't be written.\n"), lost
 print("The pages are fair.")
