@@ -71,6 +71,10 @@ static int print_puzzle(const struct Level *level, thinner_Target target, uint64
     print_page(rules, &result.ok);
     status = result.ok.verdict == thinner_Verdict_on_target ? 0 : 1;
     thinner_drop_Puzzle(&result.ok);
+    if (fflush(stdout) != 0 || ferror(stdout)) {
+      fputs("No puzzle: the page couldn't be written.\n", stderr);
+      status = 2;
+    }
   } else {
     thinner_Text why = thinner_explain(&result.failed);
     fprintf(stderr, "No puzzle: %.*s.\n", (int)why.size, why.data);
