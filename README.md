@@ -143,12 +143,12 @@ isn't compared with the rivals, or with the answers about other choices of clues
 
 ## What's only tested
 - That the search removes the clues that can be spared, picks useful ones to put back, and reaches
-  targets. It's a random search, so a miss doesn't show that the target is impossible.
+  targets, even from a dead end. It's a random search, so a miss doesn't show that the target is impossible.
 - That techniques of one cost are offered together, that a puzzle gets no harder once it's on target,
   and that a seed repeats its puzzle.
 - The words that `thinner_explain` gives for each problem.
 - The C interface, the example above and the sample caller. A separate solver checks the pages that the
   sample prints.
 
-No test pins how often the search keeps a swap that loses ground. That only affects how often, and how
-soon, a hard target is reached.
+The search sometimes keeps a swap that loses ground, and no test would notice if it kept too many. That
+only affects how often, and how soon, a hard target is reached.

@@ -58,6 +58,15 @@ test "swaps reach each difficulty that any choice of clues has" {
   }
 }
 
+// Here the search can come to a puzzle of difficulty 4 from which no swap gains any ground.
+test "swaps get out of a dead end" {
+  lamps = Lamps.new(4, [0b0010, 0b1010, 0b1101, 0b1111, 0b1100])
+  facts = lamps.facts(at => :in_group(max(at, 1)))
+  with Solver = lamps {
+    expect thin_to(12, 12, facts, u64(each(0..10)), max_swaps: 500).verdict == :on_target
+  }
+}
+
 test "more swaps never give a worse miss" (seed: u64) {
   misses = [u32(0), 3, 30].map(max_swaps => thin_to(1000, 2000, four_facts, seed, max_swaps))
   expect misses.map(puzzle => puzzle.difficulty).is_sorted()
