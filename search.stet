@@ -38,6 +38,16 @@ pub spec fn is_best_thinned(target: Target, difficulty: Int) -> Bool {
   }
 }
 
+pub spec fn was_thinned(given: [Bool]) -> Bool {
+  any Search.remove_clues(_, _, _) returned thinned { thinned.given == given }
+}
+
+// The search made this many swaps, or had no clue left to swap.
+pub spec fn ran_out_of_swaps(max_swaps: u32) -> Bool {
+  Search.swap_clues.calls.size == max_swaps
+    or any Search.remove_clues(_, _, _) returned thinned { thinned.kept.is_empty() }
+}
+
 // Returns a fair puzzle that's on target, or else the best one that was found.
 pub fn find_puzzle(setting: Setting, target: Target, seed: u64, max_swaps: u32) -> Draft {
   claim if succeeds { is_fair(setting, result) }
@@ -55,18 +65,12 @@ pub fn find_puzzle(setting: Setting, target: Target, seed: u64, max_swaps: u32) 
 
   claim if succeeds and came_across_target(target) { is_within(target, result.difficulty) }
   claim if succeeds { is_best_thinned(target, result.difficulty) }
-
-  claim if succeeds {
-    any Search.remove_clues(_, _, _) returned thinned { thinned.given == result.given }
-  }
+  claim if succeeds { was_thinned(result.given) }
 
   // Swapping goes on until the target is reached, the swaps are used up or no clue is left to swap.
   claim before Search.swap_clues(_, _, _) { not came_across_target(target) }
   claim Search.swap_clues.calls.size <= max_swaps
-  claim if succeeds and not is_within(target, result.difficulty) {
-    Search.swap_clues.calls.size == max_swaps
-      or any Search.remove_clues(_, _, _) returned thinned { thinned.kept.is_empty() }
-  }
+  claim if succeeds and not is_within(target, result.difficulty) { ran_out_of_swaps(max_swaps) }
 
   // Once a wrong answer can be seen, no other choice of clues is tried.
   claim before examine(_, _, _) { faults.answers_are_valid() and not faults.is_contradicted() }
@@ -89,7 +93,7 @@ pub fn find_puzzle(setting: Setting, target: Target, seed: u64, max_swaps: u32) 
     invariant is_fair(setting, best)
     invariant best.difficulty <= ceiling
     invariant Search.swap_clues.calls.size == swaps
-    invariant any Search.remove_clues(_, _, _) returned thinned { thinned.given == best.given }
+    invariant was_thinned(best.given)
     invariant any Search.remove_clues(_, _, _) returned thinned {
       thinned.kept.size == current.kept.size
     }

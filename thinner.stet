@@ -9,7 +9,7 @@ import ./fairness
 import ./faults
 import ./hints { Hint, Ladder, Technique }
 import ./problem { Problem }
-import ./search { came_across_target, find_puzzle, is_best_thinned }
+import ./search { came_across_target, find_puzzle, is_best_thinned, ran_out_of_swaps, was_thinned }
 import ./solver { Rules, Solver }
 import ./target { Target, Verdict }
 
@@ -103,6 +103,10 @@ export fn thin(rules: Rules, request: Request) -> Puzzle fails Problem {
   // A puzzle that's on target is never passed over, and a miss is the best that was thinned.
   claim if succeeds and came_across_target(request.target) { result.verdict is :on_target }
   claim if succeeds { is_best_thinned(request.target, result.difficulty) }
+  claim if succeeds { was_thinned(result.given) }
+
+  // The search doesn't settle for a miss while the request allows more swaps.
+  claim if succeeds and result.verdict is not :on_target { ran_out_of_swaps(request.max_swaps) }
 
   // The pattern is kept, and nothing that's hidden is given away.
   claim if succeeds { fairness.respects_groups(request.facts, result.given) }
