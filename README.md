@@ -91,9 +91,13 @@ int main(void) {
 }
 ```
 
-The header describes every field and problem. A `kind` that it doesn't list, or running out of
-memory, aborts the process unless you make the call inside `thinner_TRY`. Calls share no state, so
-threads can each thin their own puzzle.
+The header describes every field and problem. Calls share no state, so threads can each thin their own
+puzzle.
+
+A `kind` that the header doesn't list, or running out of memory, aborts the process unless you make the
+call inside `thinner_TRY`. If you give that a heap, a call that stops leaks nothing, but **the puzzle has
+to be dropped with the same heap,** as in `thinner_TRY(&heap, thinner_drop_Puzzle(&result.ok))`. With
+`NULL` for the heap, drop it as above.
 
 Most of the time goes to your solvers. With the sample's, a hard 9×9 sudoku takes about 20 ms and a
 16×16 about half a second. Chasing an impossible 9×9 target takes a minute for 100,000 swaps.

@@ -13,7 +13,7 @@ enum { MAX_CELLS = 2000, NEIGHBOR = 7, COST = 3 };
 
 struct Row {
   size_t size;
-  enum { HONEST, GUESSES, BREAKS_A_CLUE } manner;
+  enum { HONEST, GUESSES, BREAKS_A_CLUE, GARBLES } manner;
   thinner_Fact facts[MAX_CELLS];
   int64_t every_fact[MAX_CELLS], premise, conclusion;
 };
@@ -23,6 +23,7 @@ struct Row {
 
 thinner_Uniqueness thinner_Solver_find_rival(Row *row, thinner_BoolSlice given) {
   EXPECT(given.size == row->size);
+  if (row->manner == GARBLES) return (thinner_Uniqueness){.kind = 255};
   if (row->manner != BREAKS_A_CLUE && memchr(given.data, true, given.size)) {
     return (thinner_Uniqueness){.kind = thinner_Uniqueness_unique};
   }
@@ -121,6 +122,24 @@ static void test_running_out_of_memory(void) {
   EXPECT(thinner_TRY(&heap, thinner_thin(&row, &request)) == thinner_OUT_OF_MEMORY);
 }
 
+// A puzzle that's made with no heap is dropped as usual, and one that's made with a heap needs that heap.
+static void test_trying(void) {
+  Row row;
+  thinner_Request request = set_up(&row, 10, 12, 12);
+  thinner_PuzzleOrProblem result;
+  EXPECT(thinner_TRY(NULL, result = thinner_thin(&row, &request)) == thinner_RETURNED);
+  EXPECT(result.kind == thinner_PuzzleOrProblem_ok && result.ok.difficulty == 12);
+  thinner_drop_Puzzle(&result.ok);
+
+  thinner_Heap heap = {0};
+  EXPECT(thinner_TRY(&heap, result = thinner_thin(&row, &request)) == thinner_RETURNED);
+  EXPECT(result.kind == thinner_PuzzleOrProblem_ok && result.ok.difficulty == 12);
+  EXPECT(thinner_TRY(&heap, thinner_drop_Puzzle(&result.ok)) == thinner_RETURNED);
+
+  row.manner = GARBLES;
+  EXPECT(thinner_TRY(&heap, thinner_thin(&row, &request)) == thinner_PANICKED);
+}
+
 int main(void) {
   test_row(&(size_t){10});
   test_row(&(size_t){MAX_CELLS});
@@ -128,5 +147,6 @@ int main(void) {
   test_miss();
   test_faulty_solvers();
   test_running_out_of_memory();
+  test_trying();
   puts("The C interface works.");
 }
