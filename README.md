@@ -134,13 +134,16 @@ A call ends if your solvers do, and no number in their answers can take the libr
 sums out of range. Its one explicit panic would need a sheet of two billion hints.
 
 ## What's checked on every call
-It's proved that these checks miss nothing of their kind, and that no puzzle is returned if one fails:
+It's proved that these checks miss nothing of their kind, and that if one fails, no other choice of clues
+is tried and no puzzle is returned:
 
 - A rival is only false of facts that exist and weren't given.
 - A deduction uses a technique that was offered, relies on known facts, and concludes facts that exist,
   at least one of them new.
-- No hint uses one of the cheaper techniques that had just got nowhere.
 - No rival fits the returned puzzle, or any other clues that your solver called unique.
+
+A call also fails if a deduction uses one of the cheaper techniques that had just got nowhere. That's only
+proved of the puzzle that's returned, whose hints never do, and not of the ones that were passed over.
 
 The proofs stop at your solvers' answers. Nothing can check that they reason correctly, and a deduction
 isn't compared with the rivals, or with the answers about other choices of clues.
