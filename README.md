@@ -104,7 +104,8 @@ Most of the time goes to your solvers. With the sample's, a hard 9×9 sudoku tak
 
 ## What's proved
 Most of the claims are on `thin`, in thinner.stet, and fairness.stet and faults.stet define their words.
-Those about swapping are in search.stet, and those about the memory are in rivals.stet and draft.stet.
+Those about swapping are in search.stet, and those about the memory are in rivals.stet, memory.stet and
+draft.stet.
 
 **For every puzzle that's returned,** whatever your solvers answer:
 
@@ -124,7 +125,8 @@ Those about swapping are in search.stet, and those about the memory are in rival
 
 **A puzzle is returned** if the target isn't empty, no technique is listed twice, and your solvers'
 answers pass the checks below, never use a technique from facts where they say that it gets nowhere,
-and don't find the puzzle ambiguous, undecided or stuck with every clue given. When a call fails, the problem is true of your request or of the answers that it was given.
+and don't find the puzzle ambiguous, undecided or stuck with every clue given. When a call fails,
+the problem is true of your request or of the answers that it was given.
 
 **Your solvers** always get your own pointer and one flag for each fact, and are only offered allowed
 techniques. They're never asked about clues that an earlier rival fits. The library's memory holds just
@@ -142,15 +144,16 @@ is tried and no puzzle is returned:
   at least one of them new.
 - No rival fits the returned puzzle, or any other clues that your solver called unique.
 
-A call also fails if a deduction uses one of the cheaper techniques that had just got nowhere. That's only
-proved of the puzzle that's returned, whose hints never do, and not of the ones that were passed over.
+A call also fails if a deduction uses one of the cheaper techniques that had just got nowhere. That's
+only tested, though it's proved that no returned hint was found with a dearer technique on offer.
 
 The proofs stop at your solvers' answers. Nothing can check that they reason correctly, and a deduction
 isn't compared with the rivals, or with the answers about other choices of clues.
 
 ## What's only tested
 - That the search removes the clues that can be spared, picks useful ones to put back, and reaches
-  targets, even from a dead end. It's a random search, so a miss doesn't show that the target is impossible.
+  targets, even from a dead end. It's a random search, so a miss doesn't show that the target is
+  impossible.
 - That techniques of one cost are offered together, that a puzzle gets no harder once it's on target,
   and that a seed repeats its puzzle.
 - The words that `thinner_explain` gives for each problem.
