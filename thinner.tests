@@ -318,3 +318,91 @@ test "a contradiction is reported at once, however many swaps are allowed" {
   Solver.find_rival.answer_next(:rival([]))
   expect thin_to(1, 9, max_swaps: u32.max_value()) fails :contradiction
 }
+
+// A solver that knows just these rivals and these steps.
+type Listed { rivals: List<List<Int>>, steps: List<Deduction> }
+
+Listed is Solver {
+  fn find_rival(self, _rules: Rules, given: [Bool]) -> Uniqueness {
+    rival = @rivals.first_where(false_facts => not false_facts.any(fact => given[fact]))
+      else return :unique
+
+    :rival(rival)
+  }
+
+  fn next_deduction(self, _rules: Rules, known: [Bool], techniques: [Int]) -> Deduction? {
+    @steps.first_where(
+      step => techniques.has(step.technique)
+        and step.premises.all(fact => known[fact])
+        and step.conclusions.any(fact => not known[fact])
+    )
+  }
+}
+
+// Thins a puzzle whose techniques are numbered by their costs.
+fn thin_with_costs(
+  facts: [Fact],
+  costs: [Int],
+  target: Target,
+  seed: u64,
+  max_swaps: u32 = 1000,
+) -> Puzzle {
+  techniques = costs.map(cost => Technique { id: cost, cost: u32(cost) })
+  thin(Rules(0), Request { facts, techniques, target, max_swaps, seed })
+}
+
+// The README's puzzle, of three cells that hold the same value.
+fn thin_three_cells(hardest: Int, seed: u64) -> Puzzle {
+  facts = List.filled_by(3, cell => Fact { clue: :in_group(cell), is_answer: true })
+  steps = List.filled_by(3, cell => Deduction {
+    technique: 5,
+    premises: [cell],
+    conclusions: [(cell + 1) % 3],
+  })
+
+  with Solver = Listed { rivals: [[0, 1, 2]], steps } {
+    thin_with_costs(facts, [5], Target { easiest: 0, hardest }, seed)
+  }
+}
+
+test "a target that starts at 0 is thinned as far as fairness allows" (seed: u64) {
+  puzzle = thin_three_cells(15, seed)
+  expect puzzle.given.count(is_given => is_given) == 1 and puzzle.hints.size == 2
+  expect puzzle.statement
+    == "Target reached: difficulty 10 is within the 0 to 15 that was asked for."
+}
+
+test "thinning stops short of the top of the range if the next group would pass it" (seed: u64) {
+  puzzle = thin_three_cells(7, seed)
+  expect puzzle.given.count(is_given => is_given) == 2 and puzzle.difficulty == 5
+}
+
+test "a target of 0 to 0 gets a finished grid" (seed: u64) {
+  puzzle = thin_three_cells(0, seed)
+  expect puzzle.given == [true, true, true] and puzzle.hints.is_empty()
+  expect puzzle.verdict == :on_target
+}
+
+// The facts are A, B, X and Y, and X is the answer. The difficulty is 1 if A is given, 9 with B
+// alone, which leads to a needless step, and 5 with neither.
+fn thin_detour(clue_a: Clue, target: Target, seed: u64) -> Puzzle {
+  clues = [clue_a, :in_group(1), :hidden, :hidden]
+  facts = List.filled_by(4, at => Fact { clue: clues[at], is_answer: at == 2 })
+  steps: List<Deduction> = [
+    Deduction { technique: 1, premises: [0], conclusions: [2] },
+    Deduction { technique: 4, premises: [1], conclusions: [3] },
+    Deduction { technique: 5, premises: [], conclusions: [2] },
+  ]
+
+  with Solver = Listed { rivals: [], steps } { thin_with_costs(facts, [1, 4, 5], target, seed) }
+}
+
+test "a group that couldn't go at first is removed once another has gone" (seed: u64) {
+  puzzle = thin_detour(:in_group(0), Target { easiest: 0, hardest: 6 }, seed)
+  expect not puzzle.given.has(true) and puzzle.difficulty == 5
+}
+
+test "a group stays if the puzzle would be too easy without it" (seed: u64) {
+  puzzle = thin_detour(:hidden, Target { easiest: 6, hardest: 9 }, seed)
+  expect puzzle.given == [false, true, false, false] and puzzle.difficulty == 9
+}

@@ -139,6 +139,13 @@ assert check(Sudoku, {1, 10, 100}, "sudoku", "hard", 1, 9000, 9999)[0] == 1
 
 # A mini sudoku needs at least 4 clues, so at most 12 cells are left to fill.
 assert check(Sudoku, {1}, "mini", "easy", 1, 13, 20) == (1, [1] * 12)
+with open(os.path.join(os.path.dirname(__file__), "missed_page.txt")) as expected:
+    assert run("mini", "easy", 1, 13, 20).stdout == expected.read()
+
+# A range that starts at 0 is thinned as far as its top allows. Cells go in pairs, but for the middle one.
+status, costs = check(Sudoku, {1}, "sudoku", "easy", 1, 0, 45)
+assert status == 0 and sum(costs) in (44, 45), costs
+assert 81 - len(Sudoku(run("sudoku", "easy", 1, 0, 45).stdout).clues) == sum(costs)
 
 # Nobody's place is given, so even with every clue, four people take four steps.
 assert check(Queue, {1}, "queue", "easy", 1, 0, 3) == (1, [1] * 4)
