@@ -2,13 +2,14 @@
 
 import random
 import ./draft { Draft, Setting, examine, has_kept_up, is_fair, is_wrong_answer }
-import ./facts { Group, given_facts, groups_of, has_every_group }
+import ./facts { Fact, Group, given_facts, groups_of, has_every_group }
 import ./fairness
 import ./faults
+import ./hints { Technique }
 import ./memory { Memory }
 import ./problem { Problem }
 import ./rivals { Rivals }
-import ./solver { Solver }
+import ./solver { Rules, Solver }
 import ./target { Target }
 
 // One swap in this many is kept even though it loses ground, so that the search can leave a dead
@@ -24,6 +25,37 @@ spec fn is_within(target: Target, difficulty: Int) -> Bool {
 // One of the fair puzzles that the search came across was on target.
 pub spec fn came_across_target(target: Target) -> Bool {
   any examine(_, _, _) returned :fair(draft) { is_within(target, draft.difficulty) }
+}
+
+// Each group that's printed was struck out of these very clues, and what was left wasn't a fair
+// puzzle that's on target.
+pub spec fn needs_every_group(
+  rules: Rules,
+  facts: [Fact],
+  techniques: [Technique],
+  target: Target,
+  given: [Bool],
+) -> Bool {
+  every at, fact in facts {
+    if fact.clue is :in_group(number) and given.get(at) == true {
+      any examine(setting, _, kept) returned finding {
+        setting.rules == rules
+          and setting.facts == facts
+          and setting.ladder.allowed == techniques
+          and is_all_but(number, facts, given, kept)
+          and not (finding is :fair(draft) and is_within(target, draft.difficulty))
+      }
+    }
+  }
+}
+
+// These are the groups that are printed, except for the one that's struck out.
+spec fn is_all_but(struck_out: Int, facts: [Fact], given: [Bool], kept: Set<Int>) -> Bool {
+  every at, fact in facts {
+    if fact.clue is :in_group(number) {
+      kept.has(number) == (given.get(at) == true and number != struck_out)
+    }
+  }
 }
 
 // Of the puzzles that were fully thinned, this is the hardest that isn't above the target, or if

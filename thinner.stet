@@ -9,7 +9,10 @@ import ./fairness
 import ./faults
 import ./hints { Hint, Ladder, Technique }
 import ./problem { Problem }
-import ./search { came_across_target, find_puzzle, is_best_thinned, ran_out_of_swaps, was_thinned }
+import ./search {
+  came_across_target, find_puzzle, is_best_thinned, needs_every_group, ran_out_of_swaps,
+  was_thinned,
+}
 import ./solver { Rules, Solver }
 import ./target { Target, Verdict }
 
@@ -104,6 +107,11 @@ export fn thin(rules: Rules, request: Request) -> Puzzle fails Problem {
   claim if succeeds and came_across_target(request.target) { result.verdict is :on_target }
   claim if succeeds { is_best_thinned(request.target, result.difficulty) }
   claim if succeeds { was_thinned(result.given) }
+
+  // If it's on target, no one group can be struck out and leave a fair puzzle that's on target.
+  claim if succeeds and result.verdict is :on_target {
+    needs_every_group(rules, request.facts, request.techniques, request.target, result.given)
+  }
 
   // The search doesn't settle for a miss while the request allows more swaps.
   claim if succeeds and result.verdict is not :on_target { ran_out_of_swaps(request.max_swaps) }

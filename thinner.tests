@@ -406,3 +406,77 @@ test "a group stays if the puzzle would be too easy without it" (seed: u64) {
   puzzle = thin_detour(:hidden, Target { easiest: 6, hardest: 9 }, seed)
   expect puzzle.given == [false, true, false, false] and puzzle.difficulty == 9
 }
+
+// Here a choice of groups has one bit for each of the four.
+type FalseGroups = Int where 1 <= it < 16
+type FewRivals = List<FalseGroups> where it.size <= 2
+
+// The cost of the one step that finishes a choice of clues. There's no technique for 6, so that
+// choice is stuck, and 7 stands for a choice that the solver gives up on.
+type Outcome = Int where 0 <= it <= 7
+type Cost = Int where 0 <= it <= 5
+
+// A solver whose puzzle may get harder, easier, stuck or unstuck as any group goes. Facts 0 to 7
+// are clues, with `at` in group `at % 4`, and fact 8 is the answer.
+type Arbitrary { with_every_clue: Cost, with_fewer: [Outcome; 15], rivals: FewRivals }
+
+fn Arbitrary.outcome(self, choice: Int) -> Int {
+  if choice == 15 { @with_every_clue } else { @with_fewer[choice] }
+}
+
+fn choice_of(given: [Bool]) -> Int {
+  [0, 1, 2, 3].sum(group => if given[group] { 1 << group } else { 0 })
+}
+
+Arbitrary is Solver {
+  fn find_rival(self, _rules: Rules, given: [Bool]) -> Uniqueness {
+    choice = choice_of(given)
+    if @outcome(choice) == 7 { return :gave_up }
+    groups = @rivals.first_where(groups => (groups & choice) == 0) else return :unique
+    :rival([0, 1, 2, 3].filter(group => (groups & (1 << group)) != 0))
+  }
+
+  fn next_deduction(self, _rules: Rules, known: [Bool], techniques: [Int]) -> Deduction? {
+    technique = @outcome(choice_of(known))
+    if not techniques.has(technique) { return none }
+    Deduction { technique, premises: [], conclusions: [8] }
+  }
+}
+
+fn Arbitrary.is_on_target(self, choice: Int, target: Target) -> Bool {
+  @rivals.all(groups => (groups & choice) != 0)
+    and target.easiest <= @outcome(choice) <= target.hardest
+}
+
+fn thin_arbitrary(solver: Arbitrary, target: Target, seed: u64, max_swaps: u32) -> Puzzle {
+  facts = List.filled_by(9, at => Fact {
+    clue: if at < 8 { :in_group(at % 4) } else { :hidden },
+    is_answer: at == 8,
+  })
+
+  with Solver = solver {
+    thin_with_costs(facts, [0, 1, 2, 3, 4, 5], target, seed, max_swaps)
+  }
+}
+
+test "a puzzle that comes on target stays there, and keeps no group that it could do without" (
+  solver: Arbitrary,
+  ends: [Cost; 2],
+  swaps: Level,
+  seed: u64,
+) {
+  target = Target { easiest: min(ends[0], ends[1]), hardest: max(ends[0], ends[1]) }
+  puzzle = thin_arbitrary(solver, target, seed, u32(swaps))
+
+  asked = Solver.find_rival.calls.map(call => choice_of(call.args.given))
+  expect (puzzle.verdict == :on_target) == asked.any(choice => solver.is_on_target(choice, target))
+  if puzzle.verdict != :on_target { return }
+
+  printed = choice_of(puzzle.given)
+  expect solver.is_on_target(printed, target)
+  for group in 0..4 {
+    if puzzle.given[group] {
+      expect not solver.is_on_target(printed - (1 << group), target)
+    }
+  }
+}
