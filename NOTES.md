@@ -12,10 +12,6 @@ The spec is a brief, so these were decided here. The owner may want them otherwi
 - **Which puzzle comes back when the target is missed?** Of those that were fully thinned, the
   hardest that isn't above the target, even if a harder one is nearer, so that a beginner isn't handed
   more than was asked for. A puzzle is only too hard if it's already too hard with every clue given.
-- **Does thinning stop the moment that the target is reached?** Swapping does. The groups that haven't
-  been tried yet are still removed if the puzzle stays on target and gets no harder, so puzzles tend to
-  land near the easy end of the range. So a target that starts at 0 gets a sudoku that's already filled
-  in. Thinning could instead go on toward the hard end.
 - **May the search add a clue without taking one out?** It doesn't, and it stops if there's none left to
   take out. So it can miss a target that only an extra clue would reach, however many swaps are allowed.
 - **What if the puzzle is unfair even with every clue given?** The call fails, and returns no puzzle.
@@ -34,11 +30,19 @@ The spec is a brief, so these were decided here. The owner may want them otherwi
 4. The difficulty that's stated is the difficulty of the sheet, and if it misses the target, I'm told.
 5. The clues of a symmetric group are all printed or all left out, and a fixed clue is always printed.
 6. A wrong answer from the circle's solvers is reported, if it can be seen, and crashes nothing.
+7. If my puzzle is on target, I can't strike out any one group of its clues and still have a fair puzzle
+   that's on target.
+8. Thinning never takes a puzzle that's on target off it.
 
 ## Other rules
+- Once a puzzle is on target, swapping stops and thinning goes on. A group is removed whenever the puzzle
+  without it is fair and on target, whether that makes it harder, easier or neither, and even if it
+  couldn't go earlier. The result needn't have the fewest clues, or be the hardest in the range. If no
+  group can go, as with a target of 0 to 0, it may be a finished grid.
 - A swap takes out one group, puts back as many others as fairness needs, and then thins again. It counts
   against `max_swaps` even if it comes to nothing.
-- If the solver gives up on a choice of clues, that choice isn't used, and the search goes on.
+- A choice of clues that the solver gives up on doesn't count as fair, and the search goes on. A later
+  swap may ask about it again.
 - A deduction may repeat known facts, but has to conclude at least one new one.
 - A call fails if the target is empty, if a technique is listed twice, or if a rival fits any clues that
   the solver had called unique, even ones that weren't going to be returned.

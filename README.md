@@ -40,6 +40,13 @@ Each allowed technique has a cost. A dearer one is only offered when the cheaper
 the **difficulty** is the total cost of the hints. To insist on a technique, give it a cost far above
 the others, and start the target there.
 
+Once a puzzle is on target, groups go on being removed until none can go without making it unfair or
+taking it off target. So **a puzzle tends to land near the top of its range:** the sample's easy sudoku
+comes out at 44 or 45, whether you ask for 40 to 45 or for 0 to 45. **For a gentler one, lower `hardest`.**
+Lowering `easiest` doesn't hold the thinning back. If the clues that can be spared run out first, the
+puzzle may land anywhere in the range, since swapping stops once the target is reached. To be sure of a
+harder one, raise `easiest`.
+
 This is a whole caller. Its puzzle is three cells that hold the same value.
 
 ```c
@@ -100,11 +107,11 @@ to be dropped with the same heap,** as in `thinner_TRY(&heap, thinner_drop_Puzzl
 `NULL` for the heap, drop it as above.
 
 Most of the time goes to your solvers. With the sample's, a hard 9×9 sudoku takes about 20 ms and a
-16×16 about half a second. Chasing an impossible 9×9 target takes a minute for 100,000 swaps.
+16×16 about a second. Chasing an impossible 9×9 target takes a minute for 100,000 swaps.
 
 ## What's proved
 Most of the claims are on `thin`, in thinner.stet, and fairness.stet and faults.stet define their words.
-Those about swapping are in search.stet, and those about the memory are in rivals.stet, memory.stet and
+Those about the search are in search.stet, and those about the memory are in rivals.stet, memory.stet and
 draft.stet.
 
 **For every puzzle that's returned,** whatever your solvers answer:
@@ -121,6 +128,8 @@ draft.stet.
 - It's on target if any fair puzzle that the search came across was. Otherwise it's the hardest of the
   thinned puzzles that isn't above the target, or the easiest if they all are, and the search made all
   `max_swaps` swaps or had no clue left to swap.
+- If it's on target, each printed group was struck out of exactly those clues, and what was left was off
+  target or unfair: a rival fitted it, or your solvers gave up on it or got stuck.
 - No group is split, every fixed clue is printed, and no hidden fact is.
 
 **A puzzle is returned** if the target isn't empty, no technique is listed twice, and your solvers'
@@ -151,11 +160,10 @@ The proofs stop at your solvers' answers. Nothing can check that they reason cor
 isn't compared with the rivals, or with the answers about other choices of clues.
 
 ## What's only tested
-- That the search removes the clues that can be spared, picks useful ones to put back, and reaches
-  targets, even from a dead end. It's a random search, so a miss doesn't show that the target is
-  impossible.
-- That techniques of one cost are offered together, that a puzzle gets no harder once it's on target,
-  and that a seed repeats its puzzle.
+- That the search removes the clues that can be spared while it's short of the target, picks useful ones
+  to put back, and reaches targets, even from a dead end. It's a random search, so a miss doesn't show
+  that the target is impossible.
+- That techniques of one cost are offered together, and that a seed repeats its puzzle.
 - The words that `thinner_explain` gives for each problem.
 - The C interface, the example above and the sample caller. A separate solver checks the pages that the
   sample prints.

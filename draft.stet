@@ -23,7 +23,8 @@ pub type Draft {
   claim @difficulty == @hints.sum(hint => Int(hint.cost))
 
 pub spec fn is_fair(setting: Setting, draft: Draft) -> Bool {
-  fairness.respects_groups(setting.facts, draft.given)
+  draft.given == given_facts(setting.facts, draft.kept)
+    and fairness.respects_groups(setting.facts, draft.given)
     and fairness.was_called_unique(setting.rules, draft.given)
     and fairness.is_sheet(
       setting.rules, setting.facts, setting.ladder.allowed, draft.given, draft.hints,
@@ -82,7 +83,7 @@ pub fn examine(setting: Setting, edit memory: Memory, kept: Set<Int>) -> Finding
   spec clues = given_facts(setting.facts, kept)
   claim if succeeds {
     match result {
-      :fair(draft) => draft.given == clues and draft.kept == kept
+      :fair(draft) => draft.given == clues and identical(draft.kept, kept)
       :ambiguous => (old memory).rivals.rules_out(clues)
         or any Solver.find_rival(_, asked) returned :rival(_) { asked == clues }
       :undecided => any Solver.find_rival(_, asked) returned :gave_up { asked == clues }

@@ -58,6 +58,15 @@ spec fn is_all_but(struck_out: Int, facts: [Fact], given: [Bool], kept: Set<Int>
   }
 }
 
+// These groups were tried without this one, and didn't make a fair puzzle that's on target.
+spec fn is_needed(number: Int, kept: Set<Int>, setting: Setting, target: Target) -> Bool {
+  any examine(tried_in, _, tried) returned finding {
+    identical(tried_in, setting)
+      and (every other: Int { tried.has(other) == (kept.has(other) and other != number) })
+      and not (finding is :fair(draft) and is_within(target, draft.difficulty))
+  }
+}
+
 // Of the puzzles that were fully thinned, this is the hardest that isn't above the target, or if
 // they all are, the easiest.
 pub spec fn is_best_thinned(target: Target, difficulty: Int) -> Bool {
@@ -98,6 +107,9 @@ pub fn find_puzzle(setting: Setting, target: Target, seed: u64, max_swaps: u32) 
   claim if succeeds and came_across_target(target) { is_within(target, result.difficulty) }
   claim if succeeds { is_best_thinned(target, result.difficulty) }
   claim if succeeds { was_thinned(result.given) }
+  claim if succeeds and is_within(target, result.difficulty) {
+    needs_every_group(setting.rules, setting.facts, setting.ladder.allowed, target, result.given)
+  }
 
   // Swapping goes on until the target is reached, the swaps are used up or no clue is left to swap.
   claim before Search.swap_clues(_, _, _) { not came_across_target(target) }
@@ -126,6 +138,10 @@ pub fn find_puzzle(setting: Setting, target: Target, seed: u64, max_swaps: u32) 
     invariant best.difficulty <= ceiling
     invariant Search.swap_clues.calls.size == swaps
     invariant was_thinned(best.given)
+    invariant if is_within(target, best.difficulty) {
+      every number in best.kept { is_needed(number, best.kept, setting, target) }
+    }
+
     invariant any Search.remove_clues(_, _, _) returned thinned {
       thinned.kept.size == current.kept.size
     }
@@ -179,9 +195,8 @@ fn Search.keep_every_clue(edit self, setting: Setting) -> Draft {
   }
 }
 
-// Removes each group that can be spared, in a random order. This goes on after the target is
-// reached, or a logic puzzle would be cluttered with clues that make no difference. One pass is
-// enough, since a group that fairness needs now is still needed once others have gone.
+// Tries to remove each group, in a random order. Difficulty can fall as well as rise when a clue
+// goes, so each removal that leaves the puzzle on target gives the refused groups another try.
 fn Search.remove_clues(edit self, setting: Setting, take start: Draft) -> Draft {
   claim if succeeds { identical(result, old start) or is_fair(setting, result) }
   claim if succeeds { has_kept_up(setting.facts, old @memory, @memory) }
@@ -199,9 +214,14 @@ fn Search.remove_clues(edit self, setting: Setting, take start: Draft) -> Draft 
     is_within(@target, result.difficulty)
   }
 
+  claim if succeeds and is_within(@target, result.difficulty) {
+    every number in result.kept { is_needed(number, result.kept, setting, @target) }
+  }
+
   var current = start, order = current.kept.keys()
   @rng.shuffle(edit order)
-  for number in order {
+  var waiting = Deque.of(order), refused = List<Int>()
+  while waiting.pop_front() is some(number) {
     invariant identical(current, old start) or is_fair(setting, current)
     invariant if came_across_target(@target) or is_within(@target, old start.difficulty) {
       is_within(@target, current.difficulty)
@@ -209,11 +229,27 @@ fn Search.remove_clues(edit self, setting: Setting, take start: Draft) -> Draft 
 
     invariant has_kept_up(setting.facts, old @memory, @memory)
     invariant faults.answers_are_valid()
+    invariant every group in current.kept { waiting.has(group) or refused.has(group) }
+    invariant if is_within(@target, current.difficulty) {
+      every group in refused { is_needed(group, current.kept, setting, @target) }
+    }
+
+    decreases (waiting.size + refused.size, waiting.size)
 
     var kept = copy current.kept
     _ = kept.swap_remove(number)
-    :fair(thinner) = examine(setting, edit @memory, kept) else continue
-    if @target.allows(current.difficulty, thinner.difficulty) { current = thinner }
+    prove every group in kept { waiting.has(group) or refused.has(group) }
+    finding = examine(setting, edit @memory, kept)
+    if finding is :fair(thinner) and @target.allows(current.difficulty, thinner.difficulty) {
+      current = thinner
+      if @target.verdict(current.difficulty) is :on_target {
+        for again in refused { waiting.push_back(again) }
+        prove every group in kept { waiting.has(group) }
+        refused.clear()
+      }
+    } else {
+      refused.push(number)
+    }
   }
 
   current

@@ -16,11 +16,11 @@ pub fn Target.prefers(self, difficulty: Int, other: Int) -> Bool {
 }
 
 // Says whether a change of clues may take a puzzle from one difficulty to another. It may not go
-// above the target, or further above it. Once on target, it has to stay there and get no harder.
+// above the target, or further above it. Once on target, it has to stay there.
 pub fn Target.allows(self, before: Int, after: Int) -> Bool {
   match @verdict(before) {
     :too_easy => after <= @hardest
-    :on_target => @easiest <= after <= before
+    :on_target => @easiest <= after <= @hardest
     :too_hard => after <= before
   }
 }

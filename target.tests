@@ -22,7 +22,7 @@ test "an easy puzzle is preferred to a nearer one that's too hard" {
 
 test "a change never overshoots the target, or leaves it" {
   expect target.allows(5, 20) and target.allows(5, 4) and not target.allows(5, 21)
-  expect target.allows(15, 15) and target.allows(15, 10)
-  expect not target.allows(15, 16) and not target.allows(15, 9)
+  expect target.allows(15, 15) and target.allows(15, 10) and target.allows(15, 20)
+  expect not target.allows(15, 21) and not target.allows(15, 9)
   expect target.allows(30, 30) and target.allows(30, 5) and not target.allows(30, 31)
 }

@@ -23,14 +23,13 @@ fn thin_to(
   thin(Rules(0), Request { facts, techniques: [easy, hard], target, max_swaps, seed })
 }
 
-test "a puzzle gets no harder once the target is reached" {
-  puzzle = thin_to(1, 4, seed: u64(each(0..9)))
-  expect puzzle.verdict == :on_target and puzzle.difficulty == 1
-  expect puzzle.given[..4].count(is_given => is_given) == 3
+test "a target that allows any difficulty leaves just one clue for each lamp" {
+  puzzle = thin_to(1, 40, seed: u64(each(0..9)))
+  expect puzzle.verdict == :on_target and puzzle.given.count(is_given => is_given) == 4
 }
 
 test "clues that make no difference are removed even after the target is reached" {
-  expect thin_to(0, 4, seed: u64(each(0..5))).given == four_lamps.flags([0, 1, 2, 3])
+  expect thin_to(0, 0, seed: u64(each(0..5))).given == four_lamps.flags([0, 1, 2, 3])
 }
 
 test "removal stalls if every sum goes before any lamp does" {
@@ -153,7 +152,8 @@ test "a faulty rival is reported" {
 test "a group stays if the solver gives up without it" {
   Solver.find_rival.answer_next(:unique)
   Solver.find_rival.answer_next(:gave_up)
-  expect thin_to(1, 9, four_lamps.facts(at => if at == 0 { :in_group(0) } else { :fixed })).given[0]
+  facts = four_lamps.facts(at => if at == 0 { :in_group(0) } else { :fixed })
+  expect thin_to(each(0, 1), 9, facts).given[0]
 }
 
 type Sum = Int where 1 <= it < 16
@@ -479,4 +479,15 @@ test "a puzzle that comes on target stays there, and keeps no group that it coul
       expect not solver.is_on_target(printed - (1 << group), target)
     }
   }
+}
+
+test "thinning asks about no choice twice, and short of the target tries each group once" (
+  solver: Arbitrary,
+  easiest: Cost,
+  seed: u64,
+) {
+  puzzle = thin_arbitrary(solver, Target { easiest, hardest: easiest + 1 }, seed, max_swaps: 0)
+  asked = Solver.find_rival.calls.map(call => choice_of(call.args.given))
+  expect asked.all(choice => asked.count(other => other == choice) == 1)
+  if puzzle.verdict != :on_target { expect asked.size <= 1 + 4 }
 }
