@@ -1,48 +1,38 @@
 # Notes
 
-## Open questions
-The spec is a brief, so these were decided here. The owner may want them otherwise.
-
-- **What is difficulty?** The caller gives each technique a cost. The puzzle is worked through,
-  always with the cheapest technique that gets anywhere, and its difficulty is the total cost of
-  those steps. A target is a range of totals.
-- **Should a step that leads nowhere count?** The sheet has every step that was taken, and each adds
-  its cost. In 100 of the sample's hard sudoku, 156 of the 381 dearest steps weren't needed by any step
-  toward the answer. Leaving those out would give shorter sheets and much lower difficulties.
-- **Which puzzle comes back when the target is missed?** Of those that were fully thinned, the
-  hardest that isn't above the target, even if a harder one is nearer, so that a beginner isn't handed
-  more than was asked for. A puzzle is only too hard if it's already too hard with every clue given.
-- **May the search add a clue without taking one out?** It doesn't, and it stops if there's none left to
-  take out. So it can miss a target that only an extra clue would reach, however many swaps are allowed.
-- **What if the puzzle is unfair even with every clue given?** The call fails, and returns no puzzle.
-- **Which wrong answers "can be seen" (rule 6)?** One that doesn't suit its own question, a rival that
-  fits clues that were called unique, and a step by a technique that has just got nowhere. A
-  deduction that a known rival refutes is accepted, so a solver that peeks at the solution isn't
-  caught. Refusing it would also refuse techniques that rely on there being one solution.
-- **Does rule 6 cover an answer that isn't of the header's types?** Today a `kind` that the header
-  doesn't list aborts the process, unless the call is inside `thinner_TRY`. It could be reported as a
-  problem, but only by changing the type that every caller's solver returns.
-
 ## Rules that must always hold
 1. A puzzle that I'm given has exactly one solution, according to the circle's own program.
 2. I can finish it with only the techniques that were allowed, and the hints take me to the end.
 3. No hint relies on anything but the printed clues and the hints before it.
 4. The difficulty that's stated is the difficulty of the sheet, and if it misses the target, I'm told.
 5. The clues of a symmetric group are all printed or all left out, and a fixed clue is always printed.
-6. A wrong answer from the circle's solvers is reported, if it can be seen, and crashes nothing.
+6. A wrong answer from the circle's solvers is reported, if it can be seen, and crashes nothing. This
+   covers only answers that are of the header's types.
 7. If my puzzle is on target, I can't strike out any one group of its clues and still have a fair puzzle
    that's on target.
 8. Thinning never takes a puzzle that's on target off it.
 
 ## Other rules
+- The caller gives each technique a cost. The puzzle is worked through, always with the cheapest technique
+  that gets anywhere, and its difficulty is the total cost of those hints. A step that leads nowhere
+  counts, since a member who works the puzzle can't tell beforehand.
+- A miss falls on the easy side. Of the puzzles that were fully thinned, it's the hardest that isn't above
+  the target, even if a harder one is nearer. A puzzle is only too hard if it's already too hard with every
+  clue given.
 - Once a puzzle is on target, swapping stops and thinning goes on. A group is removed whenever the puzzle
   without it is fair and on target, whether that makes it harder, easier or neither, and even if it
   couldn't go earlier. The result needn't have the fewest clues, or be the hardest in the range. If no
   group can go, as with a target of 0 to 0, it may be a finished grid.
 - A swap takes out one group, puts back as many others as fairness needs, and then thins again. It counts
   against `max_swaps` even if it comes to nothing.
+- The search needn't add a clue without taking one out, and it stops if there's none left to take out. It
+  may miss a target that could be reached, so long as it says so.
+- A puzzle that's unfair with every clue given is refused.
 - A choice of clues that the solver gives up on doesn't count as fair, and the search goes on. A later
   swap may ask about it again.
+- The wrong answers that can be seen (rule 6) are one that doesn't suit its own question, a rival that fits
+  clues that were called unique, and a step by a technique that has just got nowhere. A deduction isn't
+  compared with the rivals.
 - A deduction may repeat known facts, but has to conclude at least one new one.
 - A call fails if the target is empty, if a technique is listed twice, or if a rival fits any clues that
   the solver had called unique, even ones that weren't going to be returned.
