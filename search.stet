@@ -152,7 +152,7 @@ pub fn find_puzzle(setting: Setting, target: Target, seed: u64, max_swaps: u32) 
     }
 
     invariant has_kept_up(setting.facts, blank, search.memory)
-    invariant faults.answers_are_valid()
+    invariant faults.answers_are_valid() and not faults.is_contradicted()
 
     if target.verdict(best.difficulty) is :on_target or current.kept.is_empty() { break }
     swapped = search.swap_clues(setting, current) else continue
