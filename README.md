@@ -44,8 +44,8 @@ Once a puzzle is on target, groups go on being removed until none can go without
 taking it off target. So **a puzzle tends to land near the top of its range:** the sample's easy sudoku
 comes out at 44 or 45, whether you ask for 40 to 45 or for 0 to 45. **For a gentler one, lower `hardest`.**
 Lowering `easiest` doesn't hold the thinning back. If the clues that can be spared run out first, the
-puzzle may land anywhere in the range, since swapping stops once the target is reached. To be sure of a
-harder one, raise `easiest`.
+puzzle lands lower, since swapping stops once the target is reached. The sample's medium sudoku asks for
+70 to 120, and is typically about 75. For a harder one, raise `easiest`.
 
 This is a whole caller. Its puzzle is three cells that hold the same value.
 
