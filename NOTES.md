@@ -1,6 +1,8 @@
 # Notes
 
 ## Rules that must always hold
+A puzzle is "on target" if its difficulty is in range and the whole of any lesson is met.
+
 1. A puzzle that I'm given has exactly one solution, according to the circle's own program.
 2. I can finish it with only the techniques that were allowed, and the hints take me to the end.
 3. No hint relies on anything but the printed clues and the hints before it.
@@ -11,14 +13,23 @@
 7. If my puzzle is on target, I can't strike out any one group of its clues and still have a fair puzzle
    that's on target.
 8. Thinning never takes a puzzle that's on target off it.
+9. I'm told that the target is reached exactly when the difficulty and my whole lesson are met, and
+   otherwise I'm told every part that isn't.
+10. The needed hints alone, in order, finish the puzzle from its clues, and no other hint counts as
+    practice.
+11. Chasing one part of my request never takes the puzzle past a bound that protects the member, or further
+    past it. Those are the hardest difficulty, each quota's most and the least clues.
 
 ## Other rules
 - The caller gives each technique a cost. The puzzle is worked through, always with the cheapest technique
   that gets anywhere, and its difficulty is the total cost of those hints. A step that leads nowhere
   counts, since a member who works the puzzle can't tell beforehand.
-- A miss falls on the easy side. Of the puzzles that were fully thinned, it's the hardest that isn't above
-  the target, even if a harder one is nearer. A puzzle is only too hard if it's already too hard with every
-  clue given.
+- Of the puzzles that were fully thinned, a miss is the one that's past the fewest protective bounds. Ties
+  go to the fewest needed hints lacking in all, and then to the fewest clues too many. After that it falls
+  on the easy side: it's the hardest that isn't above the target, even if a harder one is nearer.
+- A puzzle is only past a protective bound if it's at least as far past that one with every clue given.
+  Rule 11 holds of each removal and each swap, so ground that's gained on a bound is never given back.
+- Until the whole lesson is met, a removal or a swap may leave the puzzle too easy.
 - Once a puzzle is on target, swapping stops and thinning goes on. A group is removed whenever the puzzle
   without it is fair and on target, whether that makes it harder, easier or neither, and even if it
   couldn't go earlier. The result needn't have the fewest clues, or be the hardest in the range. If no
@@ -36,5 +47,10 @@
 - A deduction may repeat known facts, but has to conclude at least one new one.
 - A call fails if the target is empty, if a technique is listed twice, or if a rival fits any clues that
   the solver had called unique, even ones that weren't going to be returned.
+- A call also fails, before any solver is asked, if a range in the lesson is empty, or a quota's technique
+  isn't allowed or has an earlier quota. Of several faults in a request, the first is reported, in the
+  order of the target, the techniques, the clues and each quota.
+- The ends of a lesson's ranges are unsigned, so they can't be negative. To the sample, a negative one is
+  a bad option, and so is a second `--clues`.
 - A solver can't give up on a technique by answering none. If it then uses that technique when a dearer
   one is offered, the call fails.
