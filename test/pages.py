@@ -139,8 +139,11 @@ assert check(Sudoku, {1, 10, 100}, "sudoku", "hard", 1, 9000, 9999)[0] == 1
 
 # A mini sudoku needs at least 4 clues, so at most 12 cells are left to fill.
 assert check(Sudoku, {1}, "mini", "easy", 1, 13, 20) == (1, [1] * 12)
-with open(os.path.join(os.path.dirname(__file__), "missed_page.txt")) as expected:
-    assert run("mini", "easy", 1, 13, 20).stdout == expected.read()
+
+# A seed's page stays the same from one version to the next.
+for name, args in ("sudoku", "sudoku hard 1"), ("queue", "queue easy 2"), ("missed", "mini easy 1 13 20"):
+    with open(os.path.join(os.path.dirname(__file__), f"{name}_page.txt")) as expected:
+        assert run(*args.split()).stdout == expected.read(), args
 
 # A range that starts at 0 is thinned as far as its top allows. Cells go in pairs, but for the middle one.
 status, costs = check(Sudoku, {1}, "sudoku", "easy", 1, 0, 45)
