@@ -100,6 +100,45 @@ pub spec fn only_uses(techniques: [Technique], hints: [Hint]) -> Bool {
   }
 }
 
+pub spec fn concludes_real_facts(facts: [Fact], hints: [Hint]) -> Bool {
+  every hint in hints {
+    every fact in hint.deduction.conclusions { 0 <= fact < facts.size }
+  }
+}
+
+// A hint is marked just if it's the first to make known a part of the answer, or a premise of a
+// needed hint.
+pub spec fn marks_what_is_needed(facts: [Fact], given: [Bool], hints: [Hint]) -> Bool {
+  every at, hint in hints {
+    hint.is_needed == any fact in hint.deduction.conclusions {
+      not is_known(given, hints, at, fact) and is_wanted(facts, hints, fact)
+    }
+  }
+}
+
+pub spec fn is_wanted(facts: [Fact], hints: [Hint], fact: Int) -> Bool {
+  (0 <= fact < facts.size and facts[fact].is_answer)
+    or any hint in hints { hint.is_needed and hint.deduction.premises.has(fact) }
+}
+
+// A member who skips the hints that aren't needed can follow all the others, and still finishes.
+pub spec fn needed_hints_finish(facts: [Fact], given: [Bool], hints: [Hint]) -> Bool {
+  (every at, hint in hints {
+    if hint.is_needed {
+      every fact in hint.deduction.premises { is_known_from_needed(given, hints, at, fact) }
+    }
+  })
+    and every at, fact in facts {
+      if fact.is_answer { is_known_from_needed(given, hints, hints.size, at) }
+    }
+}
+
+pub spec fn is_known_from_needed(given: [Bool], hints: [Hint], count: Int, fact: Int) -> Bool {
+  given.get(fact) == true or any at, hint in hints {
+    at < count and hint.is_needed and hint.deduction.conclusions.has(fact)
+  }
+}
+
 // The hints are the solver's own way through the puzzle, by the cheapest techniques.
 pub spec fn is_sheet(
   rules: Rules,
@@ -115,6 +154,8 @@ pub spec fn is_sheet(
     and came_from_solver(rules, given, hints)
     and uses_cheapest(rules, techniques, given, hints)
     and needs_nothing_dearer(techniques, given, hints)
+    and marks_what_is_needed(facts, given, hints)
+    and needed_hints_finish(facts, given, hints)
 }
 
 // These flags print all that can be printed.

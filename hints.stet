@@ -2,10 +2,12 @@
 
 import ./facts { Fact }
 import ./fairness {
-  came_from_solver, costs_at_most, finishes, got_nowhere, is_knowledge, needs_nothing_dearer,
-  never_looks_ahead, only_uses, stops_when_finished, uses_cheapest,
+  came_from_solver, concludes_real_facts, costs_at_most, finishes, got_nowhere, is_knowledge,
+  marks_what_is_needed, needed_hints_finish, needs_nothing_dearer, never_looks_ahead, only_uses,
+  stops_when_finished, uses_cheapest,
 }
 import ./faults
+import ./needed { mark_needed }
 import ./problem { Problem }
 import ./solver { Deduction, Rules, Solver }
 
@@ -13,7 +15,12 @@ import ./solver { Deduction, Rules, Solver }
 pub data Technique { id: Int, cost: u32 }
 
 // A deduction just as the solver reported it, with the cost of its technique.
-pub data Hint { deduction: Deduction, cost: u32 }
+pub data Hint {
+  deduction: Deduction,
+  cost: u32,
+  // It's the first to make known a part of the answer, or a premise of a needed hint.
+  is_needed: Bool,
+}
 
 // The allowed techniques, cheapest first.
 pub type Ladder {
@@ -64,6 +71,8 @@ pub fn write_hints(rules: Rules, facts: [Fact], ladder: Ladder, given: [Bool]) -
       and came_from_solver(rules, given, hints)
       and uses_cheapest(rules, ladder.allowed, given, hints)
       and needs_nothing_dearer(ladder.allowed, given, hints)
+      and marks_what_is_needed(facts, given, hints)
+      and needed_hints_finish(facts, given, hints)
   }
 
   claim if succeeds { faults.answers_are_valid() }
@@ -78,7 +87,7 @@ pub fn write_hints(rules: Rules, facts: [Fact], ladder: Ladder, given: [Bool]) -
     }
 
     invariant only_uses(ladder.allowed, hints) and never_looks_ahead(given, hints)
-    invariant stops_when_finished(facts, given, hints)
+    invariant stops_when_finished(facts, given, hints) and concludes_real_facts(facts, hints)
     invariant came_from_solver(rules, given, hints)
     invariant uses_cheapest(rules, ladder.allowed, given, hints)
     invariant needs_nothing_dearer(ladder.allowed, given, hints)
@@ -93,6 +102,7 @@ pub fn write_hints(rules: Rules, facts: [Fact], ladder: Ladder, given: [Bool]) -
     }
   }
 
+  mark_needed(facts, given, edit hints)
   hints
 }
 
@@ -150,7 +160,7 @@ fn easiest_hint(rules: Rules, ladder: Ladder, known: [Bool]) -> Hint? {
 
     // The step needed something dearer, so its price would make the puzzle look easier than it is.
     if used.cost < dearest.cost { fail Problem.technique_was_stuck(used.id) }
-    return Hint { deduction, cost: used.cost }
+    return Hint { deduction, cost: used.cost, is_needed: false }
   }
 
   none

@@ -60,6 +60,14 @@ test "a deduction may conclude several facts, even if some were known" {
   expect hints_after(one_sum, [0, 3, 5], [0, 1, 2]) is some(hints) and hints.size == 1
 }
 
+test "a hint isn't needed for repeating a clue, whether that's an answer or a premise" {
+  repeat = Deduction { technique: one_sum, premises: [], conclusions: [each(0, 3), 5] }
+  Solver.next_deduction.answer_next(repeat)
+  hints = hints_from([0, 3, 4], [easy]) else panic("stuck")
+  expect hints[1].deduction.premises == [3, 0]
+  expect hints.map(hint => hint.is_needed) == [false, true, true]
+}
+
 // Needs the hard technique, but puts that step down to the easy one.
 type Mislabeler {}
 

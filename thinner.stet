@@ -83,6 +83,15 @@ export fn thin(rules: Rules, request: Request) -> Puzzle fails Problem {
     fairness.needs_nothing_dearer(request.techniques, result.given, result.hints)
   }
 
+  // Each hint says whether it's needed, and the needed ones alone finish the puzzle.
+  claim if succeeds {
+    fairness.marks_what_is_needed(request.facts, result.given, result.hints)
+  }
+
+  claim if succeeds {
+    fairness.needed_hints_finish(request.facts, result.given, result.hints)
+  }
+
   // The difficulty is that of the sheet, and a miss is never passed off as a success.
   claim if succeeds {
     result.difficulty == result.hints.sum(hint => Int(hint.cost))

@@ -161,6 +161,21 @@ type Sums = List<Sum> where it.size <= 8
 type Level = Int where 0 <= it <= 25
 type Role = Int where 0 <= it < 8
 
+// Follows each lamp back to the clues, and flags the hints on the way.
+fn traced_from_answer(lamps: Lamps, puzzle: Puzzle) -> List<Bool> {
+  var flags = puzzle.hints.map(_ => false), waiting = List.filled_by(lamps.count, lamp => Int(lamp))
+  while waiting.pop() is some(fact) {
+    if puzzle.given[fact] { continue }
+    first = puzzle.hints.find_where(hint => hint.deduction.conclusions.has(fact))
+      else panic("some hint concludes it")
+
+    flags[first] = true
+    waiting.extend(puzzle.hints[first].deduction.premises)
+  }
+
+  flags
+}
+
 // This checks a puzzle by brute force, with nothing of the library's.
 fn expect_fair(lamps: Lamps, request: Request, puzzle: Puzzle) {
   expect lamps.solutions(puzzle.given) == [0]
@@ -174,6 +189,7 @@ fn expect_fair(lamps: Lamps, request: Request, puzzle: Puzzle) {
   }
 
   expect not known[..lamps.count].has(false)
+  expect puzzle.hints.map(hint => hint.is_needed) == traced_from_answer(lamps, puzzle)
   expect puzzle.difficulty == total
   expect (puzzle.verdict == :too_easy) == (total < request.target.easiest)
   expect (puzzle.verdict == :too_hard) == (total > request.target.hardest)
@@ -405,6 +421,36 @@ test "a group that couldn't go at first is removed once another has gone" (seed:
 test "a group stays if the puzzle would be too easy without it" (seed: u64) {
   puzzle = thin_detour(:hidden, Target { easiest: 6, hardest: 9 }, seed)
   expect puzzle.given == [false, true, false, false] and puzzle.difficulty == 9
+}
+
+// The facts are A, W, X, Y and Z. A is a fixed clue, and Z is the answer, which follows from the
+// fact that's named.
+fn thin_dead_ends(z_follows_from: Int, seed: u64) -> Puzzle {
+  facts = List.filled_by(5, at => Fact {
+    clue: if at == 0 { :fixed } else { :hidden },
+    is_answer: at == 4,
+  })
+
+  steps: List<Deduction> = [
+    Deduction { technique: 1, premises: [0], conclusions: [1] },
+    Deduction { technique: 1, premises: [1], conclusions: [2] },
+    Deduction { technique: 2, premises: [0], conclusions: [1, 3] },
+    Deduction { technique: 3, premises: [z_follows_from], conclusions: [4] },
+  ]
+
+  with Solver = Listed { rivals: [], steps } {
+    thin_with_costs(facts, [1, 2, 3], Target { easiest: 0, hardest: 10 }, seed)
+  }
+}
+
+test "a hint that leads nowhere isn't needed, and nor is one that only leads to it" (seed: u64) {
+  puzzle = thin_dead_ends(3, seed)
+  expect puzzle.hints.map(hint => hint.is_needed) == [false, false, true, true]
+  expect puzzle.difficulty == 7
+}
+
+test "a hint isn't needed for a fact that an earlier one made known" (seed: u64) {
+  expect thin_dead_ends(1, seed).hints.map(hint => hint.is_needed) == [true, false, false, true]
 }
 
 // Here a choice of groups has one bit for each of the four.
