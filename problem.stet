@@ -25,6 +25,14 @@ pub type Problem =
   | nothing_new(Int)
   // A deduction used this technique, which the solver had just said gets nowhere.
   | technique_was_stuck(Int)
+  // The lesson's least number of clues is above its most.
+  | empty_clue_range
+  // The least of this technique's quota is above its most.
+  | empty_quota(Int)
+  // The lesson has a quota for this technique, which isn't allowed.
+  | quota_not_allowed(Int)
+  // The lesson has two quotas for this technique.
+  | repeated_quota(Int)
 
 Problem is Shown {
   fn text(self) -> Text {
@@ -43,6 +51,10 @@ Problem is Shown {
       :nothing_new(id) => "the solver concluded nothing new by technique {id}"
       :technique_was_stuck(id) =>
         "the solver used technique {id}, which it had just said gets nowhere"
+      :empty_clue_range => "the lesson's least number of clues is above its most"
+      :empty_quota(id) => "the least of the quota for technique {id} is above its most"
+      :quota_not_allowed(id) => "technique {id} has a quota, but isn't allowed"
+      :repeated_quota(id) => "technique {id} has two quotas"
     }
   }
 }

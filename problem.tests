@@ -13,4 +13,8 @@ test words {
   :unknown_premise(7)       => "the solver relied on fact 7, which wasn't known yet"
   :nothing_new(7)           => "the solver concluded nothing new by technique 7"
   :technique_was_stuck(7)   => "the solver used technique 7, which it had just said gets nowhere"
+  :empty_clue_range         => "the lesson's least number of clues is above its most"
+  :empty_quota(7)           => "the least of the quota for technique 7 is above its most"
+  :quota_not_allowed(7)     => "technique 7 has a quota, but isn't allowed"
+  :repeated_quota(7)        => "technique 7 has two quotas"
 }
