@@ -1,22 +1,4 @@
-import ./solver { Deduction }
-
-pub fn clues(least: u64, most: u64) -> Range { Range { least, most } }
-
-pub fn quota(technique: Int, least: u64, most: u64) -> Quota {
-  Quota { technique, hints: Range { least, most } }
-}
-
-// Returns a hint by each of these techniques.
-pub fn sheet_of(needed: [Int], needless: [Int] = []) -> List<Hint> {
-  needed.map(technique => hint_by(technique, true))
-    + needless.map(technique => hint_by(technique, false))
-}
-
-// A technique's number is also its cost.
-fn hint_by(technique: Int, is_needed: Bool) -> Hint {
-  deduction = Deduction { technique, premises: [], conclusions: [] }
-  Hint { deduction, cost: u32(technique), is_needed }
-}
+import ./sheets { clues, quota, sheet_of }
 
 // The puzzle has two clues, two needed hints by technique 1, and one of three by technique 2.
 fn unmet(lesson: Lesson) -> Text {

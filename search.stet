@@ -5,26 +5,27 @@ import ./draft { Draft, Setting, examine, has_kept_up, is_fair, is_wrong_answer 
 import ./facts { Fact, Group, given_facts, groups_of, has_every_group }
 import ./fairness
 import ./faults
+import ./goal { Goal }
 import ./hints { Technique }
 import ./memory { Memory }
 import ./problem { Problem }
 import ./rivals { Rivals }
 import ./solver { Rules, Solver }
-import ./target { Target }
+import ./teaching
 
 // One swap in this many is kept even though it loses ground, so that the search can leave a dead
 // end.
 const setback_odds = 20
 
-type Search { target: Target, groups: List<Group>, memory: Memory, rng: random.Rng }
+type Search { goal: Goal, groups: List<Group>, memory: Memory, rng: random.Rng }
 
-spec fn is_within(target: Target, difficulty: Int) -> Bool {
-  target.easiest <= difficulty <= target.hardest
+spec fn reaches(goal: Goal, draft: Draft) -> Bool {
+  teaching.is_on_target(goal, draft.given, draft.hints, draft.difficulty)
 }
 
 // One of the fair puzzles that the search came across was on target.
-pub spec fn came_across_target(target: Target) -> Bool {
-  any examine(_, _, _) returned :fair(draft) { is_within(target, draft.difficulty) }
+pub spec fn came_across_target(goal: Goal) -> Bool {
+  any examine(_, _, _) returned :fair(draft) { reaches(goal, draft) }
 }
 
 // Each group that's printed was struck out of these very clues, and what was left wasn't a fair
@@ -33,7 +34,7 @@ pub spec fn needs_every_group(
   rules: Rules,
   facts: [Fact],
   techniques: [Technique],
-  target: Target,
+  goal: Goal,
   given: [Bool],
 ) -> Bool {
   every at, fact in facts {
@@ -43,7 +44,7 @@ pub spec fn needs_every_group(
           and setting.facts == facts
           and setting.ladder.allowed == techniques
           and is_all_but(number, facts, given, kept)
-          and not (finding is :fair(draft) and is_within(target, draft.difficulty))
+          and not (finding is :fair(draft) and reaches(goal, draft))
       }
     }
   }
@@ -59,20 +60,20 @@ spec fn is_all_but(struck_out: Int, facts: [Fact], given: [Bool], kept: Set<Int>
 }
 
 // These groups were tried without this one, and didn't make a fair puzzle that's on target.
-spec fn is_needed(number: Int, kept: Set<Int>, setting: Setting, target: Target) -> Bool {
+spec fn is_needed(number: Int, kept: Set<Int>, setting: Setting, goal: Goal) -> Bool {
   any examine(tried_in, _, tried) returned finding {
     identical(tried_in, setting)
       and (every other: Int { tried.has(other) == (kept.has(other) and other != number) })
-      and not (finding is :fair(draft) and is_within(target, draft.difficulty))
+      and not (finding is :fair(draft) and reaches(goal, draft))
   }
 }
 
 // Of the puzzles that were fully thinned, this is the hardest that isn't above the target, or if
 // they all are, the easiest.
-pub spec fn is_best_thinned(target: Target, difficulty: Int) -> Bool {
+pub spec fn is_best_thinned(goal: Goal, difficulty: Int) -> Bool {
   every Search.remove_clues(_, _, _) returned thinned {
-    if thinned.difficulty <= target.hardest {
-      thinned.difficulty <= difficulty <= target.hardest
+    if thinned.difficulty <= goal.target.hardest {
+      thinned.difficulty <= difficulty <= goal.target.hardest
     } else {
       difficulty <= thinned.difficulty
     }
@@ -90,7 +91,7 @@ pub spec fn ran_out_of_swaps(max_swaps: u32) -> Bool {
 }
 
 // Returns a fair puzzle that's on target, or else the best one that was found.
-pub fn find_puzzle(setting: Setting, target: Target, seed: u64, max_swaps: u32) -> Draft {
+pub fn find_puzzle(setting: Setting, goal: Goal, seed: u64, max_swaps: u32) -> Draft {
   claim if succeeds { is_fair(setting, result) }
   claim if succeeds { not faults.is_contradicted() }
   claim if succeeds { faults.answers_are_valid() }
@@ -98,29 +99,29 @@ pub fn find_puzzle(setting: Setting, target: Target, seed: u64, max_swaps: u32) 
     faults.solvers_showed(problem, setting.rules, setting.facts, setting.ladder.allowed)
   }
 
-  claim if succeeds and result.difficulty > target.hardest {
+  claim if succeeds and result.difficulty > goal.target.hardest {
     fairness.is_as_hard_with_every_clue(
       setting.rules, setting.facts, setting.ladder.allowed, result.difficulty,
     )
   }
 
-  claim if succeeds and came_across_target(target) { is_within(target, result.difficulty) }
-  claim if succeeds { is_best_thinned(target, result.difficulty) }
+  claim if succeeds and came_across_target(goal) { reaches(goal, result) }
+  claim if succeeds { is_best_thinned(goal, result.difficulty) }
   claim if succeeds { was_thinned(result.given) }
-  claim if succeeds and is_within(target, result.difficulty) {
-    needs_every_group(setting.rules, setting.facts, setting.ladder.allowed, target, result.given)
+  claim if succeeds and reaches(goal, result) {
+    needs_every_group(setting.rules, setting.facts, setting.ladder.allowed, goal, result.given)
   }
 
   // Swapping goes on until the target is reached, the swaps are used up or no clue is left to swap.
-  claim before Search.swap_clues(_, _, _) { not came_across_target(target) }
+  claim before Search.swap_clues(_, _, _) { not came_across_target(goal) }
   claim Search.swap_clues.calls.size <= max_swaps
-  claim if succeeds and not is_within(target, result.difficulty) { ran_out_of_swaps(max_swaps) }
+  claim if succeeds and not reaches(goal, result) { ran_out_of_swaps(max_swaps) }
 
   // Once a wrong answer can be seen, no other choice of clues is tried.
   claim before examine(_, _, _) { faults.answers_are_valid() and not faults.is_contradicted() }
 
   var search = Search {
-    target,
+    goal,
     groups: groups_of(setting.facts),
     memory: Memory(),
     rng: random.new(seed),
@@ -128,7 +129,7 @@ pub fn find_puzzle(setting: Setting, target: Target, seed: u64, max_swaps: u32) 
 
   spec blank = search.memory
   full = search.keep_every_clue(setting)
-  spec ceiling = max(target.hardest, full.difficulty)
+  spec ceiling = max(goal.target.hardest, full.difficulty)
   var current = search.remove_clues(setting, full)
   prove has_kept_up(setting.facts, blank, search.memory)
   var best = copy current
@@ -138,30 +139,28 @@ pub fn find_puzzle(setting: Setting, target: Target, seed: u64, max_swaps: u32) 
     invariant best.difficulty <= ceiling
     invariant Search.swap_clues.calls.size == swaps
     invariant was_thinned(best.given)
-    invariant if is_within(target, best.difficulty) {
-      every number in best.kept { is_needed(number, best.kept, setting, target) }
+    invariant if reaches(goal, best) {
+      every number in best.kept { is_needed(number, best.kept, setting, goal) }
     }
 
     invariant any Search.remove_clues(_, _, _) returned thinned {
       thinned.kept.size == current.kept.size
     }
 
-    invariant search.target == target and is_best_thinned(target, best.difficulty)
-    invariant if came_across_target(target) or is_within(target, current.difficulty) {
-      is_within(target, best.difficulty)
-    }
+    invariant identical(search.goal, goal) and is_best_thinned(goal, best.difficulty)
+    invariant if came_across_target(goal) or reaches(goal, current) { reaches(goal, best) }
 
     invariant has_kept_up(setting.facts, blank, search.memory)
     invariant faults.answers_are_valid() and not faults.is_contradicted()
 
-    if target.verdict(best.difficulty) is :on_target or current.kept.is_empty() { break }
+    if goal.verdict(best) is :on_target or current.kept.is_empty() { break }
     swapped = search.swap_clues(setting, current) else continue
     prove has_kept_up(setting.facts, blank, search.memory)
     next = search.remove_clues(setting, swapped)
     prove has_kept_up(setting.facts, blank, search.memory)
-    if target.prefers(next.difficulty, best.difficulty) { best = next }
+    if goal.prefers(next, best) { best = next }
 
-    is_setback = target.prefers(current.difficulty, next.difficulty)
+    is_setback = goal.prefers(current, next)
     if not is_setback or search.rng.below(setback_odds) == 0 { current = next }
   }
 
@@ -184,7 +183,7 @@ fn Search.keep_every_clue(edit self, setting: Setting) -> Draft {
     )
   }
 
-  claim if succeeds and came_across_target(@target) { is_within(@target, result.difficulty) }
+  claim if succeeds and came_across_target(@goal) { reaches(@goal, result) }
 
   every_group = Set.of(@groups.map(group => group.number))
   match examine(setting, edit @memory, every_group) {
@@ -207,15 +206,15 @@ fn Search.remove_clues(edit self, setting: Setting, take start: Draft) -> Draft 
   }
 
   claim if succeeds {
-    result.difficulty <= max(@target.hardest, old start.difficulty)
+    result.difficulty <= max(@goal.target.hardest, old start.difficulty)
   }
 
-  claim if succeeds and (came_across_target(@target) or is_within(@target, old start.difficulty)) {
-    is_within(@target, result.difficulty)
+  claim if succeeds and (came_across_target(@goal) or reaches(@goal, old start)) {
+    reaches(@goal, result)
   }
 
-  claim if succeeds and is_within(@target, result.difficulty) {
-    every number in result.kept { is_needed(number, result.kept, setting, @target) }
+  claim if succeeds and reaches(@goal, result) {
+    every number in result.kept { is_needed(number, result.kept, setting, @goal) }
   }
 
   var current = start, order = current.kept.keys()
@@ -223,15 +222,13 @@ fn Search.remove_clues(edit self, setting: Setting, take start: Draft) -> Draft 
   var waiting = Deque.of(order), refused = List<Int>()
   while waiting.pop_front() is some(number) {
     invariant identical(current, old start) or is_fair(setting, current)
-    invariant if came_across_target(@target) or is_within(@target, old start.difficulty) {
-      is_within(@target, current.difficulty)
-    }
+    invariant if came_across_target(@goal) or reaches(@goal, old start) { reaches(@goal, current) }
 
     invariant has_kept_up(setting.facts, old @memory, @memory)
     invariant faults.answers_are_valid()
     invariant every group in current.kept { waiting.has(group) or refused.has(group) }
-    invariant if is_within(@target, current.difficulty) {
-      every group in refused { is_needed(group, current.kept, setting, @target) }
+    invariant if reaches(@goal, current) {
+      every group in refused { is_needed(group, current.kept, setting, @goal) }
     }
 
     decreases (waiting.size + refused.size, waiting.size)
@@ -240,9 +237,9 @@ fn Search.remove_clues(edit self, setting: Setting, take start: Draft) -> Draft 
     _ = kept.swap_remove(number)
     prove every group in kept { waiting.has(group) or refused.has(group) }
     finding = examine(setting, edit @memory, kept)
-    if finding is :fair(thinner) and @target.allows(current.difficulty, thinner.difficulty) {
+    if finding is :fair(thinner) and @goal.allows(current, thinner) {
       current = thinner
-      if @target.verdict(current.difficulty) is :on_target {
+      if @goal.verdict(current) is :on_target {
         for again in refused { waiting.push_back(again) }
         prove every group in kept { waiting.has(group) }
         refused.clear()
@@ -266,8 +263,8 @@ fn Search.swap_clues(edit self, setting: Setting, current: Draft) -> Draft? {
     faults.answers_are_valid() and has_kept_up(setting.facts, old @memory, memory)
   }
 
-  claim if succeeds and came_across_target(@target) and not is_within(@target, current.difficulty) {
-    result is some(draft) and is_within(@target, draft.difficulty)
+  claim if succeeds and came_across_target(@goal) and not reaches(@goal, current) {
+    result is some(draft) and reaches(@goal, draft)
   }
 
   var spare = @groups.filter(group => not current.kept.has(group.number))
@@ -281,9 +278,7 @@ fn Search.swap_clues(edit self, setting: Setting, current: Draft) -> Draft? {
     decreases spare.size
 
     finding = examine(setting, edit @memory, kept)
-    if finding is :fair(draft) and @target.allows(current.difficulty, draft.difficulty) {
-      return draft
-    }
+    if finding is :fair(draft) and @goal.allows(current, draft) { return draft }
 
     at = try choose_replacement(@memory.rivals, given_facts(setting.facts, kept), spare)
     kept.add(spare.swap_remove(at).number)

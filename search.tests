@@ -1,7 +1,9 @@
 import ./facts { Fact }
 import ./hints { Ladder, Technique }
 import ./lamps { Lamps, one_sum, two_sums }
+import ./lesson { Lesson }
 import ./solver { Rules, Solver }
+import ./target { Target }
 
 const easy = Technique { id: one_sum, cost: 1 }
 const hard = Technique { id: two_sums, cost: 10 }
@@ -24,7 +26,7 @@ test "the replacement is the group that defeats the most surviving rivals" {
 fn swap_once(facts: [Fact], allowed: [Technique], seed: Int) -> List<Int>? {
   setting = Setting { rules: Rules(0), facts, ladder: Ladder(allowed) }
   var search = Search {
-    target: Target { easiest: 5, hardest: 5 },
+    goal: Goal { target: Target { easiest: 5, hardest: 5 }, lesson: Lesson {} },
     groups: groups_of(facts),
     memory: Memory(),
     rng: random.new(u64(seed)),

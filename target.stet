@@ -3,8 +3,15 @@
 // A range of difficulties, including both ends.
 pub data Target { easiest: Int, hardest: Int }
 
-pub type Verdict = on_target | too_easy | too_hard
+pub type Verdict =
+  // The difficulty is in range, and the whole of any lesson is met.
+  | on_target
+  | too_easy
+  | too_hard
+  // The difficulty is in range, but the lesson isn't met.
+  | off_lesson
 
+// This goes by difficulty alone.
 pub fn Target.verdict(self, difficulty: Int) -> Verdict {
   if difficulty > @hardest { return :too_hard }
   if difficulty < @easiest { :too_easy } else { :on_target }
@@ -16,18 +23,13 @@ pub fn Target.prefers(self, difficulty: Int, other: Int) -> Bool {
 }
 
 // Says whether a change of clues may take a puzzle from one difficulty to another. It may not go
-// above the target, or further above it. Once on target, it has to stay there.
-pub fn Target.allows(self, before: Int, after: Int) -> Bool {
-  match @verdict(before) {
-    :too_easy => after <= @hardest
-    :on_target => @easiest <= after <= @hardest
-    :too_hard => after <= before
-  }
-}
+// above the target, or further above it.
+pub fn Target.allows(self, before: Int, after: Int) -> Bool { after <= max(@hardest, before) }
 
-pub fn Target.statement(self, difficulty: Int) -> Text {
+pub fn Target.statement(self, difficulty: Int, is_lesson_met: Bool) -> Text {
   (opening, relation) = match @verdict(difficulty) {
-    :on_target => ("Target reached", "within")
+    :on_target if is_lesson_met => ("Target reached", "within")
+    :on_target | :off_lesson => ("Target missed", "within")
     :too_easy => ("Target missed", "easier than")
     :too_hard => ("Target missed", "harder than")
   }

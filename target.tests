@@ -6,11 +6,13 @@ test "both ends of the range are on target" {
 }
 
 test "a miss is stated plainly" {
-  expect target.statement(9)
+  expect target.statement(9, is_lesson_met: each(false, true))
     == "Target missed: difficulty 9 is easier than the 10 to 20 that was asked for."
-  expect target.statement(21)
+  expect target.statement(21, is_lesson_met: each(false, true))
     == "Target missed: difficulty 21 is harder than the 10 to 20 that was asked for."
-  expect target.statement(10)
+  expect target.statement(10, is_lesson_met: false)
+    == "Target missed: difficulty 10 is within the 10 to 20 that was asked for."
+  expect target.statement(10, is_lesson_met: true)
     == "Target reached: difficulty 10 is within the 10 to 20 that was asked for."
 }
 
@@ -20,9 +22,9 @@ test "an easy puzzle is preferred to a nearer one that's too hard" {
   expect not target.prefers(9, 9) and not target.prefers(21, 21)
 }
 
-test "a change never overshoots the target, or leaves it" {
+test "a change never overshoots the target" {
   expect target.allows(5, 20) and target.allows(5, 4) and not target.allows(5, 21)
   expect target.allows(15, 15) and target.allows(15, 10) and target.allows(15, 20)
-  expect not target.allows(15, 21) and not target.allows(15, 9)
+  expect not target.allows(15, 21)
   expect target.allows(30, 30) and target.allows(30, 5) and not target.allows(30, 31)
 }

@@ -7,7 +7,9 @@ import ./draft { Setting }
 import ./facts { Fact }
 import ./fairness
 import ./faults
+import ./goal { Goal }
 import ./hints { Hint, Ladder, Technique }
+import ./lesson { Lesson }
 import ./problem { Problem }
 import ./search {
   came_across_target, find_puzzle, is_best_thinned, needs_every_group, ran_out_of_swaps,
@@ -46,6 +48,8 @@ pub data Puzzle {
 
 // Returns a fair puzzle, even if it misses the target, so look at its verdict.
 export fn thin(rules: Rules, request: Request) -> Puzzle fails Problem {
+  spec asked = Goal { target: request.target, lesson: Lesson {} }
+
   // A valid request gets a puzzle if the solvers are sound, and an invalid one never does.
   spec is_valid = request.target.easiest <= request.target.hardest
     and request.techniques.all_distinct(technique => technique.id)
@@ -113,13 +117,13 @@ export fn thin(rules: Rules, request: Request) -> Puzzle fails Problem {
   }
 
   // A puzzle that's on target is never passed over, and a miss is the best that was thinned.
-  claim if succeeds and came_across_target(request.target) { result.verdict is :on_target }
-  claim if succeeds { is_best_thinned(request.target, result.difficulty) }
+  claim if succeeds and came_across_target(asked) { result.verdict is :on_target }
+  claim if succeeds { is_best_thinned(asked, result.difficulty) }
   claim if succeeds { was_thinned(result.given) }
 
   // If it's on target, no one group can be struck out and leave a fair puzzle that's on target.
   claim if succeeds and result.verdict is :on_target {
-    needs_every_group(rules, request.facts, request.techniques, request.target, result.given)
+    needs_every_group(rules, request.facts, request.techniques, asked, result.given)
   }
 
   // The search doesn't settle for a miss while the request allows more swaps.
@@ -163,13 +167,14 @@ export fn thin(rules: Rules, request: Request) -> Puzzle fails Problem {
   if target.easiest > target.hardest { fail :empty_target }
 
   setting = Setting { rules, facts: request.facts, ladder: Ladder(request.techniques) }
-  found = find_puzzle(setting, target, request.seed, request.max_swaps)
+  goal = Goal { target, lesson: Lesson {} }
+  found = find_puzzle(setting, goal, request.seed, request.max_swaps)
   Puzzle {
     given: found.given,
     hints: found.hints,
     difficulty: found.difficulty,
-    verdict: target.verdict(found.difficulty),
-    statement: target.statement(found.difficulty),
+    verdict: goal.verdict(found),
+    statement: goal.statement(found),
   }
 }
 

@@ -1,0 +1,23 @@
+// Short ways to write lessons and sheets of hints in the tests.
+
+import ./hints { Hint }
+import ./lesson { Quota, Range }
+import ./solver { Deduction }
+
+pub fn clues(least: u64, most: u64) -> Range { Range { least, most } }
+
+pub fn quota(technique: Int, least: u64, most: u64) -> Quota {
+  Quota { technique, hints: Range { least, most } }
+}
+
+// Returns a hint by each of these techniques.
+pub fn sheet_of(needed: [Int], needless: [Int] = []) -> List<Hint> {
+  needed.map(technique => hint_by(technique, true))
+    + needless.map(technique => hint_by(technique, false))
+}
+
+// A technique's number is also its cost.
+fn hint_by(technique: Int, is_needed: Bool) -> Hint {
+  deduction = Deduction { technique, premises: [], conclusions: [] }
+  Hint { deduction, cost: u32(technique), is_needed }
+}
