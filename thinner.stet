@@ -1,4 +1,4 @@
-// Thins the clues of a solved puzzle until it reaches a chosen difficulty.
+// Thins the clues of a solved puzzle until it reaches a chosen difficulty, and meets any lesson.
 
 // A panic would end the caller's process, so each index and sum has to be proved.
 must only panic explicitly
@@ -32,6 +32,8 @@ pub data Request {
   max_swaps: u32,
   // The same request, with the same answers from the solvers, gives the same puzzle.
   seed: u64,
+  // A number of clues, and quotas of hints, that the puzzle also has to meet to be on target.
+  lesson: Lesson = Lesson {},
 }
 
 pub data Puzzle {
@@ -42,13 +44,13 @@ pub data Puzzle {
   // The total cost of the hints.
   difficulty: Int,
   verdict: Verdict,
-  // The verdict as a sentence.
+  // The verdict as a sentence, and then one for each part of the lesson that isn't met.
   statement: Text,
 }
 
 // Returns a fair puzzle, even if it misses the target, so look at its verdict.
 export fn thin(rules: Rules, request: Request) -> Puzzle fails Problem {
-  spec asked = Goal { target: request.target, lesson: Lesson {} }
+  spec asked = Goal { target: request.target, lesson: request.lesson }
 
   // A valid request gets a puzzle if the solvers are sound, and an invalid one never does.
   spec is_valid = request.target.easiest <= request.target.hardest
@@ -167,7 +169,9 @@ export fn thin(rules: Rules, request: Request) -> Puzzle fails Problem {
   if target.easiest > target.hardest { fail :empty_target }
 
   setting = Setting { rules, facts: request.facts, ladder: Ladder(request.techniques) }
-  goal = Goal { target, lesson: Lesson {} }
+  request.lesson.check(request.techniques)
+
+  goal = Goal { target, lesson: request.lesson }
   found = find_puzzle(setting, goal, request.seed, request.max_swaps)
   Puzzle {
     given: found.given,

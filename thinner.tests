@@ -1,6 +1,8 @@
 import ./facts { Clue }
 import ./hints { write_hints }
 import ./lamps { Lamps, one_sum, two_sums }
+import ./lesson { Quota }
+import ./sheets { clues, quota }
 import ./solver { Deduction, Solver, Uniqueness }
 
 const easy = Technique { id: one_sum, cost: 1 }
@@ -18,9 +20,10 @@ fn thin_to(
   facts: [Fact] = four_facts,
   seed: u64 = 1,
   max_swaps: u32 = 0,
+  lesson: Lesson = Lesson {},
 ) -> Puzzle {
   target = Target { easiest, hardest }
-  thin(Rules(0), Request { facts, techniques: [easy, hard], target, max_swaps, seed })
+  thin(Rules(0), Request { facts, techniques: [easy, hard], target, max_swaps, seed, lesson })
 }
 
 test "a target that allows any difficulty leaves just one clue for each lamp" {
@@ -362,39 +365,49 @@ fn thin_with_costs(
   target: Target,
   seed: u64,
   max_swaps: u32 = 1000,
+  lesson: Lesson = Lesson {},
 ) -> Puzzle {
   techniques = costs.map(cost => Technique { id: cost, cost: u32(cost) })
-  thin(Rules(0), Request { facts, techniques, target, max_swaps, seed })
+  thin(Rules(0), Request { facts, techniques, target, max_swaps, seed, lesson })
 }
 
-// The README's puzzle, of three cells that hold the same value.
-fn thin_three_cells(hardest: Int, seed: u64) -> Puzzle {
-  facts = List.filled_by(3, cell => Fact { clue: :in_group(cell), is_answer: true })
-  steps = List.filled_by(3, cell => Deduction {
-    technique: 5,
+// The cells hold the same value, and technique 0 copies it from one to the next, at a cost of 5.
+fn thin_cells(roles: [Clue], target: Target, seed: u64, lesson: Lesson) -> Puzzle {
+  facts = roles.map(clue => Fact { clue, is_answer: true })
+  cells = List.filled_by(roles.size, cell => Int(cell))
+  steps = cells.map(cell => Deduction {
+    technique: 0,
     premises: [cell],
-    conclusions: [(cell + 1) % 3],
+    conclusions: [(cell + 1) % cells.size],
   })
 
-  with Solver = Listed { rivals: [[0, 1, 2]], steps } {
-    thin_with_costs(facts, [5], Target { easiest: 0, hardest }, seed)
+  techniques = [Technique { id: 0, cost: 5 }]
+  with Solver = Listed { rivals: [cells], steps } {
+    thin(Rules(0), Request { facts, techniques, target, max_swaps: 100, seed, lesson })
   }
 }
 
+// This is the README's puzzle.
+fn thin_three_cells(easiest: Int, hardest: Int, seed: u64, lesson: Lesson = Lesson {}) -> Puzzle {
+  thin_cells([:in_group(0), :in_group(1), :in_group(2)], Target { easiest, hardest }, seed, lesson)
+}
+
+fn Puzzle.clue_count(self) -> Int { @given.count(is_given => is_given) }
+
 test "a target that starts at 0 is thinned as far as fairness allows" (seed: u64) {
-  puzzle = thin_three_cells(15, seed)
+  puzzle = thin_three_cells(0, 15, seed)
   expect puzzle.given.count(is_given => is_given) == 1 and puzzle.hints.size == 2
   expect puzzle.statement
     == "Target reached: difficulty 10 is within the 0 to 15 that was asked for."
 }
 
 test "thinning stops short of the top of the range if the next group would pass it" (seed: u64) {
-  puzzle = thin_three_cells(7, seed)
+  puzzle = thin_three_cells(0, 7, seed)
   expect puzzle.given.count(is_given => is_given) == 2 and puzzle.difficulty == 5
 }
 
 test "a target of 0 to 0 gets a finished grid" (seed: u64) {
-  puzzle = thin_three_cells(0, seed)
+  puzzle = thin_three_cells(0, 0, seed)
   expect puzzle.given == [true, true, true] and puzzle.hints.is_empty()
   expect puzzle.verdict == :on_target
 }
@@ -402,8 +415,8 @@ test "a target of 0 to 0 gets a finished grid" (seed: u64) {
 // The facts are A, B, X and Y, and X is the answer. The difficulty is 1 if A is given, 9 with B
 // alone, which leads to a needless step, and 5 with neither.
 fn thin_detour(clue_a: Clue, target: Target, seed: u64) -> Puzzle {
-  clues = [clue_a, :in_group(1), :hidden, :hidden]
-  facts = List.filled_by(4, at => Fact { clue: clues[at], is_answer: at == 2 })
+  roles = [clue_a, :in_group(1), :hidden, :hidden]
+  facts = List.filled_by(4, at => Fact { clue: roles[at], is_answer: at == 2 })
   steps: List<Deduction> = [
     Deduction { technique: 1, premises: [0], conclusions: [2] },
     Deduction { technique: 4, premises: [1], conclusions: [3] },
@@ -425,7 +438,7 @@ test "a group stays if the puzzle would be too easy without it" (seed: u64) {
 
 // The facts are A, W, X, Y and Z. A is a fixed clue, and Z is the answer, which follows from the
 // fact that's named.
-fn thin_dead_ends(z_follows_from: Int, seed: u64) -> Puzzle {
+fn thin_dead_ends(z_follows_from: Int, seed: u64, lesson: Lesson = Lesson {}) -> Puzzle {
   facts = List.filled_by(5, at => Fact {
     clue: if at == 0 { :fixed } else { :hidden },
     is_answer: at == 4,
@@ -439,7 +452,7 @@ fn thin_dead_ends(z_follows_from: Int, seed: u64) -> Puzzle {
   ]
 
   with Solver = Listed { rivals: [], steps } {
-    thin_with_costs(facts, [1, 2, 3], Target { easiest: 0, hardest: 10 }, seed)
+    thin_with_costs(facts, [1, 2, 3], Target { easiest: 0, hardest: 10 }, seed, 100, lesson)
   }
 }
 
@@ -451,6 +464,83 @@ test "a hint that leads nowhere isn't needed, and nor is one that only leads to 
 
 test "a hint isn't needed for a fact that an earlier one made known" (seed: u64) {
   expect thin_dead_ends(1, seed).hints.map(hint => hint.is_needed) == [true, false, false, true]
+}
+
+test "a lesson holds the thinning back" (seed: u64) {
+  puzzle = thin_three_cells(0, 15, seed, Lesson { clues: clues(2, 3) })
+  expect puzzle.clue_count() == 2 and puzzle.verdict == :on_target
+  expect puzzle.statement
+    == "Target reached: difficulty 5 is within the 0 to 15 that was asked for."
+
+  by_quota = thin_three_cells(0, 15, seed, Lesson { quotas: [quota(0, 0, 1)] })
+  expect by_quota.clue_count() == 2 and by_quota.statement == puzzle.statement
+}
+
+test "thinning goes on until a quota is met" (seed: u64) {
+  puzzle = thin_three_cells(0, 15, seed, Lesson { quotas: [quota(0, 2, 2)] })
+  expect puzzle.clue_count() == 1 and puzzle.verdict == :on_target
+  expect puzzle.hints.map(hint => hint.is_needed) == [true, true]
+}
+
+test "a quota that's out of reach leaves the puzzle off lesson" (seed: u64) {
+  puzzle = thin_three_cells(0, 15, seed, Lesson { quotas: [quota(0, 3, 5)] })
+  expect puzzle.clue_count() == 1 and puzzle.verdict == :off_lesson
+  expect puzzle.statement
+    == "Target missed: difficulty 10 is within the 0 to 15 that was asked for."
+      + " Too few needed hints by technique 0: 2 (at least 3)."
+}
+
+test "no clue goes for the sake of difficulty if there are too few already" (seed: u64) {
+  puzzle = thin_three_cells(10, 15, seed, Lesson { clues: clues(4, 9) })
+  expect puzzle.clue_count() == 3 and puzzle.verdict == :too_easy
+  expect puzzle.statement
+    == "Target missed: difficulty 0 is easier than the 10 to 15 that was asked for."
+      + " Too few clues: 3 (at least 4)."
+}
+
+test "a puzzle isn't made too hard for the sake of its lesson" (seed: u64) {
+  puzzle = thin_three_cells(0, 7, seed, Lesson { clues: clues(0, 1), quotas: [quota(0, 2, 2)] })
+  expect puzzle.clue_count() == 2 and puzzle.verdict == :off_lesson
+  expect puzzle.statement
+    == "Target missed: difficulty 5 is within the 0 to 7 that was asked for."
+      + " Too many clues: 2 (at most 1). Too few needed hints by technique 0: 1 (at least 2)."
+}
+
+test "a range of clues counts facts and not groups, and includes the fixed ones" (seed: u64) {
+  roles: List<Clue> = [:fixed, :in_group(1), :in_group(1), :in_group(2), :in_group(2)]
+  target = Target { easiest: 0, hardest: 100 }
+  reached = thin_cells(roles, target, seed, Lesson { clues: clues(2, 4) })
+  expect reached.clue_count() == 3 and reached.difficulty == 10 and reached.verdict == :on_target
+
+  missed = thin_cells(roles, target, seed, Lesson { clues: clues(2, 2) })
+  expect missed.clue_count() == 3 and missed.statement.ends_with(" Too many clues: 3 (at most 2).")
+}
+
+test "hints that lead nowhere can miss a quota at both ends" (seed: u64) {
+  puzzle = thin_dead_ends(3, seed, Lesson { quotas: [quota(1, 1, 1)] })
+  expect puzzle.hints == thin_dead_ends(3, seed).hints
+  expect puzzle.statement
+    == "Target missed: difficulty 7 is within the 0 to 10 that was asked for."
+      + " Too few needed hints by technique 1: 0 (at least 1)."
+      + " Too many hints by technique 1: 2 (at most 1)."
+}
+
+test "a faulty lesson is refused before any solver is asked" {
+  expect thin_three_cells(0, 15, 1, Lesson { clues: clues(3, 2) }) fails :empty_clue_range
+  expect thin_three_cells(0, 15, 1, Lesson { quotas: [quota(0, 2, 1)] }) fails :empty_quota(0)
+  expect thin_three_cells(0, 15, 1, Lesson { quotas: [quota(9, 0, 0)] }) fails :quota_not_allowed(9)
+
+  twice = [quota(0, 1, 2), quota(0, 1, 2)]
+  expect thin_three_cells(0, 15, 1, Lesson { quotas: twice }) fails :repeated_quota(0)
+  expect Solver.find_rival never called and Solver.next_deduction never called
+}
+
+test "the largest quotas still get as much practice as there can be" {
+  most = u64.max_value()
+  quotas = [quota(one_sum, most, most), quota(two_sums, most, most)]
+  puzzle = thin_to(0, 100, max_swaps: 100, lesson: Lesson { quotas })
+  expect puzzle.hints.count(hint => hint.is_needed) == 4
+  expect puzzle.statement.ends_with(" (at least 18446744073709551615).")
 }
 
 // Here a choice of groups has one bit for each of the four.
@@ -494,14 +584,20 @@ fn Arbitrary.is_on_target(self, choice: Int, target: Target) -> Bool {
     and target.easiest <= @outcome(choice) <= target.hardest
 }
 
-fn thin_arbitrary(solver: Arbitrary, target: Target, seed: u64, max_swaps: u32) -> Puzzle {
+fn thin_arbitrary(
+  solver: Arbitrary,
+  target: Target,
+  seed: u64,
+  max_swaps: u32,
+  lesson: Lesson = Lesson {},
+) -> Puzzle {
   facts = List.filled_by(9, at => Fact {
     clue: if at < 8 { :in_group(at % 4) } else { :hidden },
     is_answer: at == 8,
   })
 
   with Solver = solver {
-    thin_with_costs(facts, [0, 1, 2, 3, 4, 5], target, seed, max_swaps)
+    thin_with_costs(facts, [0, 1, 2, 3, 4, 5], target, seed, max_swaps, lesson)
   }
 }
 
@@ -536,4 +632,69 @@ test "thinning asks about no choice twice, and short of the target tries each gr
   asked = Solver.find_rival.calls.map(call => choice_of(call.args.given))
   expect asked.all(choice => asked.count(other => other == choice) == 1)
   if puzzle.verdict != :on_target { expect asked.size <= 1 + 4 }
+}
+
+type Count = u64 where it <= 9
+type Uses = u64 where it <= 1
+
+// How a fair choice of groups stands against a request, worked out with nothing of the library's.
+// `past` says how far it's past each bound that protects the member.
+type Standing { past: List<Int>, lacking: Int, extra_clues: Int }
+
+fn Arbitrary.standing(self, choice: Int, target: Target, lesson: Lesson) -> Standing {
+  difficulty = @outcome(choice)
+  printed = 2 * Int(u64(choice).count_ones())
+  range = lesson.clues else clues(0, 8)
+  var past: List<Int> = [difficulty - target.hardest, Int(range.least) - printed], lacking = 0
+  for wanted in lesson.quotas {
+    used = if wanted.technique == difficulty { 1 } else { 0 }
+    past.push(used - Int(wanted.hints.most))
+    lacking += max(Int(wanted.hints.least) - used, 0)
+  }
+
+  extra_clues = max(printed - Int(range.most), 0)
+  Standing { past: past.map(amount => max(amount, 0)), lacking, extra_clues }
+}
+
+fn Arbitrary.reaches(self, choice: Int, target: Target, lesson: Lesson) -> Bool {
+  standing = @standing(choice, target, lesson)
+  @is_on_target(choice, target)
+    and standing.past.sum() + standing.lacking + standing.extra_clues == 0
+}
+
+test "a lesson is met if it's come across, and no protective bound is given up for it" (
+  solver: Arbitrary,
+  ends: [Cost; 2],
+  clue_ends: [Count; 2]?,
+  uses: Map<Cost, [Uses; 2]>,
+  swaps: Level,
+  seed: u64,
+) {
+  target = Target { easiest: min(ends[0], ends[1]), hardest: max(ends[0], ends[1]) }
+  quotas = uses.map((technique, [a, b]) => quota(technique, min(a, b), max(a, b)))
+  lesson = Lesson { clues: clue_ends.map(([a, b]) => clues(min(a, b), max(a, b))), quotas }
+  puzzle = thin_arbitrary(solver, target, seed, u32(swaps), lesson)
+
+  printed = choice_of(puzzle.given)
+  with_every_clue = solver.standing(15, target, lesson)
+  for bound, amount in solver.standing(printed, target, lesson).past {
+    expect amount <= with_every_clue.past[bound]
+  }
+
+  is_reached = solver.reaches(printed, target, lesson)
+  asked = Solver.find_rival.calls.map(call => choice_of(call.args.given))
+  expect is_reached == asked.any(choice => solver.reaches(choice, target, lesson))
+  expect is_reached == (puzzle.verdict == :on_target)
+  expect is_reached == puzzle.statement.starts_with("Target reached")
+  for group in 0..4 {
+    if is_reached and puzzle.given[group] {
+      expect not solver.reaches(printed - (1 << group), target, lesson)
+    }
+  }
+}
+
+test "a lesson that every puzzle meets changes nothing" (easiest: Level, width: Level, seed: u64) {
+  lesson = Lesson { clues: clues(0, 10), quotas: [quota(two_sums, 0, 4), quota(one_sum, 0, 4)] }
+  expect thin_to(easiest, easiest + width, four_facts, seed, 10, lesson)
+    == thin_to(easiest, easiest + width, four_facts, seed, 10)
 }
