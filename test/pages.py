@@ -97,6 +97,29 @@ class Queue:
         return [{f"{name} is {place}" for name, place in zip(order, ordinals)} for order in self.fitting(facts)]
 
 
+# Each technique's id and cost.
+techniques = {"only-place": (0, 1), "only-number": (1, 10), "locked": (2, 100), "last-choice": (0, 1), "compare": (1, 5)}
+
+
+def unmet_parts(args, clue_count, costs, needed_costs):
+    """Returns the sentences for each part of the lesson in these arguments that a page doesn't meet."""
+    for_clues, for_quotas = "", ""
+    for at, arg in enumerate(args):
+        if arg == "--clues":
+            least, most = args[at + 1 : at + 3]
+            if clue_count < least:
+                for_clues += f" Too few clues: {clue_count} (at least {least})."
+            if clue_count > most:
+                for_clues += f" Too many clues: {clue_count} (at most {most})."
+        if arg == "--use":
+            (number, cost), (least, most) = techniques[args[at + 1]], args[at + 2 : at + 4]
+            if (count := needed_costs.count(cost)) < least:
+                for_quotas += f" Too few needed hints by technique {number}: {count} (at least {least})."
+            if (count := costs.count(cost)) > most:
+                for_quotas += f" Too many hints by technique {number}: {count} (at most {most})."
+    return for_clues + for_quotas
+
+
 def check(kind, allowed_costs, *args):
     """Checks one page, and returns its exit code and the costs of its hints."""
     page = run(*args)
@@ -105,21 +128,31 @@ def check(kind, allowed_costs, *args):
     puzzle = kind(clues)
     [solution] = puzzle.solutions(puzzle.clues)
 
-    known, costs = set(puzzle.clues), []
-    for conclusions, reason, premises in re.findall(r"\d+\. (.*): (.*)\.\n +Uses (.*)\.\n", hints):
+    known, costs, marks = set(puzzle.clues), [], []
+    rests_on = {clue: set() for clue in puzzle.clues}  # For each fact, the hints that it takes to get there.
+    for conclusions, reason, mark, premises in re.findall(r"\d+\. (.*): (.*?)( \(not needed\))?\.\n +Uses (.*)\.\n", hints):
         premises = {puzzle.read_fact(text) for text in premises.split(", ")}
         conclusions = {puzzle.read_fact(text) for text in conclusions.split(", ")}
         assert premises <= known, (args, premises - known)
         assert all(puzzle.follows(premises, reason, fact) for fact in conclusions), (args, conclusions)
+        for fact in conclusions - known:
+            rests_on[fact] = {len(costs)}.union(*(rests_on[premise] for premise in premises))
         known |= conclusions
+        marks.append(bool(mark))
         costs += [cost for words, cost in puzzle.costs.items() if reason.startswith(words)]
     assert 2 * len(costs) == hints.count("\n"), args
     assert solution <= known, args
     assert set(costs) <= allowed_costs, args
 
-    difficulty, easiest, hardest = map(int, re.findall(r"\d+", statement))
+    needed = set().union(*(rests_on[fact] for fact in solution))
+    has_lesson = "--clues" in args or "--use" in args
+    assert marks == [has_lesson and at not in needed for at in range(len(costs))], args
+
+    opening, unmet = statement.split(".", 1)
+    assert unmet == unmet_parts(args, len(puzzle.clues), costs, [costs[at] for at in needed]), args
+    difficulty, easiest, hardest = map(int, re.findall(r"\d+", opening))
     assert difficulty == sum(costs), args
-    is_reached = easiest <= difficulty <= hardest
+    is_reached = easiest <= difficulty <= hardest and not unmet
     assert statement.startswith("Target reached" if is_reached else "Target missed"), args
     assert page.returncode == (0 if is_reached else 1), args
     return page.returncode, costs
@@ -158,6 +191,45 @@ assert (refused.returncode, refused.stdout) == (2, "")
 assert refused.stderr == "No puzzle: the target's easiest difficulty is above its hardest.\n"
 assert run("sudoku", "easy", "one").returncode == 2
 assert run("sudoku", "hard", 3).stdout == run("sudoku", "hard", 3).stdout
+
+# `check` counts the clues and the hints, so a page that reaches its target does meet its lesson.
+for level, allowed_costs, lesson in (
+    ("hard", {1, 10, 100}, ("--use", "locked", 3, 4, "--clues", 28, 32)),
+    ("medium", {1, 10}, ("--clues", 32, 36, "--use", "only-number", 3, 5)),
+):
+    statuses = [check(Sudoku, allowed_costs, "sudoku", level, seed, *lesson)[0] for seed in range(1, 21)]
+    assert statuses.count(0) >= 18, (level, statuses)
+
+assert check(Queue, {1, 5}, "queue", "hard", 1, "--use", "compare", 15, 16, "--clues", 10, 14)[0] == 0
+assert check(Queue, {1, 5}, "queue", "easy", 1, "--use", "compare", 9, 9, "--clues", 0, 1, "--use", "last-choice", 0, 3)[0] == 1
+assert check(Sudoku, {1}, "mini", "easy", 1, -5, 20, "--use", "only-place", 13, 2**63 - 1) == (1, [1] * 12)
+assert check(Sudoku, {1}, "mini", "easy", 1, "--clues", 17, 20) == (1, [])
+
+# Either option brings the marks, even if it asks for nothing more.
+for lesson in ("--clues", 0, 81), ("--use", "locked", 0, 99):
+    marked = run("sudoku", "hard", 1, *lesson).stdout
+    assert marked != marked.replace(" (not needed)", "") == run("sudoku", "hard", 1).stdout
+
+for args, complaint in {
+    "sudoku easy 1 --use locked 1 2": "No puzzle: technique 2 has a quota, but isn't allowed.",
+    "sudoku hard 1 --use locked 1 2 --use locked 1 2": "No puzzle: technique 2 has two quotas.",
+    "sudoku hard 1 --use locked 2 1": "No puzzle: the least of the quota for technique 2 is above its most.",
+    "sudoku hard 1 --clues 3 2": "No puzzle: the lesson's least number of clues is above its most.",
+    "queue easy 1 --use only-place 1 2": "Usage",
+    "sudoku hard 1 --use compare 1 2": "Usage",
+    "sudoku hard 1 --use locked 1": "Usage",
+    "sudoku hard 1 --use locked 0 -1": "Usage",
+    "sudoku hard 1 --clues -1 30": "Usage",
+    "sudoku hard 1 --clues 30 x": "Usage",
+    "sudoku hard 1 --clues 30": "Usage",
+    "sudoku hard 1 --clues 28 32 --clues 28 32": "Usage",
+    "sudoku hard 1 --clues 28 32 300 700": "Usage",
+    "sudoku hard 1 300 --clues 28 32": "Usage",
+    "sudoku hard 1 300": "Usage",
+    "sudoku hard 1 --hints 1 2": "Usage",
+}.items():
+    refused = run(*args.split())
+    assert (refused.returncode, refused.stdout) == (2, "") and refused.stderr.startswith(complaint), refused
 
 # Writes fail here, as on a full disk. A short page only fails at the end, and a long one partway.
 with open(os.devnull) as read_only:

@@ -9,21 +9,26 @@
 static const thinner_Technique sudoku_techniques[] = {{ONLY_PLACE, 1}, {ONLY_NUMBER, 10}, {LOCKED, 100}};
 static const thinner_Technique queue_techniques[] = {{LAST_CHOICE, 1}, {COMPARE, 5}};
 
+// What --use calls each technique, by its id. Each list ends with NULL.
+static const char *const sudoku_names[] = {[ONLY_PLACE] = "only-place", [ONLY_NUMBER] = "only-number", [LOCKED] = "locked", NULL};
+static const char *const queue_names[] = {[LAST_CHOICE] = "last-choice", [COMPARE] = "compare", NULL};
+
 static const struct Level {
   const char *kind, *name;
   Rules *(*make)(int size, uint64_t seed);
   int size;
   thinner_TechniqueSlice techniques;
+  const char *const *technique_names;
   thinner_Target target;
   uint32_t max_swaps;
 } levels[] = {
-  {"mini", "easy", new_sudoku, 2, {sudoku_techniques, 1}, {8, 10}, 2000},
-  {"sudoku", "easy", new_sudoku, 3, {sudoku_techniques, 1}, {40, 45}, 2000},
-  {"sudoku", "medium", new_sudoku, 3, {sudoku_techniques, 2}, {70, 120}, 2000},
-  {"sudoku", "hard", new_sudoku, 3, {sudoku_techniques, 3}, {300, 700}, 2000},
-  {"giant", "hard", new_sudoku, 4, {sudoku_techniques, 3}, {500, 1500}, 50},
-  {"queue", "easy", new_queue, 4, {queue_techniques, 2}, {15, 25}, 2000},
-  {"queue", "hard", new_queue, 7, {queue_techniques, 2}, {80, 120}, 2000},
+  {"mini", "easy", new_sudoku, 2, {sudoku_techniques, 1}, sudoku_names, {8, 10}, 2000},
+  {"sudoku", "easy", new_sudoku, 3, {sudoku_techniques, 1}, sudoku_names, {40, 45}, 2000},
+  {"sudoku", "medium", new_sudoku, 3, {sudoku_techniques, 2}, sudoku_names, {70, 120}, 2000},
+  {"sudoku", "hard", new_sudoku, 3, {sudoku_techniques, 3}, sudoku_names, {300, 700}, 2000},
+  {"giant", "hard", new_sudoku, 4, {sudoku_techniques, 3}, sudoku_names, {500, 1500}, 50},
+  {"queue", "easy", new_queue, 4, {queue_techniques, 2}, queue_names, {15, 25}, 2000},
+  {"queue", "hard", new_queue, 7, {queue_techniques, 2}, queue_names, {80, 120}, 2000},
 };
 enum { LEVEL_COUNT = sizeof levels / sizeof *levels };
 
@@ -34,7 +39,7 @@ static void print_facts(const Rules *rules, thinner_IntList facts) {
   }
 }
 
-static void print_page(const Rules *rules, const thinner_Puzzle *puzzle) {
+static void print_page(const Rules *rules, const thinner_Puzzle *puzzle, bool has_lesson) {
   printf("%.*s\n\n", (int)puzzle->statement.size, puzzle->statement.data);
   rules->print_clues(rules, puzzle->given.data);
   puts("\nHints");
@@ -44,13 +49,14 @@ static void print_page(const Rules *rules, const thinner_Puzzle *puzzle) {
     print_facts(rules, deduction->conclusions);
     printf(": ");
     rules->print_reason(rules, deduction);
+    if (has_lesson && !puzzle->hints.data[i].is_needed) printf(" (not needed)");
     printf(".\n     Uses ");
     print_facts(rules, deduction->premises);
     puts(".");
   }
 }
 
-static int print_puzzle(const struct Level *level, thinner_Target target, uint64_t seed) {
+static int print_puzzle(const struct Level *level, thinner_Target target, thinner_Lesson lesson, uint64_t seed) {
   Rules *rules = level->make(level->size, seed);
   if (!rules) {
     fputs("No puzzle: out of memory.\n", stderr);
@@ -63,12 +69,13 @@ static int print_puzzle(const struct Level *level, thinner_Target target, uint64
     .target = target,
     .max_swaps = level->max_swaps,
     .seed = seed,
+    .lesson = lesson,
   };
   thinner_PuzzleOrProblem result = thinner_thin(rules, &request);
 
   int status = 2;
   if (result.kind == thinner_PuzzleOrProblem_ok) {
-    print_page(rules, &result.ok);
+    print_page(rules, &result.ok, lesson.clues.is_some || lesson.quotas.size > 0);
     status = result.ok.verdict == thinner_Verdict_on_target ? 0 : 1;
     thinner_drop_Puzzle(&result.ok);
     if (fflush(stdout) != 0 || ferror(stdout)) {
@@ -91,17 +98,62 @@ static bool read_number(const char *text, int64_t *number) {
   return errno == 0 && end != text && *end == '\0';
 }
 
+static bool read_range(char **words, thinner_Range *range) {
+  int64_t least, most;
+  if (!read_number(words[0], &least) || !read_number(words[1], &most) || least < 0 || most < 0) return false;
+  *range = (thinner_Range){.least = least, .most = most};
+  return true;
+}
+
+// The kinds share their ids, so a name is only looked up among those of the level's own kind.
+static bool read_technique(const struct Level *level, const char *name, int64_t *id) {
+  for (*id = 0; level->technique_names[*id]; ++*id) {
+    if (!strcmp(name, level->technique_names[*id])) return true;
+  }
+  return false;
+}
+
+// Reads the options. The lesson's quotas are kept in `quotas`, which needs room for one in every four words.
+static bool read_lesson(const struct Level *level, char **words, int count, thinner_Quota *quotas, thinner_Lesson *lesson) {
+  *lesson = (thinner_Lesson){.quotas = {quotas, 0}};
+  for (int at = 0; at < count;) {
+    if (!strcmp(words[at], "--clues") && count - at >= 3 && !lesson->clues.is_some) {
+      lesson->clues.is_some = true;
+      if (!read_range(&words[at + 1], &lesson->clues.value)) return false;
+      at += 3;
+    } else if (!strcmp(words[at], "--use") && count - at >= 4) {
+      thinner_Quota *quota = &quotas[lesson->quotas.size++];
+      if (!read_technique(level, words[at + 1], &quota->technique) || !read_range(&words[at + 2], &quota->hints)) return false;
+      at += 4;
+    } else {
+      return false;
+    }
+  }
+  return true;
+}
+
 int main(int argc, char **argv) {
-  for (int i = 0; i < LEVEL_COUNT && (argc == 4 || argc == 6); i++) {
+  for (int i = 0; i < LEVEL_COUNT && argc >= 4; i++) {
     if (strcmp(argv[1], levels[i].kind) || strcmp(argv[2], levels[i].name)) continue;
     thinner_Target target = levels[i].target;
     int64_t seed;
     if (!read_number(argv[3], &seed)) break;
-    if (argc == 6 && !(read_number(argv[4], &target.easiest) && read_number(argv[5], &target.hardest))) break;
-    return print_puzzle(&levels[i], target, seed);
+    bool has_target = argc >= 6 && strncmp(argv[4], "--", 2);
+    if (has_target && !(read_number(argv[4], &target.easiest) && read_number(argv[5], &target.hardest))) break;
+
+    int first_option = has_target ? 6 : 4;
+    thinner_Quota quotas[argc / 4];
+    thinner_Lesson lesson;
+    if (!read_lesson(&levels[i], argv + first_option, argc - first_option, quotas, &lesson)) break;
+    return print_puzzle(&levels[i], target, lesson, seed);
   }
 
-  fputs("Usage: circle KIND LEVEL SEED [EASIEST HARDEST]\nThe kinds and levels are:\n", stderr);
-  for (int i = 0; i < LEVEL_COUNT; i++) fprintf(stderr, "  %s %s\n", levels[i].kind, levels[i].name);
+  fputs("Usage: circle KIND LEVEL SEED [EASIEST HARDEST] [--clues LEAST MOST] [--use TECHNIQUE LEAST MOST]...\n"
+        "The kinds and levels, with their techniques, are:\n", stderr);
+  for (const struct Level *level = levels; level < levels + LEVEL_COUNT; level++) {
+    fprintf(stderr, "  %s %s:", level->kind, level->name);
+    for (size_t i = 0; i < level->techniques.size; i++) fprintf(stderr, " %s", level->technique_names[level->techniques.data[i].id]);
+    fputs("\n", stderr);
+  }
   return 2;
 }
