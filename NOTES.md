@@ -29,13 +29,15 @@ A puzzle is "on target" if its difficulty is in range and the whole of any lesso
   on the easy side: it's the hardest that isn't above the target, even if a harder one is nearer.
 - A puzzle is only past a protective bound if it's at least as far past that one with every clue given.
   Rule 11 holds of each removal and each swap, so ground that's gained on a bound is never given back.
-- Until the whole lesson is met, a removal or a swap may leave the puzzle too easy.
+- Until the whole lesson is met, a removal or a swap may leave the puzzle too easy. But a group that could
+  be spared stays if more needed hints would be lacking without it, unless its going gains ground on a
+  protective bound.
 - Once a puzzle is on target, swapping stops and thinning goes on. A group is removed whenever the puzzle
   without it is fair and on target, whether that makes it harder, easier or neither, and even if it
   couldn't go earlier. The result needn't have the fewest clues, or be the hardest in the range. If no
   group can go, as with a target of 0 to 0, it may be a finished grid.
-- A swap takes out one group, puts back as many others as fairness needs, and then thins again. It counts
-  against `max_swaps` even if it comes to nothing.
+- A swap takes out one group, puts back as many others as fairness and rule 11 need, and then thins again.
+  It counts against `max_swaps` even if it comes to nothing.
 - The search needn't add a clue without taking one out, and it stops if there's none left to take out. It
   may miss a target that could be reached, so long as it says so.
 - A puzzle that's unfair with every clue given is refused.

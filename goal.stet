@@ -23,11 +23,23 @@ pub fn Goal.statement(self, draft: Draft) -> Text {
 // protects the member, or further past it. Once on target, it has to stay there.
 pub fn Goal.allows(self, before: Draft, after: Draft) -> Bool {
   if @verdict(before) is :on_target { return @verdict(after) is :on_target }
+  @is_as_safe(after, before)
+}
 
-  @target.allows(before.difficulty, after.difficulty)
-    and @lesson.missing_clues(after.given) <= @lesson.missing_clues(before.given)
+// A removal may only cost practice that the lesson wants if it gains ground on a protective bound.
+// A swap isn't held to that, so that it can leave a dead end.
+pub fn Goal.allows_removal(self, before: Draft, after: Draft) -> Bool {
+  @allows(before, after)
+    and (@lesson.missing_hints(after.hints) <= @lesson.missing_hints(before.hints)
+      or not @is_as_safe(before, after))
+}
+
+// Says whether a puzzle is no further past any protective bound than the other is.
+fn Goal.is_as_safe(self, draft: Draft, other: Draft) -> Bool {
+  @target.allows(other.difficulty, draft.difficulty)
+    and @lesson.missing_clues(draft.given) <= @lesson.missing_clues(other.given)
     and @lesson.quotas.all(
-      quota => quota.extra_hints(after.hints) <= quota.extra_hints(before.hints)
+      quota => quota.extra_hints(draft.hints) <= quota.extra_hints(other.hints)
     )
 }
 
@@ -44,7 +56,5 @@ fn Goal.flaws(self, draft: Draft) -> (Int, i128, u64) {
   var bounds: Int = @lesson.quotas.count(quota => quota.extra_hints(draft.hints) > 0)
   if draft.difficulty > @target.hardest { bounds += 1 }
   if @lesson.missing_clues(draft.given) > 0 { bounds += 1 }
-
-  lacking = @lesson.quotas.sum(quota => i128(quota.missing_hints(draft.hints)))
-  (bounds, lacking, @lesson.extra_clues(draft.given))
+  (bounds, @lesson.missing_hints(draft.hints), @lesson.extra_clues(draft.given))
 }

@@ -47,6 +47,15 @@ test "a gain on some bounds doesn't pay for going further past another" {
   expect not goal.allows(before, draft(5, [2, 2, 2, 2]))
 }
 
+test "a removal only gives up practice to gain ground on a protective bound" {
+  before = draft(9, [1, 1, 1, 30])
+  expect goal.allows_removal(before, draft(8, [1, 1, 31]))
+  expect goal.allows(before, draft(8, [1, 32]))
+    and not goal.allows_removal(before, draft(8, [1, 32]))
+  expect goal.allows_removal(before, draft(8, [1, 31]))
+  expect not goal.allows_removal(before, draft(8, [1, 1, 2, 2, 30]))
+}
+
 test "misses go by bounds passed, then hints lacking, then extra clues, then difficulty" {
   best_first = [
     reached,

@@ -62,9 +62,13 @@ pub fn Lesson.extra_clues(self, given: [Bool]) -> u64 {
   if @clues is some(clues) { clues.excess(count_clues(given)) } else { 0 }
 }
 
+pub fn Lesson.missing_hints(self, sheet: [Hint]) -> i128 {
+  @quotas.sum(quota => i128(quota.missing_hints(sheet)))
+}
+
 fn count_clues(given: [Bool]) -> u64 { u64(given.count(is_given => is_given)) }
 
-pub fn Quota.missing_hints(self, sheet: [Hint]) -> u64 { @hints.shortfall(@count_needed(sheet)) }
+fn Quota.missing_hints(self, sheet: [Hint]) -> u64 { @hints.shortfall(@count_needed(sheet)) }
 
 pub fn Quota.extra_hints(self, sheet: [Hint]) -> u64 { @hints.excess(@count_all(sheet)) }
 

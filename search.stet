@@ -237,7 +237,7 @@ fn Search.remove_clues(edit self, setting: Setting, take start: Draft) -> Draft 
     _ = kept.swap_remove(number)
     prove every group in kept { waiting.has(group) or refused.has(group) }
     finding = examine(setting, edit @memory, kept)
-    if finding is :fair(thinner) and @goal.allows(current, thinner) {
+    if finding is :fair(thinner) and @goal.allows_removal(current, thinner) {
       current = thinner
       if @goal.verdict(current) is :on_target {
         for again in refused { waiting.push_back(again) }

@@ -414,7 +414,7 @@ test "a target of 0 to 0 gets a finished grid" (seed: u64) {
 
 // The facts are A, B, X and Y, and X is the answer. The difficulty is 1 if A is given, 9 with B
 // alone, which leads to a needless step, and 5 with neither.
-fn thin_detour(clue_a: Clue, target: Target, seed: u64) -> Puzzle {
+fn thin_detour(clue_a: Clue, target: Target, seed: u64, lesson: Lesson = Lesson {}) -> Puzzle {
   roles = [clue_a, :in_group(1), :hidden, :hidden]
   facts = List.filled_by(4, at => Fact { clue: roles[at], is_answer: at == 2 })
   steps: List<Deduction> = [
@@ -423,7 +423,9 @@ fn thin_detour(clue_a: Clue, target: Target, seed: u64) -> Puzzle {
     Deduction { technique: 5, premises: [], conclusions: [2] },
   ]
 
-  with Solver = Listed { rivals: [], steps } { thin_with_costs(facts, [1, 4, 5], target, seed) }
+  with Solver = Listed { rivals: [], steps } {
+    thin_with_costs(facts, [1, 4, 5], target, seed, lesson: lesson)
+  }
 }
 
 test "a group that couldn't go at first is removed once another has gone" (seed: u64) {
@@ -523,6 +525,13 @@ test "hints that lead nowhere can miss a quota at both ends" (seed: u64) {
     == "Target missed: difficulty 7 is within the 0 to 10 that was asked for."
       + " Too few needed hints by technique 1: 0 (at least 1)."
       + " Too many hints by technique 1: 2 (at most 1)."
+}
+
+// Without A there's no use for technique 1, and once B has gone too, there's nothing left to swap.
+test "a clue that could be spared stays if the practice depends on it" (seed: u64) {
+  lesson = Lesson { clues: clues(0, 1), quotas: [quota(1, 1, 1)] }
+  puzzle = thin_detour(:in_group(0), Target { easiest: 0, hardest: 9 }, seed, lesson)
+  expect puzzle.given == [true, false, false, false] and puzzle.verdict == :on_target
 }
 
 test "a faulty lesson is refused before any solver is asked" {
