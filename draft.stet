@@ -31,6 +31,12 @@ pub spec fn is_fair(setting: Setting, draft: Draft) -> Bool {
     )
 }
 
+pub spec fn was_worked_through(draft: Draft) -> Bool {
+  any write_hints(_, _, _, given) returned some(hints) {
+    given == draft.given and hints == draft.hints
+  }
+}
+
 // The memory has gained just what the solver has said since `before`.
 pub spec fn has_kept_up(facts: [Fact], before: Memory, memory: Memory) -> Bool {
   has_new_rivals(facts, before.rivals, memory.rivals) and has_new_choices(facts, before, memory)
@@ -75,6 +81,7 @@ pub type Finding = fair(Draft) | ambiguous | undecided | stuck
 
 pub fn examine(setting: Setting, edit memory: Memory, kept: Set<Int>) -> Finding {
   claim if succeeds and result is :fair(draft) { is_fair(setting, draft) }
+  claim if succeeds and result is :fair(draft) { was_worked_through(draft) }
   claim if succeeds { has_kept_up(setting.facts, old memory, memory) }
   claim if succeeds { faults.answers_are_valid() }
   claim if fails problem { is_wrong_answer(problem, setting.facts, old memory) }

@@ -4,10 +4,32 @@
 import ./draft { Draft }
 import ./lesson { Lesson }
 import ./target { Target, Verdict }
+import ./teaching { Standing }
 
 pub data Goal { target: Target, lesson: Lesson }
 
+pub spec fn reaches(goal: Goal, draft: Draft) -> Bool {
+  teaching.is_on_target(goal, draft.given, draft.hints, draft.difficulty)
+}
+
+pub spec fn standing_of(goal: Goal, draft: Draft) -> Standing {
+  teaching.standing(goal, draft.given, draft.hints, draft.difficulty)
+}
+
+// The change takes the puzzle past no bound that protects the member, and no further past any.
+pub spec fn keeps_to_bounds(goal: Goal, before: Draft, after: Draft) -> Bool {
+  after.difficulty <= max(goal.target.hardest, before.difficulty)
+    and teaching.is_no_further_past(
+      goal.lesson, after.given, after.hints, before.given, before.hints,
+    )
+}
+
 pub fn Goal.verdict(self, draft: Draft) -> Verdict {
+  claim (result is :on_target) == reaches(self, draft)
+  claim (result is :too_easy)
+    == (draft.difficulty < @target.easiest and draft.difficulty <= @target.hardest)
+  claim (result is :too_hard) == (draft.difficulty > @target.hardest)
+
   match @target.verdict(draft.difficulty) {
     :on_target if not @lesson.is_met(draft.given, draft.hints) => :off_lesson
     by_difficulty => by_difficulty
@@ -22,6 +44,10 @@ pub fn Goal.statement(self, draft: Draft) -> Text {
 // Says whether a change of clues may take one puzzle to another. It may not go past a bound that
 // protects the member, or further past it. Once on target, it has to stay there.
 pub fn Goal.allows(self, before: Draft, after: Draft) -> Bool {
+  claim result
+    == (keeps_to_bounds(self, before, after)
+      and (reaches(self, after) or not reaches(self, before)))
+
   if @verdict(before) is :on_target { return @verdict(after) is :on_target }
   @is_as_safe(after, before)
 }
@@ -29,6 +55,9 @@ pub fn Goal.allows(self, before: Draft, after: Draft) -> Bool {
 // A removal may only cost practice that the lesson wants if it gains ground on a protective bound.
 // A swap isn't held to that, so that it can leave a dead end.
 pub fn Goal.allows_removal(self, before: Draft, after: Draft) -> Bool {
+  claim if result { keeps_to_bounds(self, before, after) }
+  claim if reaches(self, before) or reaches(self, after) { result == reaches(self, after) }
+
   @allows(before, after)
     and (@lesson.missing_hints(after.hints) <= @lesson.missing_hints(before.hints)
       or not @is_as_safe(before, after))
@@ -44,6 +73,12 @@ fn Goal.is_as_safe(self, draft: Draft, other: Draft) -> Bool {
 }
 
 pub fn Goal.prefers(self, draft: Draft, other: Draft) -> Bool {
+  claim result
+    != teaching.is_no_worse(standing_of(self, other), standing_of(self, draft), @target.hardest)
+
+  // No miss is ever chosen over a puzzle that's on target.
+  claim if reaches(self, draft) != reaches(self, other) { result == reaches(self, draft) }
+
   flaws = @flaws(draft)
   other_flaws = @flaws(other)
   if flaws != other_flaws { return flaws < other_flaws }
@@ -53,6 +88,13 @@ pub fn Goal.prefers(self, draft: Draft, other: Draft) -> Bool {
 // Counts what's wrong with a puzzle, worst first: the protective bounds that it's past, the needed
 // hints that it lacks, and the clues that it has too many of.
 fn Goal.flaws(self, draft: Draft) -> (Int, i128, u64) {
+  spec standing = standing_of(self, draft)
+  claim result.0 == standing.bounds_passed
+    and result.1 == standing.hints_lacking
+    and result.2 == standing.clues_too_many
+  claim (result.0 == 0 and result.1 == 0 and result.2 == 0)
+    == (draft.difficulty <= @target.hardest and teaching.meets(@lesson, draft.given, draft.hints))
+
   var bounds: Int = @lesson.quotas.count(quota => quota.extra_hints(draft.hints) > 0)
   if draft.difficulty > @target.hardest { bounds += 1 }
   if @lesson.missing_clues(draft.given) > 0 { bounds += 1 }

@@ -1,27 +1,25 @@
 // Looks for a choice of clues that reaches the target.
 
 import random
-import ./draft { Draft, Setting, examine, has_kept_up, is_fair, is_wrong_answer }
+import ./draft {
+  Draft, Setting, examine, has_kept_up, is_fair, is_wrong_answer, was_worked_through,
+}
 import ./facts { Fact, Group, given_facts, groups_of, has_every_group }
 import ./fairness
 import ./faults
-import ./goal { Goal }
+import ./goal { Goal, keeps_to_bounds, reaches, standing_of }
 import ./hints { Technique }
 import ./memory { Memory }
 import ./problem { Problem }
 import ./rivals { Rivals }
 import ./solver { Rules, Solver }
-import ./teaching
+import ./teaching { Standing }
 
 // One swap in this many is kept even though it loses ground, so that the search can leave a dead
 // end.
 const setback_odds = 20
 
 type Search { goal: Goal, groups: List<Group>, memory: Memory, rng: random.Rng }
-
-spec fn reaches(goal: Goal, draft: Draft) -> Bool {
-  teaching.is_on_target(goal, draft.given, draft.hints, draft.difficulty)
-}
 
 // One of the fair puzzles that the search came across was on target.
 pub spec fn came_across_target(goal: Goal) -> Bool {
@@ -60,7 +58,7 @@ spec fn is_all_but(struck_out: Int, facts: [Fact], given: [Bool], kept: Set<Int>
 }
 
 // These groups were tried without this one, and didn't make a fair puzzle that's on target.
-spec fn is_needed(number: Int, kept: Set<Int>, setting: Setting, goal: Goal) -> Bool {
+spec fn has_to_stay(number: Int, kept: Set<Int>, setting: Setting, goal: Goal) -> Bool {
   any examine(tried_in, _, tried) returned finding {
     identical(tried_in, setting)
       and (every other: Int { tried.has(other) == (kept.has(other) and other != number) })
@@ -68,15 +66,10 @@ spec fn is_needed(number: Int, kept: Set<Int>, setting: Setting, goal: Goal) -> 
   }
 }
 
-// Of the puzzles that were fully thinned, this is the hardest that isn't above the target, or if
-// they all are, the easiest.
-pub spec fn is_best_thinned(goal: Goal, difficulty: Int) -> Bool {
+// None of the puzzles that were fully thinned ranks above this one.
+pub spec fn is_best_thinned(goal: Goal, best: Standing) -> Bool {
   every Search.remove_clues(_, _, _) returned thinned {
-    if thinned.difficulty <= goal.target.hardest {
-      thinned.difficulty <= difficulty <= goal.target.hardest
-    } else {
-      difficulty <= thinned.difficulty
-    }
+    teaching.is_no_worse(best, standing_of(goal, thinned), goal.target.hardest)
   }
 }
 
@@ -105,8 +98,14 @@ pub fn find_puzzle(setting: Setting, goal: Goal, seed: u64, max_swaps: u32) -> D
     )
   }
 
+  claim if succeeds {
+    teaching.is_as_far_past_with_every_clue(
+      setting.rules, setting.facts, setting.ladder.allowed, goal.lesson, result.given, result.hints,
+    )
+  }
+
   claim if succeeds and came_across_target(goal) { reaches(goal, result) }
-  claim if succeeds { is_best_thinned(goal, result.difficulty) }
+  claim if succeeds { is_best_thinned(goal, standing_of(goal, result)) }
   claim if succeeds { was_thinned(result.given) }
   claim if succeeds and reaches(goal, result) {
     needs_every_group(setting.rules, setting.facts, setting.ladder.allowed, goal, result.given)
@@ -129,25 +128,25 @@ pub fn find_puzzle(setting: Setting, goal: Goal, seed: u64, max_swaps: u32) -> D
 
   spec blank = search.memory
   full = search.keep_every_clue(setting)
-  spec ceiling = max(goal.target.hardest, full.difficulty)
+  spec start = full
   var current = search.remove_clues(setting, full)
   prove has_kept_up(setting.facts, blank, search.memory)
   var best = copy current
   for swaps in 0..max_swaps {
     // Only `examine` makes a draft, so however the search wanders, its best puzzle is fair.
     invariant is_fair(setting, best)
-    invariant best.difficulty <= ceiling
+    invariant keeps_to_bounds(goal, start, best) and keeps_to_bounds(goal, start, current)
     invariant Search.swap_clues.calls.size == swaps
     invariant was_thinned(best.given)
     invariant if reaches(goal, best) {
-      every number in best.kept { is_needed(number, best.kept, setting, goal) }
+      every number in best.kept { has_to_stay(number, best.kept, setting, goal) }
     }
 
     invariant any Search.remove_clues(_, _, _) returned thinned {
       thinned.kept.size == current.kept.size
     }
 
-    invariant identical(search.goal, goal) and is_best_thinned(goal, best.difficulty)
+    invariant identical(search.goal, goal) and is_best_thinned(goal, standing_of(goal, best))
     invariant if came_across_target(goal) or reaches(goal, current) { reaches(goal, best) }
 
     invariant has_kept_up(setting.facts, blank, search.memory)
@@ -183,6 +182,10 @@ fn Search.keep_every_clue(edit self, setting: Setting) -> Draft {
     )
   }
 
+  claim if succeeds {
+    fairness.is_every_clue(setting.facts, result.given) and was_worked_through(result)
+  }
+
   claim if succeeds and came_across_target(@goal) { reaches(@goal, result) }
 
   every_group = Set.of(@groups.map(group => group.number))
@@ -205,16 +208,14 @@ fn Search.remove_clues(edit self, setting: Setting, take start: Draft) -> Draft 
     faults.answers_are_valid() and has_kept_up(setting.facts, old @memory, memory)
   }
 
-  claim if succeeds {
-    result.difficulty <= max(@goal.target.hardest, old start.difficulty)
-  }
+  claim if succeeds { keeps_to_bounds(@goal, old start, result) }
 
   claim if succeeds and (came_across_target(@goal) or reaches(@goal, old start)) {
     reaches(@goal, result)
   }
 
   claim if succeeds and reaches(@goal, result) {
-    every number in result.kept { is_needed(number, result.kept, setting, @goal) }
+    every number in result.kept { has_to_stay(number, result.kept, setting, @goal) }
   }
 
   var current = start, order = current.kept.keys()
@@ -222,13 +223,14 @@ fn Search.remove_clues(edit self, setting: Setting, take start: Draft) -> Draft 
   var waiting = Deque.of(order), refused = List<Int>()
   while waiting.pop_front() is some(number) {
     invariant identical(current, old start) or is_fair(setting, current)
+    invariant keeps_to_bounds(@goal, old start, current)
     invariant if came_across_target(@goal) or reaches(@goal, old start) { reaches(@goal, current) }
 
     invariant has_kept_up(setting.facts, old @memory, @memory)
     invariant faults.answers_are_valid()
     invariant every group in current.kept { waiting.has(group) or refused.has(group) }
     invariant if reaches(@goal, current) {
-      every group in refused { is_needed(group, current.kept, setting, @goal) }
+      every group in refused { has_to_stay(group, current.kept, setting, @goal) }
     }
 
     decreases (waiting.size + refused.size, waiting.size)
@@ -256,6 +258,7 @@ fn Search.remove_clues(edit self, setting: Setting, take start: Draft) -> Draft 
 // Returns none if the others can't make up for it.
 fn Search.swap_clues(edit self, setting: Setting, current: Draft) -> Draft? {
   claim if succeeds and result is some(draft) { is_fair(setting, draft) }
+  claim if succeeds and result is some(draft) { keeps_to_bounds(@goal, current, draft) }
   claim if succeeds { has_kept_up(setting.facts, old @memory, @memory) }
   claim if succeeds { faults.answers_are_valid() }
   claim if fails problem { is_wrong_answer(problem, setting.facts, old @memory) }

@@ -1,9 +1,12 @@
 // The words for claims about lessons, taken from NOTES.md and README.md. As in fairness.stet, none
 // of this runs, and it calls none of the code that it judges.
 
+import ./facts { Fact }
+import ./fairness { is_every_clue, is_sheet }
 import ./goal { Goal }
-import ./hints { Hint }
+import ./hints { Hint, Technique, write_hints }
 import ./lesson { Lesson }
+import ./solver { Rules }
 
 pub spec fn printed(given: [Bool]) -> Int { given.count(is_given => is_given) }
 
@@ -26,4 +29,78 @@ pub spec fn meets(lesson: Lesson, given: [Bool], hints: [Hint]) -> Bool {
 
 pub spec fn is_on_target(goal: Goal, given: [Bool], hints: [Hint], difficulty: Int) -> Bool {
   goal.target.easiest <= difficulty <= goal.target.hardest and meets(goal.lesson, given, hints)
+}
+
+// The puzzle is only past a bound that protects the member if the other is at least as far past it.
+pub spec fn is_no_further_past(
+  lesson: Lesson,
+  given: [Bool],
+  hints: [Hint],
+  other_given: [Bool],
+  other_hints: [Hint],
+) -> Bool {
+  (if lesson.clues is some(clues) and printed(given) < clues.least {
+    printed(other_given) <= printed(given)
+  })
+    and every quota in lesson.quotas {
+      if hints_by(quota.technique, hints) > quota.hints.most {
+        hints_by(quota.technique, other_hints) >= hints_by(quota.technique, hints)
+      }
+    }
+}
+
+// The puzzle was worked through with every clue given, and was then at least as far past the least
+// clues, and past each quota's most.
+pub spec fn is_as_far_past_with_every_clue(
+  rules: Rules,
+  facts: [Fact],
+  techniques: [Technique],
+  lesson: Lesson,
+  given: [Bool],
+  hints: [Hint],
+) -> Bool {
+  any write_hints(_, _, _, full) returned some(full_hints) {
+    is_every_clue(facts, full)
+      and is_sheet(rules, facts, techniques, full, full_hints)
+      and is_no_further_past(lesson, given, hints, full, full_hints)
+  }
+}
+
+// What one miss is compared with another by.
+pub spec data Standing {
+  bounds_passed: Int,
+  hints_lacking: Int,
+  clues_too_many: Int,
+  difficulty: Int,
+}
+
+pub spec fn standing(goal: Goal, given: [Bool], hints: [Hint], difficulty: Int) -> Standing {
+  quotas = goal.lesson.quotas
+  has_too_few = goal.lesson.clues is some(clues) and printed(given) < clues.least
+  Standing {
+    bounds_passed: quotas.count(quota => hints_by(quota.technique, hints) > quota.hints.most)
+      + (if difficulty > goal.target.hardest { 1 } else { 0 })
+      + (if has_too_few { 1 } else { 0 }),
+    hints_lacking: quotas.sum(
+      quota => max(quota.hints.least - practice_at(quota.technique, hints), 0)
+    ),
+    clues_too_many: if goal.lesson.clues is some(clues) {
+      max(printed(given) - clues.most, 0)
+    } else {
+      0
+    },
+    difficulty,
+  }
+}
+
+// The last tie goes to the hardest puzzle that isn't above the target, or if both are, the easier.
+pub spec fn is_no_worse(one: Standing, other: Standing, hardest: Int) -> Bool {
+  if one.bounds_passed != other.bounds_passed { return one.bounds_passed < other.bounds_passed }
+  if one.hints_lacking != other.hints_lacking { return one.hints_lacking < other.hints_lacking }
+  if one.clues_too_many != other.clues_too_many { return one.clues_too_many < other.clues_too_many }
+  if other.difficulty <= hardest {
+    other.difficulty <= one.difficulty <= hardest
+  } else {
+    one.difficulty <= other.difficulty
+  }
 }

@@ -17,6 +17,7 @@ import ./search {
 }
 import ./solver { Rules, Solver }
 import ./target { Target, Verdict }
+import ./teaching
 
 // No other export can get around what `thin` claims of its questions.
 claim never uses Solver.find_rival except [thin]
@@ -118,9 +119,19 @@ export fn thin(rules: Rules, request: Request) -> Puzzle fails Problem {
     fairness.is_as_hard_with_every_clue(rules, request.facts, request.techniques, result.difficulty)
   }
 
+  // The same goes for too few clues, and for too many hints by a technique.
+  claim if succeeds {
+    teaching.is_as_far_past_with_every_clue(
+      rules, request.facts, request.techniques, request.lesson, result.given, result.hints,
+    )
+  }
+
   // A puzzle that's on target is never passed over, and a miss is the best that was thinned.
   claim if succeeds and came_across_target(asked) { result.verdict is :on_target }
-  claim if succeeds { is_best_thinned(asked, result.difficulty) }
+  claim if succeeds {
+    is_best_thinned(asked, teaching.standing(asked, result.given, result.hints, result.difficulty))
+  }
+
   claim if succeeds { was_thinned(result.given) }
 
   // If it's on target, no one group can be struck out and leave a fair puzzle that's on target.
