@@ -109,6 +109,7 @@ pub spec fn concludes_real_facts(facts: [Fact], hints: [Hint]) -> Bool {
 // A hint is marked just if it's the first to make known a part of the answer, or a premise of a
 // needed hint.
 pub spec fn marks_what_is_needed(facts: [Fact], given: [Bool], hints: [Hint]) -> Bool {
+  opaque
   every at, hint in hints {
     hint.is_needed == any fact in hint.deduction.conclusions {
       not is_known(given, hints, at, fact) and is_wanted(facts, hints, fact)
@@ -123,6 +124,7 @@ pub spec fn is_wanted(facts: [Fact], hints: [Hint], fact: Int) -> Bool {
 
 // A member who skips the hints that aren't needed can follow all the others, and still finishes.
 pub spec fn needed_hints_finish(facts: [Fact], given: [Bool], hints: [Hint]) -> Bool {
+  opaque
   (every at, hint in hints {
     if hint.is_needed {
       every fact in hint.deduction.premises { is_known_from_needed(given, hints, at, fact) }
@@ -207,14 +209,25 @@ pub spec fn respects_groups(facts: [Fact], given: [Bool]) -> Bool {
   }
 }
 
-// The sentence gives the difficulty, the target, and which side of it the puzzle is on.
-pub spec fn states_plainly(statement: Str, difficulty: Int, target: Target) -> Bool {
+// The sentence gives the difficulty, the target, and which side of it the puzzle is on. Then come
+// any complaints about the lesson.
+pub spec fn states_plainly(
+  statement: Str,
+  difficulty: Int,
+  target: Target,
+  is_lesson_met: Bool,
+  complaints: [u8],
+) -> Bool {
   asked = "the {target.easiest} to {target.hardest} that was asked for."
-  if target.easiest <= difficulty <= target.hardest {
-    statement == "Target reached: difficulty {difficulty} is within {asked}"
-  } else if difficulty < target.easiest {
-    statement == "Target missed: difficulty {difficulty} is easier than {asked}"
+  opening = if difficulty < target.easiest {
+    "Target missed: difficulty {difficulty} is easier than {asked}"
+  } else if difficulty > target.hardest {
+    "Target missed: difficulty {difficulty} is harder than {asked}"
+  } else if is_lesson_met {
+    "Target reached: difficulty {difficulty} is within {asked}"
   } else {
-    statement == "Target missed: difficulty {difficulty} is harder than {asked}"
+    "Target missed: difficulty {difficulty} is within {asked}"
   }
+
+  statement.bytes == opening.bytes + complaints
 }

@@ -2,6 +2,7 @@
 // parts.
 
 import ./draft { Draft }
+import ./fairness
 import ./lesson { Lesson }
 import ./target { Target, Verdict }
 import ./teaching { Standing }
@@ -37,6 +38,16 @@ pub fn Goal.verdict(self, draft: Draft) -> Verdict {
 }
 
 pub fn Goal.statement(self, draft: Draft) -> Text {
+  claim if @target.easiest <= @target.hardest {
+    fairness.states_plainly(
+      result,
+      draft.difficulty,
+      @target,
+      teaching.meets(@lesson, draft.given, draft.hints),
+      teaching.complaints(@lesson, draft.given, draft.hints),
+    )
+  }
+
   @target.statement(draft.difficulty, @lesson.is_met(draft.given, draft.hints))
     + @lesson.unmet_parts(draft.given, draft.hints)
 }

@@ -78,6 +78,11 @@ pub fn write_hints(rules: Rules, facts: [Fact], ladder: Ladder, given: [Bool]) -
   claim if succeeds { faults.answers_are_valid() }
   claim if fails problem { faults.is_faulty_answer(problem) }
   claim if succeeds and result is none { faults.got_stuck(rules, facts, ladder.allowed, given) }
+  claim before Solver.next_deduction(asked_of, told, offered) {
+    asked_of == rules and told.size == facts.size and every id in offered {
+      any technique in ladder.allowed { technique.id == id }
+    }
+  }
 
   var known = copy given, hints = List<Hint>()
   for at, fact in facts {

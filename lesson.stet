@@ -2,6 +2,7 @@
 
 import ./hints { Hint, Technique }
 import ./problem { Problem }
+import ./teaching
 
 // A range of counts, including both ends.
 pub data Range { least: u64, most: u64 }
@@ -20,11 +21,18 @@ pub data Lesson {
 
 // Fails if the lesson makes no sense with these techniques.
 pub fn Lesson.check(self, allowed: [Technique]) {
+  claim succeeds == teaching.is_valid(self, allowed)
+  claim if fails problem { teaching.is_fault_of_lesson(problem, self, allowed) }
+
   if @clues is some(clues) and clues.least > clues.most { fail Problem.empty_clue_range }
 
   ids = Set.of(allowed.map(technique => technique.id))
   var seen = Set<Int>()
-  for quota in @quotas {
+  for at, quota in @quotas {
+    invariant every id: Int {
+      seen.has(id) == (@quotas[..at].count(earlier => earlier.technique == id) > 0)
+    }
+
     if quota.hints.least > quota.hints.most { fail Problem.empty_quota(quota.technique) }
     if not ids.has(quota.technique) { fail Problem.quota_not_allowed(quota.technique) }
     if not seen.add(quota.technique) { fail Problem.repeated_quota(quota.technique) }
@@ -39,6 +47,9 @@ pub fn Lesson.is_met(self, given: [Bool], hints: [Hint]) -> Bool {
 
 // Returns a sentence for each part that isn't met, each after a space.
 pub fn Lesson.unmet_parts(self, given: [Bool], hints: [Hint]) -> Text {
+  claim result.bytes == teaching.complaints(self, given, hints)
+  claim result.is_empty() == teaching.meets(self, given, hints)
+
   var text = ""
   if @clues is some(clues) {
     count = count_clues(given)
@@ -73,6 +84,8 @@ fn Quota.missing_hints(self, sheet: [Hint]) -> u64 { @hints.shortfall(@count_nee
 pub fn Quota.extra_hints(self, sheet: [Hint]) -> u64 { @hints.excess(@count_all(sheet)) }
 
 fn Quota.unmet_parts(self, sheet: [Hint]) -> Text {
+  claim result.bytes == teaching.about_quota(self, sheet)
+
   Range { least, most } = @hints
   needed = @count_needed(sheet)
   all = @count_all(sheet)

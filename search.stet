@@ -163,6 +163,10 @@ pub fn find_puzzle(setting: Setting, goal: Goal, seed: u64, max_swaps: u32) -> D
     if not is_setback or search.rng.below(setback_odds) == 0 { current = next }
   }
 
+  prove every at, fact in setting.facts {
+    if fact.clue is :in_group(number) { (best.given.get(at) == true) == best.kept.has(number) }
+  }
+
   best
 }
 
@@ -242,8 +246,12 @@ fn Search.remove_clues(edit self, setting: Setting, take start: Draft) -> Draft 
     if finding is :fair(thinner) and @goal.allows_removal(current, thinner) {
       current = thinner
       if @goal.verdict(current) is :on_target {
-        for again in refused { waiting.push_back(again) }
-        prove every group in kept { waiting.has(group) }
+        for at, again in refused {
+          invariant every group in kept { waiting.has(group) or refused[at..].has(group) }
+
+          waiting.push_back(again)
+        }
+
         refused.clear()
       }
     } else {

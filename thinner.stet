@@ -56,12 +56,17 @@ export fn thin(rules: Rules, request: Request) -> Puzzle fails Problem {
   // A valid request gets a puzzle if the solvers are sound, and an invalid one never does.
   spec is_valid = request.target.easiest <= request.target.hardest
     and request.techniques.all_distinct(technique => technique.id)
+    and teaching.is_valid(request.lesson, request.techniques)
 
   claim if is_valid and faults.solvers_are_sound(rules, request.facts, request.techniques) {
     succeeds
   }
 
   claim if succeeds { is_valid }
+
+  // No solver is asked about an invalid request.
+  claim before Solver.find_rival(_, _) { is_valid }
+  claim before Solver.next_deduction(_, _, _) { is_valid }
 
   // It has exactly one solution, according to the caller.
   claim if succeeds { fairness.was_called_unique(rules, result.given) }
@@ -110,8 +115,21 @@ export fn thin(rules: Rules, request: Request) -> Puzzle fails Problem {
       and result.statement.starts_with("Target missed") == (result.verdict is not :on_target)
   }
 
+  // The target is reached just if the difficulty and the whole lesson are met, and the statement
+  // gives every part that isn't.
   claim if succeeds {
-    fairness.states_plainly(result.statement, result.difficulty, request.target)
+    (result.verdict is :on_target)
+      == teaching.is_on_target(asked, result.given, result.hints, result.difficulty)
+  }
+
+  claim if succeeds {
+    fairness.states_plainly(
+      result.statement,
+      result.difficulty,
+      request.target,
+      teaching.meets(request.lesson, result.given, result.hints),
+      teaching.complaints(request.lesson, result.given, result.hints),
+    )
   }
 
   // Nobody gets a harder puzzle than they asked for, unless it's that hard with every clue given.
@@ -155,6 +173,8 @@ export fn thin(rules: Rules, request: Request) -> Puzzle fails Problem {
     match problem {
       :empty_target => request.target.easiest > request.target.hardest
       :repeated_technique(id) => request.techniques.count(technique => technique.id == id) > 1
+      :empty_clue_range | :empty_quota(_) | :quota_not_allowed(_) | :repeated_quota(_) =>
+        teaching.is_fault_of_lesson(problem, request.lesson, request.techniques)
       else => faults.solvers_showed(problem, rules, request.facts, request.techniques)
     }
   }
