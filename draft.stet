@@ -66,6 +66,20 @@ spec fn has_new_choices(facts: [Fact], before: Memory, memory: Memory) -> Bool {
   keeps_old and has_new and has_no_other
 }
 
+// The memory has every rival so far, and every choice of clues that was called unique.
+pub spec fn remembers_everything(facts: [Fact], memory: Memory) -> Bool {
+  (every given: List<Bool> {
+    if fairness.respects_groups(facts, given) and fairness.has_known_rival(given) {
+      memory.rivals.rules_out(given)
+    }
+  })
+    and every Solver.find_rival(_, given) returned answer {
+      if answer is :unique {
+        memory.called_unique.has(given) and fairness.respects_groups(facts, given)
+      }
+    }
+}
+
 // The problem is a fault in one answer, or else a rival fits clues that were called unique, either
 // since `before` or in it.
 pub spec fn is_wrong_answer(problem: Problem, facts: [Fact], before: Memory) -> Bool {

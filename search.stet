@@ -2,7 +2,8 @@
 
 import random
 import ./draft {
-  Draft, Setting, examine, has_kept_up, is_fair, is_wrong_answer, was_worked_through,
+  Draft, Setting, examine, has_kept_up, is_fair, is_wrong_answer, remembers_everything,
+  was_worked_through,
 }
 import ./facts { Fact, Group, given_facts, groups_of, has_every_group }
 import ./fairness
@@ -117,7 +118,11 @@ pub fn find_puzzle(setting: Setting, goal: Goal, seed: u64, max_swaps: u32) -> D
   claim if succeeds and not reaches(goal, result) { ran_out_of_swaps(max_swaps) }
 
   // Once a wrong answer can be seen, no other choice of clues is tried.
-  claim before examine(_, _, _) { faults.answers_are_valid() and not faults.is_contradicted() }
+  claim before examine(_, memory, _) {
+    remembers_everything(setting.facts, memory)
+      and faults.answers_are_valid()
+      and not faults.is_contradicted()
+  }
 
   var search = Search {
     goal,
@@ -150,7 +155,11 @@ pub fn find_puzzle(setting: Setting, goal: Goal, seed: u64, max_swaps: u32) -> D
     invariant if came_across_target(goal) or reaches(goal, current) { reaches(goal, best) }
 
     invariant has_kept_up(setting.facts, blank, search.memory)
-    invariant faults.answers_are_valid() and not faults.is_contradicted()
+
+    // The prover can do without this one, but only after a long search.
+    invariant remembers_everything(setting.facts, search.memory)
+    invariant faults.answers_are_valid()
+    invariant not faults.is_contradicted()
 
     if goal.verdict(best) is :on_target or current.kept.is_empty() { break }
     swapped = search.swap_clues(setting, current) else continue
