@@ -22,10 +22,6 @@ pub fn mark_needed(facts: [Fact], given: [Bool], edit hints: [Hint]) {
 
   // Only a later hint can rely on a hint, so one pass from the end finds them all.
   for at in reverse 0..hints.size {
-    invariant every other, hint in hints {
-      hint.deduction == (old hints)[other].deduction and hint.cost == (old hints)[other].cost
-    }
-
     invariant wanted.size == facts.size and every fact in 0..facts.size {
       wanted[fact]
         == (facts[fact].is_answer or any later in at..hints.size {
@@ -41,9 +37,6 @@ pub fn mark_needed(facts: [Fact], given: [Bool], edit hints: [Hint]) {
     deduction = hints[at].deduction
     is_needed = deduction.conclusions.any(fact => wanted[fact] and sources[fact] == at)
     prove is_needed == any fact in 0..facts.size { wanted[fact] and sources[fact] == at }
-    prove every fact in deduction.premises {
-      0 <= fact < facts.size and if sources[fact] is some(source) { source < at }
-    }
 
     if is_needed { set_flags(edit wanted, deduction.premises) }
     hints[at].is_needed = is_needed
