@@ -73,7 +73,7 @@ static void *test_row(void *size) {
   for (size_t i = 0; i < result.ok.hints.size; i++) {
     thinner_Hint hint = result.ok.hints.data[i];
     int64_t conclusion = hint.deduction.conclusions.data[0];
-    EXPECT(hint.cost == COST && hint.deduction.detail == -conclusion);
+    EXPECT(hint.cost == COST && hint.deduction.detail == -conclusion && hint.is_needed);
     EXPECT(known[hint.deduction.premises.data[0]] && !known[conclusion]);
     known[conclusion] = true;
   }
@@ -97,6 +97,27 @@ static void test_miss(void) {
   EXPECT(says(result.ok.statement,
               "Target missed: difficulty 24 is easier than the 100 to 9223372036854775807 that was asked for."));
   thinner_drop_Puzzle(&result.ok);
+}
+
+static void test_lesson(void) {
+  Row row;
+  thinner_Request request = set_up(&row, MAX_CELLS, 0, INT64_MAX);
+  thinner_Quota quota = {.technique = NEIGHBOR, .hints = {UINT64_MAX, UINT64_MAX}};
+  request.lesson = (thinner_Lesson){.clues = {.is_some = true, .value = {1989, 1989}}, .quotas = {&quota, 1}};
+  request.max_swaps = 2;
+  thinner_PuzzleOrProblem result = thinner_thin(&row, &request);
+  EXPECT(result.kind == thinner_PuzzleOrProblem_ok && result.ok.verdict == thinner_Verdict_off_lesson);
+  EXPECT(says(result.ok.statement,
+              "Target missed: difficulty 30 is within the 0 to 9223372036854775807 that was asked for."
+              " Too many clues: 1990 (at most 1989)."
+              " Too few needed hints by technique 7: 10 (at least 18446744073709551615)."));
+  thinner_drop_Puzzle(&result.ok);
+
+  // A question would crash the solvers, since they have no row.
+  quota.technique = -9;
+  result = thinner_thin(NULL, &request);
+  EXPECT(result.kind == thinner_PuzzleOrProblem_failed && result.failed.kind == thinner_Problem_quota_not_allowed);
+  EXPECT(result.failed.quota_not_allowed == -9);
 }
 
 static void test_faulty_solvers(void) {
@@ -145,6 +166,7 @@ int main(void) {
   test_row(&(size_t){MAX_CELLS});
   test_threads();
   test_miss();
+  test_lesson();
   test_faulty_solvers();
   test_running_out_of_memory();
   test_trying();
