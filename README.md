@@ -3,7 +3,8 @@
 A library for C programs that make number and logic puzzles. Give it a solved puzzle and a range of
 difficulty. It removes clues in symmetric groups, and swaps them when that stalls, asking your own
 solvers whether each choice is fair. It returns the clues to print, their measured difficulty and an
-ordered sheet of hints, and says plainly if it missed the target.
+ordered sheet of hints, and says plainly if it missed the target. For a lesson, you can also ask for
+practice at a technique, and for a number of clues.
 
 ## Try it
 hosts/c/ is a small caller that prints sudoku and who-stands-where logic puzzles.
@@ -13,12 +14,18 @@ stet release thinner.stet --lib c -o dist/c
 cc -O2 -iquote dist/c hosts/c/*.c dist/c/thinner_rt.c dist/c/libthinner.a -pthread -o dist/circle
 dist/circle sudoku hard 1        # a kind, a level and a seed
 dist/circle queue easy 2
+dist/circle sudoku hard 1 --use locked 3 4 --clues 28 32    # a lesson
 dist/circle mini easy 1 13 20    # a target of your own
 ```
 
 The last one can't be met, so its page begins:
 
     Target missed: difficulty 12 is easier than the 13 to 20 that was asked for.
+
+After the other arguments, give `--clues LEAST MOST` once and `--use TECHNIQUE LEAST MOST` for as many
+techniques as you like. They're `only-place`, `only-number` and `locked` for the grids, and `last-choice`
+and `compare` for the queue, and a statement numbers each kind's from 0, in that order. With either option,
+the page puts "(not needed)" on each hint that isn't. Any miss exits with 1, and a bad option with 2.
 
 ## Use it
 The library never sees your puzzle's rules or values. It only knows **facts**, numbered from 0. A fact
@@ -37,8 +44,7 @@ You define two functions, and each is given one flag for each fact:
 | `thinner_Solver_next_deduction` | A deduction by one of the techniques offered, with its premises and conclusions, or none. Work only from the facts that are flagged as known, and only answer none if they're really stuck. |
 
 Each allowed technique has a cost. A dearer one is only offered when the cheaper ones are stuck, and
-the **difficulty** is the total cost of the hints. To insist on a technique, give it a cost far above
-the others, and start the target there.
+the **difficulty** is the total cost of the hints. To insist on a technique, ask for a [lesson](#lessons).
 
 Once a puzzle is on target, groups go on being removed until none can go without making it unfair or
 taking it off target. So **a puzzle tends to land near the top of its range:** the sample's easy sudoku
@@ -109,10 +115,36 @@ to be dropped with the same heap,** as in `thinner_TRY(&heap, thinner_drop_Puzzl
 Most of the time goes to your solvers. With the sample's, a hard 9×9 sudoku takes about 20 ms and a
 16×16 about a second. Chasing an impossible 9×9 target takes a minute for 100,000 swaps.
 
+## Lessons
+A request's `lesson` has a range of clues, quotas of hints, or both. Left as zeros, it asks for nothing.
+Put this before the call above, to ask for one or two clues and three to five uses of `COPY`:
+
+    thinner_Quota quotas[] = {{.technique = COPY, .hints = {.least = 3, .most = 5}}};
+    request.lesson = (thinner_Lesson){
+      .clues = {.is_some = true, .value = {.least = 1, .most = 2}},
+      .quotas = {quotas, 1},
+    };
+
+- Each range includes both its ends. The clues are all the printed facts, including the fixed ones.
+- A quota's `least` counts only the **needed** hints by its technique. Its `most` counts all of them, since
+  a member works them all.
+- A hint is needed if it's the first to make known a part of the answer, or a premise of a needed hint.
+  Every hint has an `is_needed` flag, with or without a lesson.
+
+A puzzle is only on target if its difficulty is in range and its whole lesson is met. If just the lesson
+is missed, the verdict is `off_lesson`. Whatever the verdict, the statement gives each part that isn't met.
+Three cells only take two steps, so here it says:
+
+    Target missed: difficulty 10 is within the 10 to 15 that was asked for. Too few needed hints by technique 0: 2 (at least 3).
+
+Three kinds of bound **protect the member:** `hardest`, each quota's `most` and the `least` clues. The
+search never goes past one to meet another part of your request. Thinning still goes on once the target is
+reached, so a puzzle tends to land near its least clues.
+
 ## What's proved
-Most of the claims are on `thin`, in thinner.stet, and fairness.stet and faults.stet define their words.
-Those about the search are in search.stet, and those about the memory are in rivals.stet, memory.stet and
-draft.stet.
+Most of the claims are on `thin`, in thinner.stet, and fairness.stet, faults.stet and teaching.stet define
+their words. Those about the search are in search.stet and goal.stet, and those about the memory are in
+rivals.stet, memory.stet and draft.stet.
 
 **For every puzzle that's returned,** whatever your solvers answer:
 
@@ -122,20 +154,28 @@ draft.stet.
   had been told of just the clues and those conclusions.
 - At each hint, your solver had said that every cheaper technique gets nowhere, and it found the hint
   when it was offered no dearer one.
+- A hint is flagged just if it's needed, and the needed hints alone, in order, finish the puzzle from its
+  clues.
 - The difficulty is the total cost of the hints. The verdict is `too_easy` or `too_hard` exactly when
   that's below or above the target, and the statement gives those numbers and that side.
-- It's only above the target if the puzzle was at least as hard with every clue given.
-- It's on target if any fair puzzle that the search came across was. Otherwise it's the hardest of the
-  thinned puzzles that isn't above the target, or the easiest if they all are, and the search made all
+- You're told that the target is reached exactly when the difficulty and the whole lesson are met. The
+  statement ends with a sentence for each part of the lesson that isn't, in order, and with no other.
+- It's only past a protective bound if the puzzle was at least as far past that one with every clue given.
+- It's on target if any fair puzzle that the search came across was. Otherwise the search made all
   `max_swaps` swaps or had no clue left to swap.
+- Of the thinned puzzles, it's past the fewest protective bounds. Ties go to the fewest needed hints
+  lacking, then the fewest clues too many, and then the hardest that isn't above the target, or the easiest
+  if they all are.
 - If it's on target, each printed group was struck out of exactly those clues, and what was left was off
   target or unfair: a rival fitted it, or your solvers gave up on it or got stuck.
 - No group is split, every fixed clue is printed, and no hidden fact is.
 
-**A puzzle is returned** if the target isn't empty, no technique is listed twice, and your solvers'
-answers pass the checks below, never use a technique from facts where they say that it gets nowhere,
-and don't find the puzzle ambiguous, undecided or stuck with every clue given. When a call fails,
-the problem is true of your request or of the answers that it was given.
+**A puzzle is returned** if your request is valid, and your solvers' answers pass the checks below,
+never use a technique from facts where they say that it gets nowhere, and don't find the puzzle
+ambiguous, undecided or stuck with every clue given. A request is valid if none of its ranges is empty, no
+technique is listed twice or has two quotas, and each quota's technique is allowed. Any other fails before
+a solver is asked. When a call fails, the problem is true of your request or of the answers that it was
+given.
 
 **Your solvers** always get your own pointer and one flag for each fact, and are only offered allowed
 techniques. They're never asked about clues that an earlier rival fits. The library's memory holds just
@@ -161,11 +201,12 @@ isn't compared with the rivals, or with the answers about other choices of clues
 
 ## What's only tested
 - That the search removes the clues that can be spared while it's short of the target, picks useful ones
-  to put back, and reaches targets, even from a dead end. It's a random search, so a miss doesn't show
-  that the target is impossible.
+  to put back, keeps those that a lesson's practice depends on, and reaches targets and lessons, even from
+  a dead end. It's a random search, so a miss doesn't show that the target is impossible.
+- That a lesson that every puzzle meets changes nothing.
 - That techniques of one cost are offered together, and that a seed repeats its puzzle.
 - The words that `thinner_explain` gives for each problem.
-- The C interface, the example above and the sample caller. A separate solver checks the pages that the
+- The C interface, the examples above and the sample caller. A separate solver checks the pages that the
   sample prints.
 
 The search sometimes keeps a swap that loses ground, and no test would notice if it kept too many. That

@@ -17,6 +17,15 @@ build -Wno-unused-parameter -Wno-missing-field-initializers dist/example.c -o di
 statement=$(dist/example)
 test "$statement" = "Target reached: difficulty 10 is within the 10 to 15 that was asked for."
 
+# So does its lesson, which goes in just before the call, and misses.
+sed -n '/^    thinner_Quota quotas/,/^    };$/p' README.md > dist/lesson.inc
+sed '/The first argument is any pointer/r dist/lesson.inc' dist/example.c > dist/lesson.c
+build -Wno-unused-parameter -Wno-missing-field-initializers dist/lesson.c -o dist/lesson
+status=0
+statement=$(dist/lesson) || status=$?
+test "$status" = 1
+test "    $statement" = "$(grep '^    Target missed.*Too few' README.md)"
+
 # The sanitizers also fail the test if the library leaks.
 build -fsanitize=address,undefined -fno-sanitize-recover=all test/interface.c -o dist/interface
 dist/interface
