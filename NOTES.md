@@ -28,7 +28,8 @@ A puzzle is "on target" if its difficulty is in range and the whole of any lesso
   go to the fewest needed hints lacking in all, and then to the fewest clues too many. After that it falls
   on the easy side: it's the hardest that isn't above the target, even if a harder one is nearer.
 - A puzzle is only past a protective bound if it's at least as far past that one with every clue given.
-  Rule 11 holds of each removal and each swap, so ground that's gained on a bound is never given back.
+  Rule 11 holds of each removal and each swap. In the choice of a miss, a bound counts once, however far
+  past it a puzzle is.
 - Until the whole lesson is met, a removal or a swap may leave the puzzle too easy. But a group that could
   be spared stays if more needed hints would be lacking without it, unless its going gains ground on a
   protective bound.
