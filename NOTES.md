@@ -1,7 +1,8 @@
 # Notes
 
 ## Rules that must always hold
-A puzzle is "on target" if its difficulty is in range and the whole of any lesson is met.
+A puzzle is "on target" if its difficulty is in range and the whole of any lesson is met. "Every clue" means
+every clue that can still be printed, which leaves out each group that has a blank.
 
 1. A puzzle that I'm given has exactly one solution, according to the circle's own program.
 2. I can finish it with only the techniques that were allowed, and the hints take me to the end.
@@ -19,6 +20,7 @@ A puzzle is "on target" if its difficulty is in range and the whole of any lesso
     practice.
 11. Chasing one part of my request never takes the puzzle past a bound that protects the member, or further
     past it. Those are the hardest difficulty, each quota's most and the least clues.
+12. A fact that I ask to leave blank is never printed, whether or not the target is reached.
 
 ## Other rules
 - The caller gives each technique a cost. The puzzle is worked through, always with the cheapest technique
@@ -41,7 +43,8 @@ A puzzle is "on target" if its difficulty is in range and the whole of any lesso
   It counts against `max_swaps` even if it comes to nothing.
 - The search needn't add a clue without taking one out, and it stops if there's none left to take out. It
   may miss a target that could be reached, so long as it says so.
-- A puzzle that's unfair with every clue given is refused.
+- A puzzle that's unfair with every clue given is refused, with the same problem whether or not it's the
+  blanks that make it so.
 - A choice of clues that the solver gives up on doesn't count as fair, and the search goes on. A later
   swap may ask about it again.
 - The wrong answers that can be seen (rule 6) are one that doesn't suit its own question, a rival that fits
@@ -52,7 +55,11 @@ A puzzle is "on target" if its difficulty is in range and the whole of any lesso
   the solver had called unique, even ones that weren't going to be returned.
 - A call also fails, before any solver is asked, if a range in the lesson is empty, or a quota's technique
   isn't allowed or has an earlier quota. Of several faults in a request, the first is reported, in the
-  order of the target, the techniques, the clues and each quota.
+  order of the target, the techniques, the clues, each quota, each blank that isn't a fact and each blank
+  that's a fixed clue.
+- A blank keeps its whole group from being printed, and a call fails before any solver is asked if a blank
+  is a fixed clue. Nothing else would keep both rule 5 and rule 12.
+- To the sample, a cell is spelled just as the hints spell it, so `R5C5` and `r05c5` are bad options.
 - The ends of a lesson's ranges are unsigned, so they can't be negative. To the sample, a negative one is
   a bad option, and so is a second `--clues`.
 - A solver can't give up on a technique by answering none. If it then uses that technique when a dearer
