@@ -5,11 +5,11 @@ pub type Problem =
   | empty_target
   // The request lists this technique twice.
   | repeated_technique(Int)
-  // Even with every clue given, there's a rival.
+  // Even with every clue that can be printed, there's a rival.
   | ambiguous
-  // With every clue given, the solver gave up looking for a rival.
+  // With every clue that can be printed, the solver gave up looking for a rival.
   | undecided
-  // Even with every clue given, the allowed techniques can't finish the puzzle.
+  // Even with every clue that can be printed, the allowed techniques can't finish the puzzle.
   | stuck
   // A rival was said to be false of this fact, which it was meant to fit.
   | rival_breaks_clue(Int)
@@ -33,6 +33,10 @@ pub type Problem =
   | quota_not_allowed(Int)
   // The lesson has two quotas for this technique.
   | repeated_quota(Int)
+  // This blank isn't one of the facts.
+  | no_such_blank(Int)
+  // This blank is a fixed clue, which is always printed.
+  | fixed_blank(Int)
 
 Problem is Shown {
   fn text(self) -> Text {
@@ -55,6 +59,8 @@ Problem is Shown {
       :empty_quota(id) => "the least of the quota for technique {id} is above its most"
       :quota_not_allowed(id) => "technique {id} has a quota, but isn't allowed"
       :repeated_quota(id) => "technique {id} has two quotas"
+      :no_such_blank(fact) => "blank {fact} isn't one of the facts"
+      :fixed_blank(fact) => "blank {fact} is a fixed clue, which is always printed"
     }
   }
 }

@@ -17,4 +17,6 @@ test words {
   :empty_quota(7)           => "the least of the quota for technique 7 is above its most"
   :quota_not_allowed(7)     => "technique 7 has a quota, but isn't allowed"
   :repeated_quota(7)        => "technique 7 has two quotas"
+  :no_such_blank(-7)        => "blank -7 isn't one of the facts"
+  :fixed_blank(7)           => "blank 7 is a fixed clue, which is always printed"
 }

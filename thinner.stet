@@ -3,6 +3,7 @@
 // A panic would end the caller's process, so each index and sum has to be proved.
 must only panic explicitly
 
+import ./blanks { hide_blanks }
 import ./draft { Setting }
 import ./facts { Fact }
 import ./fairness
@@ -35,6 +36,8 @@ pub data Request {
   seed: u64,
   // A number of clues, and quotas of hints, that the puzzle also has to meet to be on target.
   lesson: Lesson = Lesson {},
+  // The numbers of facts that aren't to be printed, in any order. Nor is the rest of their groups.
+  blanks: [Int] = [],
 }
 
 pub data Puzzle {
@@ -199,8 +202,9 @@ export fn thin(rules: Rules, request: Request) -> Puzzle fails Problem {
   target = request.target
   if target.easiest > target.hardest { fail :empty_target }
 
-  setting = Setting { rules, facts: request.facts, ladder: Ladder(request.techniques) }
+  ladder = Ladder(request.techniques)
   request.lesson.check(request.techniques)
+  setting = Setting { rules, facts: hide_blanks(request.facts, request.blanks), ladder }
 
   goal = Goal { target, lesson: request.lesson }
   found = find_puzzle(setting, goal, request.seed, request.max_swaps)

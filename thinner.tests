@@ -21,9 +21,11 @@ fn thin_to(
   seed: u64 = 1,
   max_swaps: u32 = 0,
   lesson: Lesson = Lesson {},
+  blanks: [Int] = [],
 ) -> Puzzle {
   target = Target { easiest, hardest }
-  thin(Rules(0), Request { facts, techniques: [easy, hard], target, max_swaps, seed, lesson })
+  techniques = [easy, hard]
+  thin(Rules(0), Request { facts, techniques, target, max_swaps, seed, lesson, blanks })
 }
 
 test "a target that allows any difficulty leaves just one clue for each lamp" {
@@ -372,8 +374,15 @@ fn thin_with_costs(
 }
 
 // The cells hold the same value, and technique 0 copies it from one to the next, at a cost of 5.
-fn thin_cells(roles: [Clue], target: Target, seed: u64, lesson: Lesson) -> Puzzle {
-  facts = roles.map(clue => Fact { clue, is_answer: true })
+fn thin_cells(
+  roles: [Clue],
+  target: Target,
+  seed: u64,
+  lesson: Lesson = Lesson {},
+  blanks: [Int] = [],
+  other_facts: [Fact] = [],
+) -> Puzzle {
+  facts = roles.map(clue => Fact { clue, is_answer: true }) + other_facts
   cells = List.filled_by(roles.size, cell => Int(cell))
   steps = cells.map(cell => Deduction {
     technique: 0,
@@ -383,13 +392,21 @@ fn thin_cells(roles: [Clue], target: Target, seed: u64, lesson: Lesson) -> Puzzl
 
   techniques = [Technique { id: 0, cost: 5 }]
   with Solver = Listed { rivals: [cells], steps } {
-    thin(Rules(0), Request { facts, techniques, target, max_swaps: 100, seed, lesson })
+    thin(Rules(0), Request { facts, techniques, target, max_swaps: 100, seed, lesson, blanks })
   }
 }
 
 // This is the README's puzzle.
-fn thin_three_cells(easiest: Int, hardest: Int, seed: u64, lesson: Lesson = Lesson {}) -> Puzzle {
-  thin_cells([:in_group(0), :in_group(1), :in_group(2)], Target { easiest, hardest }, seed, lesson)
+const three_cells: List<Clue> = [:in_group(0), :in_group(1), :in_group(2)]
+
+fn thin_three_cells(
+  easiest: Int,
+  hardest: Int,
+  seed: u64,
+  lesson: Lesson = Lesson {},
+  blanks: [Int] = [],
+) -> Puzzle {
+  thin_cells(three_cells, Target { easiest, hardest }, seed, lesson, blanks)
 }
 
 fn Puzzle.clue_count(self) -> Int { @given.count(is_given => is_given) }
@@ -706,4 +723,94 @@ test "a lesson that every puzzle meets changes nothing" (easiest: Level, width: 
   lesson = Lesson { clues: clues(0, 10), quotas: [quota(two_sums, 0, 4), quota(one_sum, 0, 4)] }
   expect thin_to(easiest, easiest + width, four_facts, seed, 10, lesson)
     == thin_to(easiest, easiest + width, four_facts, seed, 10)
+}
+
+test "blanks are worked out, whatever their order and however often they're listed" (seed: u64) {
+  puzzle = thin_three_cells(10, 15, seed, blanks: [0, 1])
+  expect puzzle.given == [false, false, true]
+  expect puzzle.hints.map(hint => hint.deduction.conclusions) == [[0], [1]]
+  expect puzzle.verdict == :on_target and puzzle.difficulty == 10
+  expect thin_three_cells(10, 15, seed, blanks: [1, 0, 1]) == puzzle
+}
+
+test "a blank isn't printed even if that makes the puzzle too hard" (seed: u64) {
+  puzzle = thin_three_cells(0, 0, seed, blanks: [1])
+  expect puzzle.given == [true, false, true]
+  expect puzzle.statement
+    == "Target missed: difficulty 5 is harder than the 0 to 0 that was asked for."
+}
+
+test "a blank isn't printed even if that leaves too few clues" (seed: u64) {
+  puzzle = thin_three_cells(0, 15, seed, Lesson { clues: clues(3, 3) }, blanks: [0])
+  expect puzzle.given == [false, true, true] and puzzle.verdict == :off_lesson
+  expect puzzle.statement
+    == "Target missed: difficulty 5 is within the 0 to 15 that was asked for."
+      + " Too few clues: 2 (at least 3)."
+}
+
+test "a blank that isn't a fact is refused after the lesson, and before any solver is asked" {
+  expect thin_three_cells(0, 15, 1, blanks: [0, 3, -1]) fails :no_such_blank(3)
+  expect thin_three_cells(0, 15, 1, blanks: [-1]) fails :no_such_blank(-1)
+  expect thin_three_cells(0, 15, 1, Lesson { clues: clues(3, 2) }, [3]) fails :empty_clue_range
+  expect Solver.find_rival never called and Solver.next_deduction never called
+}
+
+test "a blank that's a fixed clue is refused, after any that isn't a fact" {
+  roles: List<Clue> = [:in_group(0), :fixed, :fixed]
+  target = Target { easiest: 0, hardest: 15 }
+  expect thin_cells(roles, target, 1, blanks: [0, 2, 1]) fails :fixed_blank(2)
+  expect thin_cells(roles, target, 1, blanks: [2, 3]) fails :no_such_blank(3)
+  expect Solver.find_rival never called and Solver.next_deduction never called
+}
+
+test "a blank that's hidden already changes nothing" (easiest: Level, width: Level, seed: u64) {
+  target = Target { easiest, hardest: easiest + width }
+  fourth = [Fact { clue: :hidden, is_answer: false }]
+  expect thin_cells(three_cells, target, seed, blanks: [3], other_facts: fourth)
+    == thin_cells(three_cells, target, seed, other_facts: fourth)
+}
+
+// No technique concludes a sum, so the puzzle would be stuck if this one had to be worked out.
+test "a blank doesn't become part of the answer" {
+  expect thin_to(0, 0, blanks: [4]).given == four_lamps.flags([0, 1, 2, 3])
+}
+
+test "blanks that leave no fair puzzle are refused" {
+  expect thin_three_cells(0, 15, 1, blanks: [0, 1, 2]) fails :ambiguous
+
+  // These sums leave no rival, but neither technique can start without a lamp.
+  lamps = Lamps.new(4, [0b0111, 0b1011, 0b1101, 0b1110])
+  with Solver = lamps {
+    expect thin_to(0, 99, lamps.facts(at => :in_group(at / 4)), blanks: [0]) fails :stuck
+  }
+}
+
+type FactNumber = Int where 0 <= it < 10
+type Blanks = List<FactNumber> where it.size <= 5
+
+test "any blanks are left out of a fair puzzle, unless the other groups can't make one" (
+  listed: Blanks,
+  groups: [Role; 10],
+  easiest: Level,
+  width: Level,
+  swaps: Level,
+  seed: u64,
+) {
+  facts = four_lamps.facts(at => :in_group(groups[at]))
+  blanks = listed.map(blank => Int(blank))
+  target = Target { easiest, hardest: easiest + width }
+  request = Request { facts, techniques: [easy, hard], target, max_swaps: u32(swaps), seed, blanks }
+
+  every_clue = groups.map(group => blanks.all(blank => groups[blank] != group))
+  puzzle = thin(Rules(0), request) catch problem {
+    expect not four_lamps.can_finish(every_clue)
+    expect problem == if four_lamps.solutions(every_clue).size > 1 { :ambiguous } else { :stuck }
+    return
+  }
+
+  expect_fair(four_lamps, request, puzzle)
+  expect blanks.all(blank => not puzzle.given[blank])
+
+  repeated = blanks.reversed() + blanks
+  expect thin(Rules(0), Request { ..request, blanks: repeated }) == puzzle
 }
