@@ -19,7 +19,7 @@ class Sudoku:
     costs = {"it fits nowhere else": 1, "no other number fits": 10, "that would leave it no place": 100}
 
     def __init__(self, text):
-        rows = [line.split() for line in text.splitlines() if re.fullmatch(r"[ .\d]+", line)]
+        rows = [line.split() for line in text.splitlines() if re.fullmatch(r"[ .?\d]+", line)]
         side, box = len(rows), math.isqrt(len(rows))
         self.cells = [(r, c) for r in range(side) for c in range(side)]
         self.numbers = set(range(1, side + 1))
@@ -28,8 +28,9 @@ class Sudoku:
             for name in f"row {r + 1}", f"column {c + 1}", f"box {r // box * box + c // box + 1}":
                 self.units.setdefault(name, []).append((r, c))
         self.peers = {a: {b for unit in self.units.values() if a in unit for b in unit} - {a} for a in self.cells}
-        self.clues = {((r, c), True, int(rows[r][c])) for r, c in self.cells if rows[r][c] != "."}
-        assert all((rows[r][c] == ".") == (rows[-1 - r][-1 - c] == ".") for r, c in self.cells), "not symmetric"
+        self.clues = {((r, c), True, int(rows[r][c])) for r, c in self.cells if rows[r][c].isdigit()}
+        self.blanks = {f"r{r + 1}c{c + 1}" for r, c in self.cells if rows[r][c] == "?"}
+        assert all(rows[r][c].isdigit() == rows[-1 - r][-1 - c].isdigit() for r, c in self.cells), "not symmetric"
 
     def read_fact(self, text):
         row, column, verb, number = re.fullmatch(r"r(\d+)c(\d+) (is|isn't) (\d+)", text).groups()
@@ -73,6 +74,7 @@ class Queue:
         people = re.findall(r"[A-Z][a-z]+", text.split(" are in a queue")[0])
         self.orders = list(itertools.permutations(people))
         self.clues = set(re.findall(r"  - (.*)\.", text))
+        self.blanks = set()
 
     def read_fact(self, text):
         return text
@@ -127,6 +129,7 @@ def check(kind, allowed_costs, *args):
     statement, clues = head.split("\n", 1)
     puzzle = kind(clues)
     [solution] = puzzle.solutions(puzzle.clues)
+    assert puzzle.blanks == {args[at + 1] for at, arg in enumerate(args) if arg == "--blank"}, args
 
     known, costs, marks = set(puzzle.clues), [], []
     rests_on = {clue: set() for clue in puzzle.clues}  # For each fact, the hints that it takes to get there.
@@ -174,7 +177,12 @@ assert check(Sudoku, {1, 10, 100}, "sudoku", "hard", 1, 9000, 9999)[0] == 1
 assert check(Sudoku, {1}, "mini", "easy", 1, 13, 20) == (1, [1] * 12)
 
 # A seed's page stays the same from one version to the next.
-for name, args in ("sudoku", "sudoku hard 1"), ("queue", "queue easy 2"), ("missed", "mini easy 1 13 20"):
+for name, args in {
+    "sudoku": "sudoku hard 1",
+    "queue": "queue easy 2",
+    "missed": "mini easy 1 13 20",
+    "lesson": "sudoku hard 1 --use locked 3 4 --clues 28 32",
+}.items():
     with open(os.path.join(os.path.dirname(__file__), f"{name}_page.txt")) as expected:
         assert run(*args.split()).stdout == expected.read(), args
 
@@ -210,6 +218,29 @@ for lesson in ("--clues", 0, 81), ("--use", "locked", 0, 99):
     marked = run("sudoku", "hard", 1, *lesson).stdout
     assert marked != marked.replace(" (not needed)", "") == run("sudoku", "hard", 1).stdout
 
+# `check` also sees that just the chosen cells have a "?", that the hints give them, and that they bring no marks.
+for seed in range(1, 101):
+    assert check(Sudoku, {1}, "sudoku", "easy", seed, "--blank", "r5c5")[0] == 0
+
+options = "--use", "locked", 3, 4, "--blank", "r5c5", "--clues", 28, 32
+statuses = [check(Sudoku, {1, 10, 100}, "sudoku", "hard", seed, *options)[0] for seed in range(1, 21)]
+assert statuses.count(0) >= 18, statuses
+
+assert check(Sudoku, {1, 10, 100}, "sudoku", "hard", 1, "--blank", "r1c4", "--blank", "r9c6", "--blank", "r2c3")[0] == 0
+assert check(Sudoku, {1}, "giant", "hard", 1, 0, 0, *["--blank", "r16c16", "--blank", "r1c10"] * 5000) == (1, [1] * 4)
+
+# Any cell may be chosen. The one opposite goes with it, even if that misses the target.
+mini_cells = [f"r{row}c{column}" for row in range(1, 5) for column in range(1, 5)]
+for cell in mini_cells:
+    assert check(Sudoku, {1}, "mini", "easy", 1, 0, 0, "--blank", cell) == (1, [1, 1])
+
+refused = run("mini", "easy", 1, *(word for cell in mini_cells[:8] for word in ("--blank", cell)))
+assert (refused.returncode, refused.stdout) == (2, "")
+assert refused.stderr == (
+    "No puzzle: the puzzle has a second solution even with every clue given.\n"
+    "The blank cells, and the cells opposite them, can't be clues.\n"
+)
+
 for args, complaint in {
     "sudoku easy 1 --use locked 1 2": "No puzzle: technique 2 has a quota, but isn't allowed.",
     "sudoku hard 1 --use locked 1 2 --use locked 1 2": "No puzzle: technique 2 has two quotas.",
@@ -227,6 +258,15 @@ for args, complaint in {
     "sudoku hard 1 300 --clues 28 32": "Usage",
     "sudoku hard 1 300": "Usage",
     "sudoku hard 1 --hints 1 2": "Usage",
+    "mini easy 1 --blank r5c5": "Usage",
+    "sudoku easy 1 --blank r0c5": "Usage",
+    "sudoku easy 1 --blank r1c10": "Usage",
+    "sudoku easy 1 --blank r5c5x": "Usage",
+    "sudoku easy 1 --blank r05c5": "Usage",
+    "sudoku easy 1 --blank R5C5": "Usage",
+    "sudoku easy 1 --blank r4294967301c5": "Usage",
+    "sudoku easy 1 --blank": "Usage",
+    "queue easy 1 --blank r1c1": "Usage",
 }.items():
     refused = run(*args.split())
     assert (refused.returncode, refused.stdout) == (2, "") and refused.stderr.startswith(complaint), refused

@@ -32,6 +32,11 @@ static const struct Level {
 };
 enum { LEVEL_COUNT = sizeof levels / sizeof *levels };
 
+typedef struct {
+  thinner_Lesson lesson;
+  int *blank_cells, blank_count;
+} Options;
+
 static void print_facts(const Rules *rules, thinner_IntList facts) {
   for (size_t i = 0; i < facts.size; i++) {
     if (i > 0) printf(", ");
@@ -39,9 +44,9 @@ static void print_facts(const Rules *rules, thinner_IntList facts) {
   }
 }
 
-static void print_page(const Rules *rules, const thinner_Puzzle *puzzle, bool has_lesson) {
+static void print_page(const Rules *rules, const thinner_Puzzle *puzzle, const FactList *blanks, bool has_lesson) {
   printf("%.*s\n\n", (int)puzzle->statement.size, puzzle->statement.data);
-  rules->print_clues(rules, puzzle->given.data);
+  rules->print_clues(rules, puzzle->given.data, blanks);
   puts("\nHints");
   for (size_t i = 0; i < puzzle->hints.size; i++) {
     const thinner_Deduction *deduction = &puzzle->hints.data[i].deduction;
@@ -56,12 +61,19 @@ static void print_page(const Rules *rules, const thinner_Puzzle *puzzle, bool ha
   }
 }
 
-static int print_puzzle(const struct Level *level, thinner_Target target, thinner_Lesson lesson, uint64_t seed) {
+static bool is_unfair(thinner_Problem problem) {
+  return problem.kind == thinner_Problem_ambiguous || problem.kind == thinner_Problem_undecided || problem.kind == thinner_Problem_stuck;
+}
+
+static int print_puzzle(const struct Level *level, thinner_Target target, Options options, uint64_t seed) {
   Rules *rules = level->make(level->size, seed);
   if (!rules) {
     fputs("No puzzle: out of memory.\n", stderr);
     return 2;
   }
+
+  FactList blanks = {0};
+  for (int i = 0; i < options.blank_count; i++) add_fact(&blanks, rules->answer_in(rules, options.blank_cells[i]));
 
   thinner_Request request = {
     .facts = {rules->facts, rules->fact_count},
@@ -69,13 +81,14 @@ static int print_puzzle(const struct Level *level, thinner_Target target, thinne
     .target = target,
     .max_swaps = level->max_swaps,
     .seed = seed,
-    .lesson = lesson,
+    .lesson = options.lesson,
+    .blanks = {blanks.items, blanks.size},
   };
   thinner_PuzzleOrProblem result = thinner_thin(rules, &request);
 
   int status = 2;
   if (result.kind == thinner_PuzzleOrProblem_ok) {
-    print_page(rules, &result.ok, lesson.clues.is_some || lesson.quotas.size > 0);
+    print_page(rules, &result.ok, &blanks, options.lesson.clues.is_some || options.lesson.quotas.size > 0);
     status = result.ok.verdict == thinner_Verdict_on_target ? 0 : 1;
     thinner_drop_Puzzle(&result.ok);
     if (fflush(stdout) != 0 || ferror(stdout)) {
@@ -86,6 +99,7 @@ static int print_puzzle(const struct Level *level, thinner_Target target, thinne
     thinner_Text why = thinner_explain(&result.failed);
     fprintf(stderr, "No puzzle: %.*s.\n", (int)why.size, why.data);
     thinner_drop_Text(&why);
+    if (blanks.size > 0 && is_unfair(result.failed)) fputs("The blank cells, and the cells opposite them, can't be clues.\n", stderr);
   }
   free(rules);
   return status;
@@ -113,9 +127,10 @@ static bool read_technique(const struct Level *level, const char *name, int64_t 
   return false;
 }
 
-// Reads the options. The lesson's quotas are kept in `quotas`, which needs room for one in every four words.
-static bool read_lesson(const struct Level *level, char **words, int count, thinner_Quota *quotas, thinner_Lesson *lesson) {
-  *lesson = (thinner_Lesson){.quotas = {quotas, 0}};
+// The options' lists are kept in `quotas`, which needs room for one in every four words, and `cells`, for one in two.
+static bool read_options(const struct Level *level, char **words, int count, thinner_Quota *quotas, int *cells, Options *options) {
+  *options = (Options){.lesson = {.quotas = {quotas, 0}}, .blank_cells = cells};
+  thinner_Lesson *lesson = &options->lesson;
   for (int at = 0; at < count;) {
     if (!strcmp(words[at], "--clues") && count - at >= 3 && !lesson->clues.is_some) {
       lesson->clues.is_some = true;
@@ -125,6 +140,9 @@ static bool read_lesson(const struct Level *level, char **words, int count, thin
       thinner_Quota *quota = &quotas[lesson->quotas.size++];
       if (!read_technique(level, words[at + 1], &quota->technique) || !read_range(&words[at + 2], &quota->hints)) return false;
       at += 4;
+    } else if (!strcmp(words[at], "--blank") && count - at >= 2 && level->make == new_sudoku) {
+      if (!read_cell(level->size, words[at + 1], &cells[options->blank_count++])) return false;
+      at += 2;
     } else {
       return false;
     }
@@ -143,12 +161,14 @@ int main(int argc, char **argv) {
 
     int first_option = has_target ? 6 : 4;
     thinner_Quota quotas[argc / 4];
-    thinner_Lesson lesson;
-    if (!read_lesson(&levels[i], argv + first_option, argc - first_option, quotas, &lesson)) break;
-    return print_puzzle(&levels[i], target, lesson, seed);
+    int cells[argc / 2];
+    Options options;
+    if (!read_options(&levels[i], argv + first_option, argc - first_option, quotas, cells, &options)) break;
+    return print_puzzle(&levels[i], target, options, seed);
   }
 
-  fputs("Usage: circle KIND LEVEL SEED [EASIEST HARDEST] [--clues LEAST MOST] [--use TECHNIQUE LEAST MOST]...\n"
+  fputs("Usage: circle KIND LEVEL SEED [EASIEST HARDEST] [--clues LEAST MOST] [--use TECHNIQUE LEAST MOST]... [--blank CELL]...\n"
+        "A cell is written as r2c3, for row 2 and column 3. The queue has none.\n"
         "The kinds and levels, with their techniques, are:\n", stderr);
   for (const struct Level *level = levels; level < levels + LEVEL_COUNT; level++) {
     fprintf(stderr, "  %s %s:", level->kind, level->name);

@@ -125,7 +125,8 @@ static void print_fact(const Rules *rules, int64_t fact) {
   else printf("%s %s", s.relation == AHEAD_OF ? "somewhere ahead of" : "next to", names[s.b]);
 }
 
-static void print_clues(const Rules *rules, const bool *given) {
+static void print_clues(const Rules *rules, const bool *given, const FactList *blanks) {
+  (void)blanks;
   const Queue *q = (const Queue *)rules;
   for (int person = 0; person < q->people; person++) {
     printf("%s%s", person == 0 ? "" : person == q->people - 1 ? " and " : ", ", names[person]);

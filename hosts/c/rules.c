@@ -26,11 +26,15 @@ thinner_DeductionOrNone thinner_Solver_next_deduction(Rules *rules, thinner_Bool
   return (thinner_DeductionOrNone){.is_some = false};
 }
 
-void add_fact(FactList *list, int64_t fact) {
+bool has_fact(const FactList *list, int64_t fact) {
   for (size_t i = 0; i < list->size; i++) {
-    if (list->items[i] == fact) return;
+    if (list->items[i] == fact) return true;
   }
-  list->items[list->size++] = fact;
+  return false;
+}
+
+void add_fact(FactList *list, int64_t fact) {
+  if (!has_fact(list, fact)) list->items[list->size++] = fact;
 }
 
 void shuffle(int *items, int count, uint64_t *seed) {

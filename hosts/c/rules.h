@@ -26,7 +26,10 @@ struct Rules {
   // Returns true if the technique gets anywhere, and fills in `premises`, `conclusions` and `detail`.
   bool (*deduce)(Rules *, const bool *known, int64_t technique);
 
-  void (*print_clues)(const Rules *, const bool *given);
+  // Returns the fact that gives the number in a cell, counted from 0 along the rows. Only a grid has this.
+  int64_t (*answer_in)(const Rules *, int cell);
+
+  void (*print_clues)(const Rules *, const bool *given, const FactList *blanks);
   void (*print_fact)(const Rules *, int64_t fact);
   void (*print_reason)(const Rules *, const thinner_Deduction *);
 
@@ -34,6 +37,8 @@ struct Rules {
   FactList false_facts, premises, conclusions;
   int64_t detail;
 };
+
+bool has_fact(const FactList *list, int64_t fact);
 
 // Adds a fact to a list, unless it's there already.
 void add_fact(FactList *list, int64_t fact);
@@ -43,6 +48,9 @@ void shuffle(int *items, int count, uint64_t *seed);
 // A sudoku whose boxes are 2, 3 or 4 cells wide. This returns NULL if there's no memory.
 enum { ONLY_PLACE, ONLY_NUMBER, LOCKED };
 Rules *new_sudoku(int box, uint64_t seed);
+
+// Reads a name such as r2c3. Returns false if a sudoku with these boxes has no such cell.
+bool read_cell(int box, const char *name, int *cell);
 
 // A queue of 2 to 7 people. This also returns NULL if there's no memory.
 enum { LAST_CHOICE, COMPARE };

@@ -169,15 +169,31 @@ static bool deduce(Rules *rules, const bool *known, int64_t technique) {
   return false;
 }
 
-static void print_clues(const Rules *rules, const bool *given) {
+bool read_cell(int box, const char *name, int *cell) {
+  int side = box * box;
+  for (*cell = 0; *cell < side * side; ++*cell) {
+    char spelling[32];
+    snprintf(spelling, sizeof spelling, "r%dc%d", *cell / side + 1, *cell % side + 1);
+    if (!strcmp(name, spelling)) return true;
+  }
+  return false;
+}
+
+static int64_t answer_in(const Rules *rules, int cell) {
+  const Sudoku *s = (const Sudoku *)rules;
+  return fact_of(s, cell, s->solution[cell]);
+}
+
+static void print_clues(const Rules *rules, const bool *given, const FactList *blanks) {
   const Sudoku *s = (const Sudoku *)rules;
   printf("Put 1 to %d in every row, column and box. r2c3 means row 2, column 3.\n", s->side);
   for (int cell = 0; cell < s->cells; cell++) {
     int box = s->units_of[cell][2], row = cell / s->side, column = cell % s->side;
     if (column == 0 && (row == 0 || box != s->units_of[cell - s->side][2])) puts("");
     if (column > 0 && box != s->units_of[cell - 1][2]) printf("  ");
-    if (given[fact_of(s, cell, s->solution[cell])]) printf("%3d", s->solution[cell] + 1);
-    else printf("  .");
+    int64_t fact = answer_in(rules, cell);
+    if (given[fact]) printf("%3d", s->solution[cell] + 1);
+    else printf(has_fact(blanks, fact) ? "  ?" : "  .");
     if (column == s->side - 1) puts("");
   }
 }
@@ -232,6 +248,7 @@ Rules *new_sudoku(int box, uint64_t seed) {
   s->rules.fact_count = s->cells * s->side;
   s->rules.find_rival = find_rival;
   s->rules.deduce = deduce;
+  s->rules.answer_in = answer_in;
   s->rules.print_clues = print_clues;
   s->rules.print_fact = print_fact;
   s->rules.print_reason = print_reason;
