@@ -2,20 +2,34 @@
 
 import ./facts { Fact }
 import ./problem { Problem }
+import ./withholding
 
 // Returns the facts with each blank hidden, along with the rest of its group, which can't be split.
 pub fn hide_blanks(facts: [Fact], blanks: [Int]) -> List<Fact> {
+  claim succeeds == withholding.are_valid(blanks, facts)
+  claim if succeeds { result == withholding.still_printable(facts, blanks) }
+  claim if fails problem { withholding.is_fault_of_blanks(problem, blanks, facts) }
+
   for blank in blanks {
     if not 0 <= blank < facts.size { fail Problem.no_such_blank(blank) }
   }
 
   var left_out = Set<Int>()
-  for blank in blanks {
+  for at, blank in blanks {
+    invariant every number: Int {
+      left_out.has(number) == any done in blanks[..at] { facts[done].clue == :in_group(number) }
+    }
+
     match facts[blank].clue {
       :hidden => {}
       :fixed => fail Problem.fixed_blank(blank)
       :in_group(number) => left_out.add(number)
     }
+  }
+
+  prove every fact in facts {
+    withholding.is_withheld(fact, facts, blanks)
+      == (fact.clue is :in_group(number) and left_out.has(number))
   }
 
   facts.map(fact => match fact.clue {

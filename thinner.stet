@@ -19,6 +19,7 @@ import ./search {
 import ./solver { Rules, Solver }
 import ./target { Target, Verdict }
 import ./teaching
+import ./withholding
 
 // No other export can get around what `thin` claims of its questions.
 claim never uses Solver.find_rival except [thin]
@@ -56,14 +57,16 @@ pub data Puzzle {
 export fn thin(rules: Rules, request: Request) -> Puzzle fails Problem {
   spec asked = Goal { target: request.target, lesson: request.lesson }
 
+  // "Every clue" means every clue that can still be printed.
+  spec printable = withholding.still_printable(request.facts, request.blanks)
+
   // A valid request gets a puzzle if the solvers are sound, and an invalid one never does.
   spec is_valid = request.target.easiest <= request.target.hardest
     and request.techniques.all_distinct(technique => technique.id)
     and teaching.is_valid(request.lesson, request.techniques)
+    and withholding.are_valid(request.blanks, request.facts)
 
-  claim if is_valid and faults.solvers_are_sound(rules, request.facts, request.techniques) {
-    succeeds
-  }
+  claim if is_valid and faults.solvers_are_sound(rules, printable, request.techniques) { succeeds }
 
   claim if succeeds { is_valid }
 
@@ -137,13 +140,13 @@ export fn thin(rules: Rules, request: Request) -> Puzzle fails Problem {
 
   // Nobody gets a harder puzzle than they asked for, unless it's that hard with every clue given.
   claim if succeeds and result.difficulty > request.target.hardest {
-    fairness.is_as_hard_with_every_clue(rules, request.facts, request.techniques, result.difficulty)
+    fairness.is_as_hard_with_every_clue(rules, printable, request.techniques, result.difficulty)
   }
 
   // The same goes for too few clues, and for too many hints by a technique.
   claim if succeeds {
     teaching.is_as_far_past_with_every_clue(
-      rules, request.facts, request.techniques, request.lesson, result.given, result.hints,
+      rules, printable, request.techniques, request.lesson, result.given, result.hints,
     )
   }
 
@@ -157,7 +160,7 @@ export fn thin(rules: Rules, request: Request) -> Puzzle fails Problem {
 
   // If it's on target, no one group can be struck out and leave a fair puzzle that's on target.
   claim if succeeds and result.verdict is :on_target {
-    needs_every_group(rules, request.facts, request.techniques, asked, result.given)
+    needs_every_group(rules, printable, request.techniques, asked, result.given)
   }
 
   // The search doesn't settle for a miss while the request allows more swaps.
@@ -165,6 +168,9 @@ export fn thin(rules: Rules, request: Request) -> Puzzle fails Problem {
 
   // The pattern is kept, and nothing that's hidden is given away.
   claim if succeeds { fairness.respects_groups(request.facts, result.given) }
+
+  // No blank is printed, whatever the verdict.
+  claim if succeeds { withholding.prints_no_blank(request.blanks, result.given) }
 
   // An answer that doesn't suit its question is never passed over, wherever in the search it comes,
   // and nor is a rival that fits clues that were called unique.
@@ -178,7 +184,9 @@ export fn thin(rules: Rules, request: Request) -> Puzzle fails Problem {
       :repeated_technique(id) => request.techniques.count(technique => technique.id == id) > 1
       :empty_clue_range | :empty_quota(_) | :quota_not_allowed(_) | :repeated_quota(_) =>
         teaching.is_fault_of_lesson(problem, request.lesson, request.techniques)
-      else => faults.solvers_showed(problem, rules, request.facts, request.techniques)
+      :no_such_blank(_) | :fixed_blank(_) =>
+        withholding.is_fault_of_blanks(problem, request.blanks, request.facts)
+      else => faults.solvers_showed(problem, rules, printable, request.techniques)
     }
   }
 
