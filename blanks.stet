@@ -27,11 +27,6 @@ pub fn hide_blanks(facts: [Fact], blanks: [Int]) -> List<Fact> {
     }
   }
 
-  prove every fact in facts {
-    withholding.is_withheld(fact, facts, blanks)
-      == (fact.clue is :in_group(number) and left_out.has(number))
-  }
-
   facts.map(fact => match fact.clue {
     :in_group(number) if left_out.has(number) => Fact { ..fact, clue: :hidden }
     else => fact

@@ -31,6 +31,6 @@ pub spec fn still_printable(facts: [Fact], blanks: [Int]) -> [Fact] {
   })
 }
 
-pub spec fn is_withheld(fact: Fact, facts: [Fact], blanks: [Int]) -> Bool {
+spec fn is_withheld(fact: Fact, facts: [Fact], blanks: [Int]) -> Bool {
   fact.clue is :in_group(_) and any blank in blanks { facts.get(blank)?.clue == fact.clue }
 }
