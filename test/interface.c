@@ -120,6 +120,22 @@ static void test_lesson(void) {
   EXPECT(result.failed.quota_not_allowed == -9);
 }
 
+static void test_blanks(void) {
+  Row row;
+  thinner_Request request = set_up(&row, MAX_CELLS, 0, 0);
+  request.blanks = (thinner_IntSlice){row.every_fact + 1, MAX_CELLS / 2 - 1};
+  thinner_PuzzleOrProblem result = thinner_thin(&row, &request);
+  EXPECT(result.kind == thinner_PuzzleOrProblem_ok && result.ok.verdict == thinner_Verdict_too_hard);
+  for (size_t i = 0; i < MAX_CELLS; i++) EXPECT(result.ok.given.data[i] == (i == 0 || i == MAX_CELLS - 1));
+  thinner_drop_Puzzle(&result.ok);
+
+  // A question would crash the solvers, since they have no row.
+  request.blanks = (thinner_IntSlice){(int64_t[]){0, INT64_MIN, INT64_MAX}, 3};
+  result = thinner_thin(NULL, &request);
+  EXPECT(result.kind == thinner_PuzzleOrProblem_failed && result.failed.kind == thinner_Problem_no_such_blank);
+  EXPECT(result.failed.no_such_blank == INT64_MIN);
+}
+
 static void test_faulty_solvers(void) {
   Row row;
   thinner_Request request = set_up(&row, 10, 12, 12);
@@ -167,6 +183,7 @@ int main(void) {
   test_threads();
   test_miss();
   test_lesson();
+  test_blanks();
   test_faulty_solvers();
   test_running_out_of_memory();
   test_trying();
