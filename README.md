@@ -4,7 +4,7 @@ A library for C programs that make number and logic puzzles. Give it a solved pu
 difficulty. It removes clues in symmetric groups, and swaps them when that stalls, asking your own
 solvers whether each choice is fair. It returns the clues to print, their measured difficulty and an
 ordered sheet of hints, and says plainly if it missed the target. For a lesson, you can also ask for
-practice at a technique, and for a number of clues.
+practice at a technique, and for a number of clues. For a contest, you can have chosen facts left blank.
 
 ## Try it
 hosts/c/ is a small caller that prints sudoku and who-stands-where logic puzzles.
@@ -15,6 +15,7 @@ cc -O2 -iquote dist/c hosts/c/*.c dist/c/thinner_rt.c dist/c/libthinner.a -pthre
 dist/circle sudoku hard 1        # a kind, a level and a seed
 dist/circle queue easy 2
 dist/circle sudoku hard 1 --use locked 3 4 --clues 28 32    # a lesson
+dist/circle sudoku easy 1 --blank r5c5    # a prize cell
 dist/circle mini easy 1 13 20    # a target of your own
 ```
 
@@ -26,6 +27,9 @@ After the other arguments, give `--clues LEAST MOST` once and `--use TECHNIQUE L
 techniques as you like. They're `only-place`, `only-number` and `locked` for the grids, and `last-choice`
 and `compare` for the queue, and a statement numbers each kind's from 0, in that order. With either option,
 the page puts "(not needed)" on each hint that isn't. Any miss exits with 1, and a bad option with 2.
+
+For a grid, give `--blank CELL` as often as you like, anywhere among those options. Each chosen cell shows
+"?", and the cell opposite it is left empty too, to keep the pattern.
 
 ## Use it
 The library never sees your puzzle's rules or values. It only knows **facts**, numbered from 0. A fact
@@ -141,10 +145,23 @@ Three kinds of bound **protect the member:** `hardest`, each quota's `most` and 
 search never goes past one to meet another part of your request. Thinning still goes on once the target is
 reached, so a puzzle tends to land near its least clues.
 
+## Blanks
+A request's `blanks` are the numbers of facts that aren't to be printed. Their order doesn't matter, and nor
+does a repeat or a fact that's `hidden` already. Put this before the call above, to leave only cell 2:
+
+    int64_t blanks[] = {0, 1};
+    request.blanks = (thinner_IntSlice){blanks, 2};
+
+- **A blank keeps its whole group from being printed,** even if that misses the target.
+- Listing a fact doesn't make it part of the answer, so the hints are only sure to reach it if it `is_answer`.
+- The call fails with `no_such_blank` if one isn't a fact, or else with `fixed_blank` if one is a fixed clue.
+- On this page and in a problem's words, "every clue" means every clue that can still be printed. So if the
+  blanks leave too little for a fair puzzle, the call fails with `ambiguous`, `undecided` or `stuck`.
+
 ## What's proved
-Most of the claims are on `thin`, in thinner.stet, and fairness.stet, faults.stet and teaching.stet define
-their words. Those about the search are in search.stet and goal.stet, and those about the memory are in
-rivals.stet, memory.stet and draft.stet.
+Most of the claims are on `thin`, in thinner.stet, and fairness.stet, faults.stet, teaching.stet and
+withholding.stet define their words. Those about the search are in search.stet and goal.stet, and those
+about the memory are in rivals.stet, memory.stet and draft.stet.
 
 **For every puzzle that's returned,** whatever your solvers answer:
 
@@ -169,13 +186,14 @@ rivals.stet, memory.stet and draft.stet.
 - If it's on target, each printed group was struck out of exactly those clues, and what was left was off
   target or unfair: a rival fitted it, or your solvers gave up on it or got stuck.
 - No group is split, every fixed clue is printed, and no hidden fact is.
+- No blank is printed, whether or not the target is reached.
 
 **A puzzle is returned** if your request is valid, and your solvers' answers pass the checks below,
 never use a technique from facts where they say that it gets nowhere, and don't find the puzzle
 ambiguous, undecided or stuck with every clue given. A request is valid if none of its ranges is empty, no
-technique is listed twice or has two quotas, and each quota's technique is allowed. Any other fails before
-a solver is asked. When a call fails, the problem is true of your request or of the answers that it was
-given.
+technique is listed twice or has two quotas, each quota's technique is allowed, and each blank is a fact
+that isn't fixed. Any other fails before a solver is asked. When a call fails, the problem is true of your
+request or of the answers that it was given, and `no_such_blank` names the first such blank.
 
 **Your solvers** always get your own pointer and one flag for each fact, and are only offered allowed
 techniques. They're never asked about clues that an earlier rival fits. The library's memory holds just
@@ -204,6 +222,8 @@ isn't compared with the rivals, or with the answers about other choices of clues
   to put back, keeps those that a lesson's practice depends on, and reaches targets and lessons, even from
   a dead end. It's a random search, so a miss doesn't show that the target is impossible.
 - That a lesson that every puzzle meets changes nothing.
+- That the blanks' order, a repeat or a hidden blank doesn't change the puzzle, and that a faulty lesson is
+  reported before a faulty blank.
 - That techniques of one cost are offered together, and that a seed repeats its puzzle.
 - The words that `thinner_explain` gives for each problem.
 - The C interface, the examples above and the sample caller. A separate solver checks the pages that the

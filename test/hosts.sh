@@ -26,6 +26,14 @@ statement=$(dist/lesson) || status=$?
 test "$status" = 1
 test "    $statement" = "$(grep '^    Target missed.*Too few' README.md)"
 
+# And its blanks, which go in at the same place.
+sed -n '/^    int64_t blanks/,/^    request.blanks/p' README.md > dist/blanks.inc
+test -s dist/blanks.inc
+sed '/The first argument is any pointer/r dist/blanks.inc' dist/example.c > dist/blanks.c
+build -Wno-unused-parameter -Wno-missing-field-initializers dist/blanks.c -o dist/blanks
+statement=$(dist/blanks)
+test "$statement" = "Target reached: difficulty 10 is within the 10 to 15 that was asked for."
+
 # The sanitizers also fail the test if the library leaks.
 build -fsanitize=address,undefined -fno-sanitize-recover=all test/interface.c -o dist/interface
 dist/interface
