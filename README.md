@@ -159,34 +159,39 @@ does a repeat or a fact that's `hidden` already. Put this before the call above,
   blanks leave too little for a fair puzzle, the call fails with `ambiguous`, `undecided` or `stuck`.
 
 ## What's proved
-Most of the claims are on `thin`, in thinner.stet, and fairness.stet, faults.stet, teaching.stet and
-withholding.stet define their words. Those about the search are in search.stet and goal.stet, and those
-about the memory are in rivals.stet, memory.stet and draft.stet.
+**The proofs stop at your solvers' answers.** Nothing checks that your solvers reason correctly, or that a
+deduction lists every premise that it uses. If it leaves one out, a hint that the member does need may be
+flagged as not needed.
+
+Below, a puzzle is **fair** if your solvers say that it has one solution, and finish it with the allowed
+techniques.
 
 **For every puzzle that's returned,** whatever your solvers answer:
 
 - Your solver was asked about exactly those clues, and said that they have one solution.
 - The hints reach every part of the answer, stop there, and use only the allowed techniques.
-- Each hint's premises are clues or the conclusions of earlier hints. Your solver reported it when it
-  had been told of just the clues and those conclusions.
+- Each hint's premises are clues or the conclusions of earlier hints. Your solver found the hint when
+  only the clues and those conclusions were flagged as known.
 - At each hint, your solver had said that every cheaper technique gets nowhere, and it found the hint
   when it was offered no dearer one.
-- A hint is flagged just if it's needed, and the needed hints alone, in order, finish the puzzle from its
-  clues.
+- A hint's `is_needed` is set exactly when it's needed, and the needed hints alone, in order, finish the
+  puzzle from its clues.
 - The difficulty is the total cost of the hints. The verdict is `too_easy` or `too_hard` exactly when
-  that's below or above the target, and the statement gives those numbers and that side.
+  that's below or above the target, and the statement says which, with the numbers.
 - You're told that the target is reached exactly when the difficulty and the whole lesson are met. The
   statement ends with a sentence for each part of the lesson that isn't, in order, and with no other.
-- It's only past a protective bound if the puzzle was at least as far past that one with every clue given.
-- It's on target if any fair puzzle that the search came across was. Otherwise the search made all
+- It's only too hard, over a quota's `most` or under the `least` clues if it was at least as far past that
+  bound with every clue given.
+- It's on target if any fair puzzle that the search came across was. Otherwise the search tried all
   `max_swaps` swaps or had no clue left to swap.
-- Of the thinned puzzles, it's past the fewest protective bounds. Ties go to the fewest needed hints
-  lacking, then the fewest clues too many, and then the hardest that isn't above the target, or the easiest
-  if they all are.
-- If it's on target, each printed group was struck out of exactly those clues, and what was left was off
-  target or unfair: a rival fitted it, or your solvers gave up on it or got stuck.
+- A miss is the best of the puzzles at which a round of removals ended. The best is past the fewest
+  protective bounds, however far past them it is. Ties go to the fewest needed hints lacking, then the fewest
+  clues too many, and then the hardest that isn't above the target, or the easiest if they all are.
+- If it's on target, no one group can be spared. It was tried without each, and was then off target or
+  unfair: a rival fitted it, or your solvers gave up on it or got stuck.
 - No group is split, every fixed clue is printed, and no hidden fact is.
-- No blank is printed, whether or not the target is reached.
+- No blank is printed as a clue, whether or not the target is reached. **The hints can still give it away,**
+  and the sample prints them under the grid, so keep them back in a contest.
 
 **A puzzle is returned** if your request is valid, and your solvers' answers pass the checks below,
 never use a technique from facts where they say that it gets nowhere, and don't find the puzzle
@@ -196,11 +201,15 @@ that isn't fixed. Any other fails before a solver is asked. When a call fails, t
 request or of the answers that it was given, and `no_such_blank` names the first such blank.
 
 **Your solvers** always get your own pointer and one flag for each fact, and are only offered allowed
-techniques. They're never asked about clues that an earlier rival fits. The library's memory holds just
-the rivals that they reported, and a rival survives there just when no given clue defeats it.
+techniques. `find_rival` is never asked about clues that an earlier rival fits, and clues are only turned
+down as ambiguous if a rival that it reported fits them.
 
 A call ends if your solvers do, and no number in their answers can take the library's own indexes or
-sums out of range. Its one explicit panic would need a sheet of two billion hints.
+sums out of range. It can still abort on an unlisted `kind`, a lack of memory or a sheet of two billion hints.
+
+Most of the claims are on `thin`, in thinner.stet, and fairness.stet, faults.stet, teaching.stet and
+withholding.stet define their words. Those about the search are in search.stet and goal.stet, and those
+about the memory are in rivals.stet, memory.stet and draft.stet.
 
 ## What's checked on every call
 It's proved that these checks miss nothing of their kind, and that if one fails, no other choice of clues
@@ -209,13 +218,12 @@ is tried and no puzzle is returned:
 - A rival is only false of facts that exist and weren't given.
 - A deduction uses a technique that was offered, relies on known facts, and concludes facts that exist,
   at least one of them new.
-- No rival fits the returned puzzle, or any other clues that your solver called unique.
+- No rival that your solver reported fits the returned puzzle, or any other clues that it called unique.
 
 A call also fails if a deduction uses one of the cheaper techniques that had just got nowhere. That's
 only tested, though it's proved that no returned hint was found with a dearer technique on offer.
 
-The proofs stop at your solvers' answers. Nothing can check that they reason correctly, and a deduction
-isn't compared with the rivals, or with the answers about other choices of clues.
+A deduction isn't compared with the rivals, or with the answers about other choices of clues.
 
 ## What's only tested
 - That the search removes the clues that can be spared while it's short of the target, picks useful ones
