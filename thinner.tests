@@ -551,6 +551,45 @@ test "a clue that could be spared stays if the practice depends on it" (seed: u6
   expect puzzle.given == [true, false, false, false] and puzzle.verdict == :on_target
 }
 
+// The facts are the clues A and B, then C1 to C8, and X, which is the answer. Technique 1 leads
+// from A through each C to X, and technique 5 leads from B to the fact that's named.
+fn thin_shortcut(b_gives: Int, target: Target, wanted: Quota, seed: u64) -> Puzzle {
+  facts = List.filled_by(11, at => Fact {
+    clue: if at < 2 { :in_group(at) } else { :hidden },
+    is_answer: at == 10,
+  })
+
+  var steps: List<Deduction> = [
+    Deduction { technique: 5, premises: [1], conclusions: [b_gives] },
+    Deduction { technique: 1, premises: [0], conclusions: [2] },
+  ]
+
+  for at in 2..10 {
+    steps.push(Deduction { technique: 1, premises: [at], conclusions: [at + 1] })
+  }
+
+  with Solver = Listed { rivals: [[0, 1]], steps } {
+    thin_with_costs(facts, [1, 5], target, seed, 100, Lesson { quotas: [wanted] })
+  }
+}
+
+test "a miss isn't made harder for the sake of practice" {
+  puzzle = thin_shortcut(10, Target { easiest: 0, hardest: 4 }, quota(1, 1, 99), u64(each(1..41)))
+  expect puzzle.given[..2] == [false, true]
+  expect puzzle.statement
+    == "Target missed: difficulty 5 is harder than the 0 to 4 that was asked for."
+      + " Too few needed hints by technique 1: 0 (at least 1)."
+}
+
+test "a miss isn't taken further over a quota for the sake of difficulty" {
+  (easiest, relation) = each((0, "within"), (8, "easier than"))
+  puzzle = thin_shortcut(9, Target { easiest, hardest: 20 }, quota(1, 0, 0), u64(each(1..41)))
+  expect puzzle.given[..2] == [false, true]
+  expect puzzle.statement
+    == "Target missed: difficulty 6 is {relation} the {easiest} to 20 that was asked for."
+      + " Too many hints by technique 1: 1 (at most 0)."
+}
+
 test "a faulty lesson is refused before any solver is asked" {
   expect thin_three_cells(0, 15, 1, Lesson { clues: clues(3, 2) }) fails :empty_clue_range
   expect thin_three_cells(0, 15, 1, Lesson { quotas: [quota(0, 2, 1)] }) fails :empty_quota(0)
