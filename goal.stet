@@ -25,6 +25,11 @@ pub spec fn keeps_to_bounds(goal: Goal, before: Draft, after: Draft) -> Bool {
     )
 }
 
+// One puzzle is less far past some protective bound than the other, and no further past any.
+pub spec fn is_safer(goal: Goal, one: Draft, other: Draft) -> Bool {
+  keeps_to_bounds(goal, other, one) and not keeps_to_bounds(goal, one, other)
+}
+
 pub fn Goal.verdict(self, draft: Draft) -> Verdict {
   claim (result is :on_target) == reaches(self, draft)
   claim (result is :too_easy)

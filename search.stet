@@ -8,8 +8,8 @@ import ./draft {
 import ./facts { Fact, Group, given_facts, groups_of, has_every_group }
 import ./fairness
 import ./faults
-import ./goal { Goal, keeps_to_bounds, reaches, standing_of }
-import ./hints { Technique }
+import ./goal { Goal, is_safer, keeps_to_bounds, reaches, standing_of }
+import ./hints { Hint, Technique }
 import ./memory { Memory }
 import ./problem { Problem }
 import ./rivals { Rivals }
@@ -74,6 +74,17 @@ pub spec fn is_best_thinned(goal: Goal, best: Standing) -> Bool {
   }
 }
 
+// This is one of the puzzles that were fully thinned, and none of them is safer.
+pub spec fn is_safest_thinned(goal: Goal, given: [Bool], hints: [Hint]) -> Bool {
+  any Search.remove_clues(_, _, _) returned chosen {
+    chosen.given == given
+      and chosen.hints == hints
+      and every Search.remove_clues(_, _, _) returned thinned {
+        not is_safer(goal, thinned, chosen)
+      }
+  }
+}
+
 pub spec fn was_thinned(given: [Bool]) -> Bool {
   any Search.remove_clues(_, _, _) returned thinned { thinned.given == given }
 }
@@ -108,6 +119,7 @@ pub fn find_puzzle(setting: Setting, goal: Goal, seed: u64, max_swaps: u32) -> D
   claim if succeeds and came_across_target(goal) { reaches(goal, result) }
   claim if succeeds { is_best_thinned(goal, standing_of(goal, result)) }
   claim if succeeds { was_thinned(result.given) }
+  claim if succeeds { is_safest_thinned(goal, result.given, result.hints) }
   claim if succeeds and reaches(goal, result) {
     needs_every_group(setting.rules, setting.facts, setting.ladder.allowed, goal, result.given)
   }

@@ -122,6 +122,8 @@ pub spec fn is_as_far_past_with_every_clue(
 // What one miss is compared with another by.
 pub spec data Standing {
   bounds_passed: Int,
+  above_hardest: Int,
+  hints_too_many: Int,
   hints_lacking: Int,
   clues_too_many: Int,
   difficulty: Int,
@@ -134,6 +136,10 @@ pub spec fn standing(goal: Goal, given: [Bool], hints: [Hint], difficulty: Int) 
     bounds_passed: quotas.count(quota => hints_by(quota.technique, hints) > quota.hints.most)
       + (if difficulty > goal.target.hardest { 1 } else { 0 })
       + (if has_too_few { 1 } else { 0 }),
+    above_hardest: max(difficulty - goal.target.hardest, 0),
+    hints_too_many: quotas.sum(
+      quota => max(hints_by(quota.technique, hints) - quota.hints.most, 0)
+    ),
     hints_lacking: quotas.sum(
       quota => max(quota.hints.least - practice_at(quota.technique, hints), 0)
     ),
@@ -149,6 +155,8 @@ pub spec fn standing(goal: Goal, given: [Bool], hints: [Hint], difficulty: Int) 
 // The last tie goes to the hardest puzzle that isn't above the target, or if both are, the easier.
 pub spec fn is_no_worse(one: Standing, other: Standing, hardest: Int) -> Bool {
   if one.bounds_passed != other.bounds_passed { return one.bounds_passed < other.bounds_passed }
+  if one.above_hardest != other.above_hardest { return one.above_hardest < other.above_hardest }
+  if one.hints_too_many != other.hints_too_many { return one.hints_too_many < other.hints_too_many }
   if one.hints_lacking != other.hints_lacking { return one.hints_lacking < other.hints_lacking }
   if one.clues_too_many != other.clues_too_many { return one.clues_too_many < other.clues_too_many }
   if other.difficulty <= hardest {

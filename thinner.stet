@@ -13,8 +13,8 @@ import ./hints { Hint, Ladder, Technique }
 import ./lesson { Lesson }
 import ./problem { Problem }
 import ./search {
-  came_across_target, find_puzzle, is_best_thinned, needs_every_group, ran_out_of_swaps,
-  was_thinned,
+  came_across_target, find_puzzle, is_best_thinned, is_safest_thinned, needs_every_group,
+  ran_out_of_swaps, was_thinned,
 }
 import ./solver { Rules, Solver }
 import ./target { Target, Verdict }
@@ -157,6 +157,10 @@ export fn thin(rules: Rules, request: Request) -> Puzzle fails Problem {
   }
 
   claim if succeeds { was_thinned(result.given) }
+
+  // However misses are ranked, nobody gets one that's further past a protective bound than another
+  // thinned puzzle, if that one is no further past any.
+  claim if succeeds { is_safest_thinned(asked, result.given, result.hints) }
 
   // If it's on target, no one group can be struck out and leave a fair puzzle that's on target.
   claim if succeeds and result.verdict is :on_target {
