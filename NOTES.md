@@ -21,17 +21,19 @@ every clue that can still be printed, which leaves out each group that has a bla
 11. Chasing one part of my request never takes the puzzle past a bound that protects the member, or further
     past it. Those are the hardest difficulty, each quota's most and the least clues.
 12. A fact that I ask to leave blank is never printed, whether or not the target is reached.
+13. Of two thinned puzzles, I never get one that's further past a protective bound if the other is no further
+    past any.
 
 ## Other rules
 - The caller gives each technique a cost. The puzzle is worked through, always with the cheapest technique
   that gets anywhere, and its difficulty is the total cost of those hints. A step that leads nowhere
   counts, since a member who works the puzzle can't tell beforehand.
 - Of the puzzles that were fully thinned, a miss is the one that's past the fewest protective bounds. Ties
-  go to the fewest needed hints lacking in all, and then to the fewest clues too many. After that it falls
-  on the easy side: it's the hardest that isn't above the target, even if a harder one is nearer.
+  go to the least far above the hardest difficulty, then the fewest hints over the quotas' mosts in all,
+  then the fewest needed hints lacking in all, and then the fewest clues too many. After that it falls on
+  the easy side: it's the hardest that isn't above the target, even if a harder one is nearer.
 - A puzzle is only past a protective bound if it's at least as far past that one with every clue given.
-  Rule 11 holds of each removal and each swap. In the choice of a miss, a bound counts once, however far
-  past it a puzzle is.
+  Rule 11 holds of each removal and each swap.
 - Until the whole lesson is met, a removal or a swap may leave the puzzle too easy. But a group that could
   be spared stays if more needed hints would be lacking without it, unless its going gains ground on a
   protective bound.

@@ -185,8 +185,10 @@ techniques.
 - It's on target if any fair puzzle that the search came across was. Otherwise the search tried all
   `max_swaps` swaps or had no clue left to swap.
 - A miss is the best of the puzzles at which a round of removals ended. The best is past the fewest
-  protective bounds, however far past them it is. Ties go to the fewest needed hints lacking, then the fewest
-  clues too many, and then the hardest that isn't above the target, or the easiest if they all are.
+  protective bounds. Ties go to the least far above `hardest`, then the fewest hints over the quotas' `most`
+  in all, then the fewest needed hints lacking, then the fewest clues too many, and then the hardest.
+- None of those puzzles is safer than yours, that is, less far past one protective bound and no further past
+  any.
 - If it's on target, no one group can be spared. It was tried without each, and was then off target or
   unfair: a rival fitted it, or your solvers gave up on it or got stuck.
 - No group is split, every fixed clue is printed, and no hidden fact is.

@@ -2,6 +2,7 @@
 // parts.
 
 import ./draft { Draft }
+import ./facts { Fact }
 import ./fairness
 import ./lesson { Lesson }
 import ./target { Target, Verdict }
@@ -27,7 +28,25 @@ pub spec fn keeps_to_bounds(goal: Goal, before: Draft, after: Draft) -> Bool {
 
 // One puzzle is less far past some protective bound than the other, and no further past any.
 pub spec fn is_safer(goal: Goal, one: Draft, other: Draft) -> Bool {
+  opaque
   keeps_to_bounds(goal, other, one) and not keeps_to_bounds(goal, one, other)
+}
+
+// The ranking needn't say how far a puzzle is under the least clues. One that keeps to the bounds
+// is only under if it has every clue, and then no other has more.
+pub proof fn safer_ranks_higher(goal: Goal, facts: [Fact], full: Draft, chosen: Draft) {
+  require fairness.is_every_clue(facts, full.given), keeps_to_bounds(goal, full, chosen)
+  claim every other: Draft {
+    if fairness.respects_groups(facts, other.given) and is_safer(goal, other, chosen) {
+      not teaching.is_no_worse(
+        standing_of(goal, chosen),
+        standing_of(goal, other),
+        goal.target.hardest,
+      )
+    }
+  } by {
+    teaching.every_clue_is_the_most(facts, full.given, other.given)
+  }
 }
 
 pub fn Goal.verdict(self, draft: Draft) -> Verdict {
@@ -101,18 +120,27 @@ pub fn Goal.prefers(self, draft: Draft, other: Draft) -> Bool {
   @target.prefers(draft.difficulty, other.difficulty)
 }
 
-// Counts what's wrong with a puzzle, worst first: the protective bounds that it's past, the needed
-// hints that it lacks, and the clues that it has too many of.
-fn Goal.flaws(self, draft: Draft) -> (Int, i128, u64) {
+// Counts what's wrong with a puzzle, worst first: the protective bounds that it's past, how far
+// it's above the hardest difficulty, the hints that it has too many of, the needed hints that it
+// lacks, and the clues that it has too many of.
+fn Goal.flaws(self, draft: Draft) -> (Int, i128, i128, i128, u64) {
   spec standing = standing_of(self, draft)
   claim result.0 == standing.bounds_passed
-    and result.1 == standing.hints_lacking
-    and result.2 == standing.clues_too_many
-  claim (result.0 == 0 and result.1 == 0 and result.2 == 0)
+    and result.1 == standing.above_hardest
+    and result.2 == standing.hints_too_many
+    and result.3 == standing.hints_lacking
+    and result.4 == standing.clues_too_many
+  claim (result == (0, 0, 0, 0, 0))
     == (draft.difficulty <= @target.hardest and teaching.meets(@lesson, draft.given, draft.hints))
 
   var bounds: Int = @lesson.quotas.count(quota => quota.extra_hints(draft.hints) > 0)
   if draft.difficulty > @target.hardest { bounds += 1 }
   if @lesson.missing_clues(draft.given) > 0 { bounds += 1 }
-  (bounds, @lesson.missing_hints(draft.hints), @lesson.extra_clues(draft.given))
+  (
+    bounds,
+    @target.excess(draft.difficulty),
+    @lesson.extra_hints(draft.hints),
+    @lesson.missing_hints(draft.hints),
+    @lesson.extra_clues(draft.given),
+  )
 }

@@ -56,7 +56,7 @@ test "a removal only gives up practice to gain ground on a protective bound" {
   expect not goal.allows_removal(before, draft(8, [1, 1, 2, 2, 30]))
 }
 
-test "misses go by bounds passed, then hints lacking, then extra clues, then difficulty" {
+test "misses go by bounds passed and how far, then hints lacking, extra clues and difficulty" {
   best_first = [
     reached,
     draft(6, [1, 1, 1, 2, 2]),
@@ -67,14 +67,22 @@ test "misses go by bounds passed, then hints lacking, then extra clues, then dif
     draft(5, [1, 1, 1, 15]),
     draft(5, [1, 2, 9]),
     draft(5, [19]),
-    // Each of these is past one bound, and it doesn't matter how far.
+    // Each of these is past one bound.
     draft(0, [1, 1, 2, 2, 9]),
+    draft(3, []),
+    draft(9, [], needless: [2, 2, 2]),
     draft(5, [1, 1, 2, 2, 2, 2, 2]),
     draft(5, [1, 1, 2, 2, 15]),
+    draft(9, [21]),
     draft(5, [1, 1, 2, 2, 99]),
-    draft(3, []),
-    // These are past two, three and four.
+    // These are past two.
     draft(5, [1, 1, 1, 1, 2, 2, 2]),
+    draft(5, [1, 1, 1, 1, 2, 2, 2, 2, 2, 2]),
+    draft(5, [1, 1, 1, 1, 1, 1, 2, 2, 2, 2, 2]),
+    draft(5, [2, 2, 2, 15]),
+    draft(5, [1, 1, 2, 2, 2, 2, 2, 9]),
+    draft(5, [1, 1, 2, 2, 2, 14]),
+    // These are past three and four.
     draft(3, [1, 1, 1, 1, 2, 2, 2]),
     draft(3, [1, 1, 1, 1, 2, 2, 2, 11]),
   ]
@@ -82,4 +90,9 @@ test "misses go by bounds passed, then hints lacking, then extra clues, then dif
   for at, one in best_first {
     for other_at, other in best_first { expect goal.prefers(one, other) == (at < other_at) }
   }
+}
+
+test "the gentler miss is preferred however low the target is" {
+  lowest = Goal { ..goal, target: Target { easiest: Int.min_value(), hardest: Int.min_value() } }
+  expect lowest.prefers(draft(5, [5]), draft(5, [1, 1, 2, 2]))
 }

@@ -77,6 +77,10 @@ pub fn Lesson.missing_hints(self, sheet: [Hint]) -> i128 {
   @quotas.sum(quota => i128(quota.missing_hints(sheet)))
 }
 
+pub fn Lesson.extra_hints(self, sheet: [Hint]) -> i128 {
+  @quotas.sum(quota => i128(quota.extra_hints(sheet)))
+}
+
 fn count_clues(given: [Bool]) -> u64 { u64(given.count(is_given => is_given)) }
 
 fn Quota.missing_hints(self, sheet: [Hint]) -> u64 { @hints.shortfall(@count_needed(sheet)) }

@@ -8,7 +8,7 @@ import ./draft {
 import ./facts { Fact, Group, given_facts, groups_of, has_every_group }
 import ./fairness
 import ./faults
-import ./goal { Goal, is_safer, keeps_to_bounds, reaches, standing_of }
+import ./goal { Goal, is_safer, keeps_to_bounds, reaches, safer_ranks_higher, standing_of }
 import ./hints { Hint, Technique }
 import ./memory { Memory }
 import ./problem { Problem }
@@ -154,7 +154,11 @@ pub fn find_puzzle(setting: Setting, goal: Goal, seed: u64, max_swaps: u32) -> D
     invariant is_fair(setting, best)
     invariant keeps_to_bounds(goal, start, best) and keeps_to_bounds(goal, start, current)
     invariant Search.swap_clues.calls.size == swaps
-    invariant was_thinned(best.given)
+    invariant any Search.remove_clues(_, _, _) returned thinned { identical(thinned, best) }
+    invariant every Search.remove_clues(_, _, _) returned thinned {
+      fairness.respects_groups(setting.facts, thinned.given)
+    }
+
     invariant if reaches(goal, best) {
       every number in best.kept { has_to_stay(number, best.kept, setting, goal) }
     }
@@ -188,6 +192,7 @@ pub fn find_puzzle(setting: Setting, goal: Goal, seed: u64, max_swaps: u32) -> D
     if fact.clue is :in_group(number) { (best.given.get(at) == true) == best.kept.has(number) }
   }
 
+  proof safer_ranks_higher(goal, setting.facts, start, best)
   best
 }
 

@@ -17,6 +17,8 @@ pub fn Target.verdict(self, difficulty: Int) -> Verdict {
   if difficulty < @easiest { :too_easy } else { :on_target }
 }
 
+pub fn Target.excess(self, difficulty: Int) -> i128 { max(i128(difficulty) - @hardest, 0) }
+
 // The search wants the hardest puzzle that isn't too hard, or failing that, the easiest one.
 pub fn Target.prefers(self, difficulty: Int, other: Int) -> Bool {
   if other > @hardest { difficulty < other } else { other < difficulty <= @hardest }

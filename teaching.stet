@@ -2,7 +2,7 @@
 // of this runs, and it calls none of the code that it judges.
 
 import ./facts { Fact }
-import ./fairness { is_every_clue, is_sheet }
+import ./fairness { is_every_clue, is_sheet, respects_groups }
 import ./goal { Goal }
 import ./hints { Hint, Technique, write_hints }
 import ./lesson { Lesson, Quota }
@@ -35,6 +35,12 @@ spec fn is_allowed(id: Int, techniques: [Technique]) -> Bool {
 }
 
 pub spec fn printed(given: [Bool]) -> Int { given.count(is_given => is_given) }
+
+pub proof fn every_clue_is_the_most(facts: [Fact], full: [Bool], given: [Bool]) {
+  claim if is_every_clue(facts, full) and respects_groups(facts, given) {
+    printed(given) <= printed(full)
+  }
+}
 
 pub spec fn hints_by(technique: Int, hints: [Hint]) -> Int {
   hints.count(hint => hint.deduction.technique == technique)
@@ -84,6 +90,12 @@ spec fn said_if(is_so: Bool, sentence: [u8]) -> [u8] {
   if is_so { sentence } else { [] }
 }
 
+pub spec fn lacks_no_more_clues(lesson: Lesson, given: [Bool], other_given: [Bool]) -> Bool {
+  if lesson.clues is some(clues) and printed(given) < clues.least {
+    printed(other_given) <= printed(given)
+  }
+}
+
 // The puzzle is only past a bound that protects the member if the other is at least as far past it.
 pub spec fn is_no_further_past(
   lesson: Lesson,
@@ -92,14 +104,11 @@ pub spec fn is_no_further_past(
   other_given: [Bool],
   other_hints: [Hint],
 ) -> Bool {
-  (if lesson.clues is some(clues) and printed(given) < clues.least {
-    printed(other_given) <= printed(given)
-  })
-    and every quota in lesson.quotas {
-      if hints_by(quota.technique, hints) > quota.hints.most {
-        hints_by(quota.technique, other_hints) >= hints_by(quota.technique, hints)
-      }
+  lacks_no_more_clues(lesson, given, other_given) and every quota in lesson.quotas {
+    if hints_by(quota.technique, hints) > quota.hints.most {
+      hints_by(quota.technique, other_hints) >= hints_by(quota.technique, hints)
     }
+  }
 }
 
 // The puzzle was worked through with every clue given, and was then at least as far past the least
@@ -130,6 +139,7 @@ pub spec data Standing {
 }
 
 pub spec fn standing(goal: Goal, given: [Bool], hints: [Hint], difficulty: Int) -> Standing {
+  opaque
   quotas = goal.lesson.quotas
   has_too_few = goal.lesson.clues is some(clues) and printed(given) < clues.least
   Standing {
