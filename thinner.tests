@@ -824,6 +824,41 @@ test "blanks that leave no fair puzzle are refused" {
   }
 }
 
+// Returns the words that a call is refused with, or none if it gives a puzzle.
+fn refusal(call: fn() -> Puzzle fails Problem) -> Text? {
+  _ = call() catch problem { return explain(problem) }
+  none
+}
+
+test "a second solution is said to come with the blanks left out" (seed: u64) {
+  expect refusal(() => thin_three_cells(10, 15, seed, blanks: [0, 1, 2]))
+    == "the puzzle has a second solution even with every clue given but the blanks and their groups"
+}
+
+test "a puzzle is said to be stuck or undecided with the blanks left out" (seed: u64) {
+  facts = three_cells.map(clue => Fact { clue, is_answer: true })
+  target = Target { easiest: 10, hardest: 15 }
+  request = Request { facts, techniques: [], target, max_swaps: 100, seed, blanks: [0] }
+  with Solver = Listed { rivals: [[0, 1, 2]], steps: [] } {
+    expect refusal(() => thin(Rules(0), request))
+      == "the allowed techniques can't finish the puzzle even with every clue given"
+        + " but the blanks and their groups"
+
+    Solver.find_rival.answer_next(:gave_up)
+    expect refusal(() => thin(Rules(0), request))
+      == "the solver couldn't tell if the puzzle is unique with every clue given"
+        + " but the blanks and their groups"
+  }
+}
+
+test "a refusal doesn't mention a blank that was hidden already" (seed: u64) {
+  fourth = [Fact { clue: :hidden, is_answer: true }]
+  blanks: List<Int> = if each(false, true) { [3] } else { [] }
+  target = Target { easiest: 10, hardest: 15 }
+  expect refusal(() => thin_cells(three_cells, target, seed, blanks: blanks, other_facts: fourth))
+    == "the allowed techniques can't finish the puzzle even with every clue given"
+}
+
 type FactNumber = Int where 0 <= it < 10
 type Blanks = List<FactNumber> where it.size <= 5
 

@@ -234,12 +234,13 @@ mini_cells = [f"r{row}c{column}" for row in range(1, 5) for column in range(1, 5
 for cell in mini_cells:
     assert check(Sudoku, {1}, "mini", "easy", 1, 0, 0, "--blank", cell) == (1, [1, 1])
 
-refused = run("mini", "easy", 1, *(word for cell in mini_cells[:8] for word in ("--blank", cell)))
-assert (refused.returncode, refused.stdout) == (2, "")
-assert refused.stderr == (
-    "No puzzle: the puzzle has a second solution even with every clue given.\n"
-    "The blank cells, and the cells opposite them, can't be clues.\n"
-)
+for kind, seed, cells in ("mini", 1, mini_cells[:8]), ("sudoku", 16, ["r4c1", "r6c1"]):
+    refused = run(kind, "easy", seed, *(word for cell in cells for word in ("--blank", cell)))
+    assert (refused.returncode, refused.stdout) == (2, "")
+    assert refused.stderr == (
+        "No puzzle: the puzzle has a second solution even with every clue given but the blanks and their groups.\n"
+        "The blank cells, and the cells opposite them, can't be clues.\n"
+    )
 
 for args, complaint in {
     "sudoku easy 1 --use locked 1 2": "No puzzle: technique 2 has a quota, but isn't allowed.",
