@@ -888,3 +888,31 @@ test "any blanks are left out of a fair puzzle, unless the other groups can't ma
   repeated = blanks.reversed() + blanks
   expect thin(Rules(0), Request { ..request, blanks: repeated }) == puzzle
 }
+
+type Flaw = has_rival | gives_up | gets_stuck
+
+test "a refusal speaks of the clues that the solver was really given" (
+  roles: [Clue; 10],
+  listed: Blanks,
+  flaw: Flaw,
+) {
+  // The last fact is the answer, and there's no technique to give it.
+  facts =
+    roles.map(clue => Fact { clue, is_answer: false }) + [Fact { clue: :hidden, is_answer: true }]
+  blanks = listed.map(blank => Int(blank)).filter(blank => roles[blank] is not :fixed)
+  target = Target { easiest: 0, hardest: 9 }
+  request = Request { facts, techniques: [], target, max_swaps: 0, seed: 1, blanks }
+  Solver.find_rival.answer_next(match flaw {
+    :has_rival => :rival([10])
+    :gives_up => :gave_up
+    :gets_stuck => :unique
+  })
+
+  words = refusal(() => thin(Rules(0), request)) else panic("it can't be finished")
+  given = Solver.find_rival.calls[0].args.given
+  if given == facts.map(fact => fact.clue is not :hidden) {
+    expect words.ends_with(" with every clue given")
+  } else {
+    expect words.ends_with(" with every clue given but the blanks and their groups")
+  }
+}
