@@ -45,8 +45,8 @@ every clue that can still be printed, which leaves out each group that has a bla
   It counts against `max_swaps` even if it comes to nothing.
 - The search needn't add a clue without taking one out, and it stops if there's none left to take out. It
   may miss a target that could be reached, so long as it says so.
-- A puzzle that's unfair with every clue given is refused, with the same problem whether or not it's the
-  blanks that make it so.
+- A puzzle that's unfair with every clue given is refused, with the same kind of problem whether or not it's
+  the blanks that make it so. Its words mention the blanks just if they keep a clue from being printed.
 - A choice of clues that the solver gives up on doesn't count as fair, and the search goes on. A later
   swap may ask about it again.
 - The wrong answers that can be seen (rule 6) are one that doesn't suit its own question, a rival that fits

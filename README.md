@@ -155,8 +155,10 @@ does a repeat or a fact that's `hidden` already. Put this before the call above,
 - **A blank keeps its whole group from being printed,** even if that misses the target.
 - Listing a fact doesn't make it part of the answer, so the hints are only sure to reach it if it `is_answer`.
 - The call fails with `no_such_blank` if one isn't a fact, or else with `fixed_blank` if one is a fixed clue.
-- On this page and in a problem's words, "every clue" means every clue that can still be printed. So if the
-  blanks leave too little for a fair puzzle, the call fails with `ambiguous`, `undecided` or `stuck`.
+- If the blanks leave too little for a fair puzzle, the call fails with `ambiguous`, `undecided` or `stuck`.
+  Whenever the blanks keep a clue from being printed, those hold `all_but_blanks`, and their words end "with
+  every clue given but the blanks and their groups". The puzzle may be unfair without the blanks too.
+- Elsewhere on this page, "every clue" means every clue that can still be printed.
 
 ## What's proved
 **The proofs stop at your solvers' answers.** Nothing checks that your solvers reason correctly, or that a
@@ -200,7 +202,8 @@ never use a technique from facts where they say that it gets nowhere, and don't 
 ambiguous, undecided or stuck with every clue given. A request is valid if none of its ranges is empty, no
 technique is listed twice or has two quotas, each quota's technique is allowed, and each blank is a fact
 that isn't fixed. Any other fails before a solver is asked. When a call fails, the problem is true of your
-request or of the answers that it was given, and `no_such_blank` names the first such blank.
+request or of the answers that it was given, and `no_such_blank` names the first such blank. `ambiguous`,
+`undecided` and `stuck` hold `all_but_blanks` exactly when the blanks keep a clue from being printed.
 
 **Your solvers** always get your own pointer and one flag for each fact, and are only offered allowed
 techniques. `find_rival` is never asked about clues that an earlier rival fits, and clues are only turned

@@ -6,12 +6,18 @@ import ./fairness
 import ./faults
 import ./hints { Hint, Ladder, difficulty_of, write_hints }
 import ./memory { Memory }
-import ./problem { Problem }
+import ./problem { Printable, Problem }
 import ./rivals { Rivals, survives }
 import ./solver { Rules, Solver }
 
 // The puzzle's rules and facts, and the techniques that may be used on it.
-pub data Setting { rules: Rules, facts: [Fact], ladder: Ladder }
+pub data Setting {
+  rules: Rules,
+  facts: [Fact],
+  // Whether any of those facts is only hidden because of a blank.
+  printable: Printable,
+  ladder: Ladder,
+}
 
 // A fair puzzle, with the numbers of the groups that it keeps.
 pub type Draft {

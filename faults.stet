@@ -115,11 +115,23 @@ pub spec fn solvers_showed(
   techniques: [Technique],
 ) -> Bool {
   match problem {
-    :ambiguous => any Solver.find_rival(_, given) returned :rival(_) { is_every_clue(facts, given) }
-    :undecided => any Solver.find_rival(_, given) returned :gave_up { is_every_clue(facts, given) }
-    :stuck => got_stuck_with_every_clue(rules, facts, techniques)
+    :ambiguous(_) => any Solver.find_rival(_, given) returned :rival(_) {
+      is_every_clue(facts, given)
+    }
+    :undecided(_) => any Solver.find_rival(_, given) returned :gave_up {
+      is_every_clue(facts, given)
+    }
+    :stuck(_) => got_stuck_with_every_clue(rules, facts, techniques)
     :contradiction => is_contradicted()
     else => is_faulty_answer(problem)
+  }
+}
+
+pub spec fn mentions_blanks_just_if(problem: Problem, is_clue_kept_back: Bool) -> Bool {
+  match problem {
+    :ambiguous(clues) | :undecided(clues) | :stuck(clues) =>
+      (clues is :all_but_blanks) == is_clue_kept_back
+    else => true
   }
 }
 

@@ -1,16 +1,32 @@
 // Why no puzzle was returned.
 
+// The clues that can be printed.
+pub type Printable =
+  // All of them, since no blank is a clue.
+  | every_clue
+  // The blanks keep at least one from being printed.
+  | all_but_blanks
+
+Printable is Shown {
+  fn text(self) -> Text {
+    match self {
+      :every_clue => "every clue given"
+      :all_but_blanks => "every clue given but the blanks and their groups"
+    }
+  }
+}
+
 pub type Problem =
   // The target's easiest difficulty is above its hardest.
   | empty_target
   // The request lists this technique twice.
   | repeated_technique(Int)
   // Even with every clue that can be printed, there's a rival.
-  | ambiguous
+  | ambiguous(Printable)
   // With every clue that can be printed, the solver gave up looking for a rival.
-  | undecided
+  | undecided(Printable)
   // Even with every clue that can be printed, the allowed techniques can't finish the puzzle.
-  | stuck
+  | stuck(Printable)
   // A rival was said to be false of this fact, which it was meant to fit.
   | rival_breaks_clue(Int)
   // One of the solver's rivals fits clues that it had said have no rival.
@@ -43,9 +59,9 @@ Problem is Shown {
     match self {
       :empty_target => "the target's easiest difficulty is above its hardest"
       :repeated_technique(id) => "technique {id} is listed twice"
-      :ambiguous => "the puzzle has a second solution even with every clue given"
-      :undecided => "the solver couldn't tell if the puzzle is unique with every clue given"
-      :stuck => "the allowed techniques can't finish the puzzle even with every clue given"
+      :ambiguous(clues) => "the puzzle has a second solution even with {clues}"
+      :undecided(clues) => "the solver couldn't tell if the puzzle is unique with {clues}"
+      :stuck(clues) => "the allowed techniques can't finish the puzzle even with {clues}"
       :rival_breaks_clue(fact) =>
         "the solver found a rival that breaks clue {fact}, which was given"
       :contradiction => "the solver found a rival that fits a puzzle that it had called unique"

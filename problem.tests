@@ -3,9 +3,9 @@ fn words(problem: Problem) -> Text { problem.text() }
 test words {
   :empty_target             => "the target's easiest difficulty is above its hardest"
   :repeated_technique(7)    => "technique 7 is listed twice"
-  :ambiguous                => "the puzzle has a second solution even with every clue given"
-  :undecided                => "the solver couldn't tell if the puzzle is unique with every clue given"
-  :stuck                    => "the allowed techniques can't finish the puzzle even with every clue given"
+  :ambiguous(:every_clue)   => "the puzzle has a second solution even with every clue given"
+  :undecided(:every_clue)   => "the solver couldn't tell if the puzzle is unique with every clue given"
+  :stuck(:every_clue)       => "the allowed techniques can't finish the puzzle even with every clue given"
   :rival_breaks_clue(7)     => "the solver found a rival that breaks clue 7, which was given"
   :contradiction            => "the solver found a rival that fits a puzzle that it had called unique"
   :no_such_fact(-7)         => "the solver named fact -7, which doesn't exist"

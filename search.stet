@@ -102,6 +102,7 @@ pub fn find_puzzle(setting: Setting, goal: Goal, seed: u64, max_swaps: u32) -> D
   claim if succeeds { faults.answers_are_valid() }
   claim if fails problem {
     faults.solvers_showed(problem, setting.rules, setting.facts, setting.ladder.allowed)
+      and faults.mentions_blanks_just_if(problem, setting.printable is :all_but_blanks)
   }
 
   claim if succeeds and result.difficulty > goal.target.hardest {
@@ -204,6 +205,7 @@ fn Search.keep_every_clue(edit self, setting: Setting) -> Draft {
   claim if succeeds { faults.answers_are_valid() }
   claim if fails problem {
     faults.solvers_showed(problem, setting.rules, setting.facts, setting.ladder.allowed)
+      and faults.mentions_blanks_just_if(problem, setting.printable is :all_but_blanks)
   }
 
   claim if succeeds {
@@ -221,9 +223,9 @@ fn Search.keep_every_clue(edit self, setting: Setting) -> Draft {
   every_group = Set.of(@groups.map(group => group.number))
   match examine(setting, edit @memory, every_group) {
     :fair(full) => full
-    :ambiguous => fail Problem.ambiguous
-    :undecided => fail Problem.undecided
-    :stuck => fail Problem.stuck
+    :ambiguous => fail Problem.ambiguous(setting.printable)
+    :undecided => fail Problem.undecided(setting.printable)
+    :stuck => fail Problem.stuck(setting.printable)
   }
 }
 

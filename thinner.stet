@@ -11,7 +11,7 @@ import ./faults
 import ./goal { Goal }
 import ./hints { Hint, Ladder, Technique }
 import ./lesson { Lesson }
-import ./problem { Problem }
+import ./problem { Printable, Problem }
 import ./search {
   came_across_target, find_puzzle, is_best_thinned, is_safest_thinned, needs_every_group,
   ran_out_of_swaps, was_thinned,
@@ -194,6 +194,14 @@ export fn thin(rules: Rules, request: Request) -> Puzzle fails Problem {
     }
   }
 
+  // An unfair puzzle's problem mentions the blanks just if they keep a clue from being printed.
+  claim if fails problem {
+    faults.mentions_blanks_just_if(
+      problem,
+      withholding.keeps_a_clue_back(request.facts, request.blanks),
+    )
+  }
+
   // The solvers get the caller's own pointer, and a flag for each fact, which C reads unchecked.
   // They're only asked about clues that could be printed, and techniques that are allowed.
   claim before Solver.find_rival(asked_of, given) {
@@ -216,7 +224,9 @@ export fn thin(rules: Rules, request: Request) -> Puzzle fails Problem {
 
   ladder = Ladder(request.techniques)
   request.lesson.check(request.techniques)
-  setting = Setting { rules, facts: hide_blanks(request.facts, request.blanks), ladder }
+  facts = hide_blanks(request.facts, request.blanks)
+  clues: Printable = if facts == request.facts { :every_clue } else { :all_but_blanks }
+  setting = Setting { rules, facts, printable: clues, ladder }
 
   goal = Goal { target, lesson: request.lesson }
   found = find_puzzle(setting, goal, request.seed, request.max_swaps)

@@ -121,7 +121,7 @@ test "a puzzle that's unfair with every clue is refused" {
     :fixed
   } else {
     :hidden
-  })) fails :ambiguous
+  })) fails :ambiguous(:every_clue)
 
   facts = four_lamps.facts(at => if at < 4 { :hidden } else { :fixed })
   target = Target { easiest: 1, hardest: 9 }
@@ -131,10 +131,10 @@ test "a puzzle that's unfair with every clue is refused" {
     target,
     max_swaps: 0,
     seed: 1,
-  }) fails :stuck
+  }) fails :stuck(:every_clue)
 
   Solver.find_rival.answer_next(:gave_up)
-  expect thin_to(1, 9) fails :undecided
+  expect thin_to(1, 9) fails :undecided(:every_clue)
 }
 
 test "an empty target is refused" {
@@ -239,7 +239,8 @@ test "any puzzle is thinned fairly" (
     puzzle = thin(Rules(0), request) catch problem {
       every_clue = facts.map(fact => fact.clue is not :hidden)
       expect facts[..4].any(fact => fact.clue is :hidden)
-      expect problem == if lamps.solutions(every_clue).size > 1 { :ambiguous } else { :stuck }
+      has_rival = lamps.solutions(every_clue).size > 1
+      expect problem == if has_rival { :ambiguous(:every_clue) } else { :stuck(:every_clue) }
       return
     }
 
@@ -307,7 +308,7 @@ test "a wrong answer in the middle of a search gives a problem or a fair puzzle"
   var liar = Liar { lie, honest_answers }
   with Solver = edit liar {
     puzzle = thin(Rules(0), request) catch problem {
-      if lie is :gave_up { expect problem == :undecided }
+      if lie is :gave_up { expect problem == :undecided(:every_clue) }
       if lie is :stuck { expect problem == :technique_was_stuck(one_sum) }
       return
     }
@@ -815,12 +816,14 @@ test "a blank doesn't become part of the answer" {
 }
 
 test "blanks that leave no fair puzzle are refused" {
-  expect thin_three_cells(0, 15, 1, blanks: [0, 1, 2]) fails :ambiguous
+  expect thin_three_cells(0, 15, 1, blanks: [0, 1, 2]) fails :ambiguous(:all_but_blanks)
 
   // These sums leave no rival, but neither technique can start without a lamp.
   lamps = Lamps.new(4, [0b0111, 0b1011, 0b1101, 0b1110])
   with Solver = lamps {
-    expect thin_to(0, 99, lamps.facts(at => :in_group(at / 4)), blanks: [0]) fails :stuck
+    expect thin_to(0, 99, lamps.facts(at => :in_group(at / 4)), blanks: [0]) fails :stuck(
+      :all_but_blanks
+    )
   }
 }
 
@@ -878,7 +881,8 @@ test "any blanks are left out of a fair puzzle, unless the other groups can't ma
   every_clue = groups.map(group => blanks.all(blank => groups[blank] != group))
   puzzle = thin(Rules(0), request) catch problem {
     expect not four_lamps.can_finish(every_clue)
-    expect problem == if four_lamps.solutions(every_clue).size > 1 { :ambiguous } else { :stuck }
+    has_rival = four_lamps.solutions(every_clue).size > 1
+    expect problem == if has_rival { :ambiguous(:all_but_blanks) } else { :stuck(:all_but_blanks) }
     return
   }
 

@@ -31,6 +31,10 @@ pub spec fn still_printable(facts: [Fact], blanks: [Int]) -> [Fact] {
   })
 }
 
+pub spec fn keeps_a_clue_back(facts: [Fact], blanks: [Int]) -> Bool {
+  any fact in facts { is_withheld(fact, facts, blanks) }
+}
+
 spec fn is_withheld(fact: Fact, facts: [Fact], blanks: [Int]) -> Bool {
   fact.clue is :in_group(_) and any blank in blanks { facts.get(blank)?.clue == fact.clue }
 }

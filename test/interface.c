@@ -129,6 +129,11 @@ static void test_blanks(void) {
   for (size_t i = 0; i < MAX_CELLS; i++) EXPECT(result.ok.given.data[i] == (i == 0 || i == MAX_CELLS - 1));
   thinner_drop_Puzzle(&result.ok);
 
+  request.blanks = (thinner_IntSlice){row.every_fact, MAX_CELLS / 2};
+  result = thinner_thin(&row, &request);
+  EXPECT(result.kind == thinner_PuzzleOrProblem_failed && result.failed.kind == thinner_Problem_ambiguous);
+  EXPECT(result.failed.ambiguous == thinner_Printable_all_but_blanks);
+
   // A question would crash the solvers, since they have no row.
   request.blanks = (thinner_IntSlice){(int64_t[]){0, INT64_MIN, INT64_MAX}, 3};
   result = thinner_thin(NULL, &request);
