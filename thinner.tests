@@ -516,6 +516,16 @@ test "no clue goes for the sake of difficulty if there are too few already" (see
   expect puzzle.statement
     == "Target missed: difficulty 0 is easier than the 10 to 15 that was asked for."
       + " Too few clues: 3 (at least 4)."
+  expect Solver.next_deduction never called
+}
+
+test "a choice with too few clues isn't worked through" (seed: u64) {
+  puzzle = thin_three_cells(10, 15, seed, Lesson { clues: clues(2, 3) })
+  expect puzzle.clue_count() == 2
+  expect puzzle.statement
+    == "Target missed: difficulty 5 is easier than the 10 to 15 that was asked for."
+  expect Solver.next_deduction.calls.count(call => call.args.known.count(is_known => is_known) < 2)
+    == 0
 }
 
 test "a puzzle isn't made too hard for the sake of its lesson" (seed: u64) {
