@@ -42,6 +42,15 @@ pub proof fn every_clue_is_the_most(facts: [Fact], full: [Bool], given: [Bool]) 
   }
 }
 
+pub spec fn least_clues(lesson: Lesson) -> Int {
+  if lesson.clues is some(clues) { clues.least } else { 0 }
+}
+
+// No other choice of clues could be returned.
+pub spec fn has_enough_or_every_clue(facts: [Fact], least: Int, given: [Bool]) -> Bool {
+  printed(given) >= least or is_every_clue(facts, given)
+}
+
 pub spec fn hints_by(technique: Int, hints: [Hint]) -> Int {
   hints.count(hint => hint.deduction.technique == technique)
 }

@@ -9,7 +9,7 @@ import ./facts { Fact }
 import ./fairness
 import ./faults
 import ./goal { Goal }
-import ./hints { Hint, Ladder, Technique }
+import ./hints { Hint, Ladder, Technique, write_hints }
 import ./lesson { Lesson }
 import ./problem { Printable, Problem }
 import ./search {
@@ -216,6 +216,18 @@ export fn thin(rules: Rules, request: Request) -> Puzzle fails Problem {
 
   // No time is spent on clues that an earlier rival fits.
   claim before Solver.find_rival(_, given) { not fairness.has_known_rival(given) }
+
+  // Nor is any spent on a choice with fewer than the least clues, unless it has every clue.
+  spec least = teaching.least_clues(request.lesson)
+  claim before Solver.find_rival(_, given) {
+    teaching.has_enough_or_every_clue(printable, least, given)
+  }
+
+  claim before write_hints(_, _, _, given) {
+    teaching.has_enough_or_every_clue(printable, least, given)
+  }
+
+  claim never uses Solver.next_deduction except [write_hints]
 
   claim terminates
 
