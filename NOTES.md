@@ -23,6 +23,7 @@ every clue that can still be printed, which leaves out each group that has a bla
 12. A fact that I ask to leave blank is never printed, whether or not the target is reached.
 13. Of two thinned puzzles, I never get one that's further past a protective bound if the other is no further
     past any.
+14. No time is spent working through a choice with fewer than my least clues, unless it has every clue.
 
 ## Other rules
 - The caller gives each technique a cost. The puzzle is worked through, always with the cheapest technique
@@ -49,6 +50,7 @@ every clue that can still be printed, which leaves out each group that has a bla
   the blanks that make it so. Its words mention the blanks just if they keep a clue from being printed.
 - A choice of clues that the solver gives up on doesn't count as fair, and the search goes on. A later
   swap may ask about it again.
+- Rule 14 covers both solvers: no rival is looked for in such a choice either.
 - The wrong answers that can be seen (rule 6) are one that doesn't suit its own question, a rival that fits
   clues that were called unique, and a step by a technique that has just got nowhere. A deduction isn't
   compared with the rivals.

@@ -143,7 +143,8 @@ Three cells only take two steps, so here it says:
 
 Three kinds of bound **protect the member:** `hardest`, each quota's `most` and the `least` clues. The
 search never goes past one to meet another part of your request. Thinning still goes on once the target is
-reached, so a puzzle tends to land near its least clues.
+reached, so a puzzle tends to land near its least clues. Your solvers aren't asked about a choice with
+fewer, unless it has every clue.
 
 ## Blanks
 A request's `blanks` are the numbers of facts that aren't to be printed. Their order doesn't matter, and nor
@@ -191,8 +192,8 @@ techniques.
   in all, then the fewest needed hints lacking, then the fewest clues too many, and then the hardest.
 - None of those puzzles is safer than yours, that is, less far past one protective bound and no further past
   any.
-- If it's on target, no one group can be spared. It was tried without each, and was then off target or
-  unfair: a rival fitted it, or your solvers gave up on it or got stuck.
+- If it's on target, no one group can be spared. Without each, it had too few clues, or else was tried and
+  was off target or unfair: a rival fitted it, or your solvers gave up on it or got stuck.
 - No group is split, every fixed clue is printed, and no hidden fact is.
 - No blank is printed as a clue, whether or not the target is reached. **The hints can still give it away,**
   and the sample prints them under the grid, so keep them back in a contest.
@@ -207,7 +208,8 @@ request or of the answers that it was given, and `no_such_blank` names the first
 
 **Your solvers** always get your own pointer and one flag for each fact, and are only offered allowed
 techniques. `find_rival` is never asked about clues that an earlier rival fits, and clues are only turned
-down as ambiguous if a rival that it reported fits them.
+down as ambiguous if a rival that it reported fits them. Neither solver is asked about a choice with fewer
+than the `least` clues, unless it has every clue.
 
 A call ends if your solvers do, and no number in their answers can take the library's own indexes or
 sums out of range. It can still abort on an unlisted `kind`, a lack of memory or a sheet of two billion hints.
@@ -234,7 +236,7 @@ A deduction isn't compared with the rivals, or with the answers about other choi
 - That the search removes the clues that can be spared while it's short of the target, picks useful ones
   to put back, keeps those that a lesson's practice depends on, and reaches targets and lessons, even from
   a dead end. It's a random search, so a miss doesn't show that the target is impossible.
-- That a lesson that every puzzle meets changes nothing.
+- That a lesson that every choice of clues meets changes nothing.
 - That the blanks' order, a repeat or a hidden blank doesn't change the puzzle, and that a faulty lesson is
   reported before a faulty blank.
 - That techniques of one cost are offered together, and that a seed repeats its puzzle.

@@ -5,10 +5,12 @@ import ./facts { Fact, given_facts }
 import ./fairness
 import ./faults
 import ./hints { Hint, Ladder, difficulty_of, write_hints }
+import ./lesson { count_clues }
 import ./memory { Memory }
 import ./problem { Printable, Problem }
 import ./rivals { Rivals, survives }
 import ./solver { Rules, Solver }
+import ./teaching
 
 // The puzzle's rules and facts, and the techniques that may be used on it.
 pub data Setting {
@@ -97,9 +99,10 @@ pub spec fn is_wrong_answer(problem: Problem, facts: [Fact], before: Memory) -> 
   }
 }
 
-pub type Finding = fair(Draft) | ambiguous | undecided | stuck
+pub type Finding = fair(Draft) | ambiguous | undecided | stuck | too_few_clues
 
-pub fn examine(setting: Setting, edit memory: Memory, kept: Set<Int>) -> Finding {
+// The solvers take most of the time, so they aren't asked about fewer than `least_clues`.
+pub fn examine(setting: Setting, edit memory: Memory, kept: Set<Int>, least_clues: u64) -> Finding {
   claim if succeeds and result is :fair(draft) { is_fair(setting, draft) }
   claim if succeeds and result is :fair(draft) { was_worked_through(draft) }
   claim if succeeds { has_kept_up(setting.facts, old memory, memory) }
@@ -115,10 +118,12 @@ pub fn examine(setting: Setting, edit memory: Memory, kept: Set<Int>) -> Finding
         or any Solver.find_rival(_, asked) returned :rival(_) { asked == clues }
       :undecided => any Solver.find_rival(_, asked) returned :gave_up { asked == clues }
       :stuck => faults.got_stuck(setting.rules, setting.facts, setting.ladder.allowed, clues)
+      :too_few_clues => teaching.printed(clues) < least_clues
     }
   }
 
   given = given_facts(setting.facts, kept)
+  if count_clues(given) < least_clues { return :too_few_clues }
   if not memory.rivals.survivors(given).is_empty() { return :ambiguous }
 
   match Solver.find_rival(setting.rules, given) {

@@ -65,6 +65,8 @@ pub fn Lesson.unmet_parts(self, given: [Bool], hints: [Hint]) -> Text {
   text
 }
 
+pub fn Lesson.least_clues(self) -> u64 { @clues?.least else 0 }
+
 pub fn Lesson.missing_clues(self, given: [Bool]) -> u64 {
   if @clues is some(clues) { clues.shortfall(count_clues(given)) } else { 0 }
 }
@@ -81,7 +83,7 @@ pub fn Lesson.extra_hints(self, sheet: [Hint]) -> i128 {
   @quotas.sum(quota => i128(quota.extra_hints(sheet)))
 }
 
-fn count_clues(given: [Bool]) -> u64 { u64(given.count(is_given => is_given)) }
+pub fn count_clues(given: [Bool]) -> u64 { u64(given.count(is_given => is_given)) }
 
 fn Quota.missing_hints(self, sheet: [Hint]) -> u64 { @hints.shortfall(@count_needed(sheet)) }
 

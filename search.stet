@@ -24,7 +24,7 @@ type Search { goal: Goal, groups: List<Group>, memory: Memory, rng: random.Rng }
 
 // One of the fair puzzles that the search came across was on target.
 pub spec fn came_across_target(goal: Goal) -> Bool {
-  any examine(_, _, _) returned :fair(draft) { reaches(goal, draft) }
+  any examine(_, _, _, _) returned :fair(draft) { reaches(goal, draft) }
 }
 
 // Each group that's printed was struck out of these very clues, and what was left wasn't a fair
@@ -38,10 +38,11 @@ pub spec fn needs_every_group(
 ) -> Bool {
   every at, fact in facts {
     if fact.clue is :in_group(number) and given.get(at) == true {
-      any examine(setting, _, kept) returned finding {
+      any examine(setting, _, kept, least_clues) returned finding {
         setting.rules == rules
           and setting.facts == facts
           and setting.ladder.allowed == techniques
+          and least_clues == teaching.least_clues(goal.lesson)
           and is_all_but(number, facts, given, kept)
           and not (finding is :fair(draft) and reaches(goal, draft))
       }
@@ -60,8 +61,9 @@ spec fn is_all_but(struck_out: Int, facts: [Fact], given: [Bool], kept: Set<Int>
 
 // These groups were tried without this one, and didn't make a fair puzzle that's on target.
 spec fn has_to_stay(number: Int, kept: Set<Int>, setting: Setting, goal: Goal) -> Bool {
-  any examine(tried_in, _, tried) returned finding {
+  any examine(tried_in, _, tried, least_clues) returned finding {
     identical(tried_in, setting)
+      and least_clues == teaching.least_clues(goal.lesson)
       and (every other: Int { tried.has(other) == (kept.has(other) and other != number) })
       and not (finding is :fair(draft) and reaches(goal, draft))
   }
@@ -131,7 +133,7 @@ pub fn find_puzzle(setting: Setting, goal: Goal, seed: u64, max_swaps: u32) -> D
   claim if succeeds and not reaches(goal, result) { ran_out_of_swaps(max_swaps) }
 
   // Once a wrong answer can be seen, no other choice of clues is tried.
-  claim before examine(_, memory, _) {
+  claim before examine(_, memory, _, _) {
     remembers_everything(setting.facts, memory)
       and faults.answers_are_valid()
       and not faults.is_contradicted()
@@ -183,6 +185,7 @@ pub fn find_puzzle(setting: Setting, goal: Goal, seed: u64, max_swaps: u32) -> D
     prove has_kept_up(setting.facts, blank, search.memory)
     next = search.remove_clues(setting, swapped)
     prove has_kept_up(setting.facts, blank, search.memory)
+    prove keeps_to_bounds(goal, start, next)
     if goal.prefers(next, best) { best = next }
 
     is_setback = goal.prefers(current, next)
@@ -220,12 +223,14 @@ fn Search.keep_every_clue(edit self, setting: Setting) -> Draft {
 
   claim if succeeds and came_across_target(@goal) { reaches(@goal, result) }
 
+  // If even these are too few for the lesson, they're still the puzzle that's returned.
   every_group = Set.of(@groups.map(group => group.number))
-  match examine(setting, edit @memory, every_group) {
+  match examine(setting, edit @memory, every_group, least_clues: 0) {
     :fair(full) => full
     :ambiguous => fail Problem.ambiguous(setting.printable)
     :undecided => fail Problem.undecided(setting.printable)
     :stuck => fail Problem.stuck(setting.printable)
+    :too_few_clues => panic("no choice has fewer than 0 clues")
   }
 }
 
@@ -236,7 +241,7 @@ fn Search.remove_clues(edit self, setting: Setting, take start: Draft) -> Draft 
   claim if succeeds { has_kept_up(setting.facts, old @memory, @memory) }
   claim if succeeds { faults.answers_are_valid() }
   claim if fails problem { is_wrong_answer(problem, setting.facts, old @memory) }
-  claim before examine(_, memory, _) {
+  claim before examine(_, memory, _, _) {
     faults.answers_are_valid() and has_kept_up(setting.facts, old @memory, memory)
   }
 
@@ -270,7 +275,7 @@ fn Search.remove_clues(edit self, setting: Setting, take start: Draft) -> Draft 
     var kept = copy current.kept
     _ = kept.swap_remove(number)
     prove every group in kept { waiting.has(group) or refused.has(group) }
-    finding = examine(setting, edit @memory, kept)
+    finding = examine(setting, edit @memory, kept, @goal.lesson.least_clues())
     if finding is :fair(thinner) and @goal.allows_removal(current, thinner) {
       current = thinner
       if @goal.verdict(current) is :on_target {
@@ -298,7 +303,7 @@ fn Search.swap_clues(edit self, setting: Setting, current: Draft) -> Draft? {
   claim if succeeds { has_kept_up(setting.facts, old @memory, @memory) }
   claim if succeeds { faults.answers_are_valid() }
   claim if fails problem { is_wrong_answer(problem, setting.facts, old @memory) }
-  claim before examine(_, memory, _) {
+  claim before examine(_, memory, _, _) {
     faults.answers_are_valid() and has_kept_up(setting.facts, old @memory, memory)
   }
 
@@ -314,9 +319,12 @@ fn Search.swap_clues(edit self, setting: Setting, current: Draft) -> Draft? {
   loop {
     invariant has_kept_up(setting.facts, old @memory, @memory)
     invariant faults.answers_are_valid()
+
+    // Memory claims this too, but `find_puzzle` needs it here to rule out a contradiction.
+    invariant every given in @memory.called_unique { not @memory.rivals.rules_out(given) }
     decreases spare.size
 
-    finding = examine(setting, edit @memory, kept)
+    finding = examine(setting, edit @memory, kept, @goal.lesson.least_clues())
     if finding is :fair(draft) and @goal.allows(current, draft) { return draft }
 
     at = try choose_replacement(@memory.rivals, given_facts(setting.facts, kept), spare)

@@ -32,7 +32,8 @@ fn swap_once(facts: [Fact], allowed: [Technique], seed: Int) -> List<Int>? {
     rng: random.new(u64(seed)),
   }
 
-  :fair(start) = examine(setting, edit search.memory, Set.of([0])) else panic("it starts fair")
+  :fair(start) =
+    examine(setting, edit search.memory, Set.of([0]), least_clues: 0) else panic("it starts fair")
   swapped = try search.swap_clues(setting, start)
   swapped.kept.keys()
 }

@@ -528,6 +528,11 @@ test "a choice with too few clues isn't worked through" (seed: u64) {
     == 0
 }
 
+test "swaps still reach the target from a puzzle that has no clue to spare" {
+  lesson = Lesson { clues: clues(5, 5) }
+  expect thin_to(12, 13, four_facts, u64(each(0..10)), 300, lesson).verdict == :on_target
+}
+
 test "a puzzle isn't made too hard for the sake of its lesson" (seed: u64) {
   puzzle = thin_three_cells(0, 7, seed, Lesson { clues: clues(0, 1), quotas: [quota(0, 2, 2)] })
   expect puzzle.clue_count() == 2 and puzzle.verdict == :off_lesson
