@@ -15,7 +15,7 @@ cc -O2 -iquote dist/c hosts/c/*.c dist/c/thinner_rt.c dist/c/libthinner.a -pthre
 dist/circle sudoku hard 1        # a kind, a level and a seed
 dist/circle queue easy 2
 dist/circle sudoku hard 1 --use locked 3 4 --clues 28 32    # a lesson
-dist/circle sudoku easy 1 --blank r5c5    # a prize cell
+dist/circle sudoku easy 3 --blank r5c5    # a prize cell, with a seed of its own
 dist/circle mini easy 1 13 20    # a target of your own
 ```
 
@@ -29,7 +29,9 @@ and `compare` for the queue, and a statement numbers each kind's from 0, in that
 the page puts "(not needed)" on each hint that isn't. Any miss exits with 1, and a bad option with 2.
 
 For a grid, give `--blank CELL` as often as you like, anywhere among those options. Each chosen cell shows
-"?", and the cell opposite it is left empty too, to keep the pattern.
+"?", and the cell opposite it is left empty too, to keep the pattern. **A contest needs a seed of its own,**
+since a seed has the same solution at every level of sudoku: `sudoku medium 1` prints the 3 that
+`sudoku hard 1 --blank r5c5` hides.
 
 ## Use it
 The library never sees your puzzle's rules or values. It only knows **facts**, numbered from 0. A fact

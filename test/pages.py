@@ -182,6 +182,7 @@ for name, args in {
     "queue": "queue easy 2",
     "missed": "mini easy 1 13 20",
     "lesson": "sudoku hard 1 --use locked 3 4 --clues 28 32",
+    "contest": "sudoku hard 1 --blank r5c5",
 }.items():
     with open(os.path.join(os.path.dirname(__file__), f"{name}_page.txt")) as expected:
         assert run(*args.split()).stdout == expected.read(), args
