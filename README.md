@@ -134,6 +134,8 @@ Put this before the call above, to ask for one or two clues and three to five us
 - Each range includes both its ends. The clues are all the printed facts, including the fixed ones.
 - A quota's `least` counts only the **needed** hints by its technique. Its `most` counts all of them, since
   a member works them all.
+- **A quota counts the sheet's hints.** A member who takes another route may use the technique more or less
+  often.
 - A hint is needed if it's the first to make known a part of the answer, or a premise of a needed hint.
   Every hint has an `is_needed` flag, with or without a lesson.
 
