@@ -45,16 +45,17 @@ every clue that can still be printed, which leaves out each group that has a bla
 - A swap takes out one group, puts back as many others as fairness and rule 11 need, and then thins again.
   It counts against `max_swaps` even if it comes to nothing.
 - The search needn't add a clue without taking one out, and it stops if there's none left to take out. It
-  may miss a target that could be reached, so long as it says so.
+  may miss a target that could be reached, or a lesson that could be met, so long as it says so.
 - A puzzle that's unfair with every clue given is refused, with the same kind of problem whether or not it's
   the blanks that make it so. Its words mention the blanks just if they keep a clue from being printed.
-- A choice of clues that the solver gives up on doesn't count as fair, and the search goes on. A later
-  swap may ask about it again.
+- A choice of clues that the solver gives up on doesn't count as fair, and the search goes on.
+- A solver may be asked the same question again, even one that it gave up on.
 - Rule 14 covers both solvers: no rival is looked for in such a choice either.
 - The wrong answers that can be seen (rule 6) are one that doesn't suit its own question, a rival that fits
   clues that were called unique, and a step by a technique that has just got nowhere. A deduction isn't
   compared with the rivals.
 - A deduction may repeat known facts, but has to conclude at least one new one.
+- A deduction's premises are trusted to be complete.
 - A call fails if the target is empty, if a technique is listed twice, or if a rival fits any clues that
   the solver had called unique, even ones that weren't going to be returned.
 - A call also fails, before any solver is asked, if a range in the lesson is empty, or a quota's technique
@@ -63,6 +64,7 @@ every clue that can still be printed, which leaves out each group that has a bla
   that's a fixed clue.
 - A blank keeps its whole group from being printed, and a call fails before any solver is asked if a blank
   is a fixed clue. Nothing else would keep both rule 5 and rule 12.
+- The sample prints the hints under a contest's grid, and a prize cell may be the first hint.
 - To the sample, a cell is spelled just as the hints spell it, so `R5C5` and `r05c5` are bad options.
 - The ends of a lesson's ranges are unsigned, so they can't be negative. To the sample, a negative one is
   a bad option, and so is a second `--clues`.
