@@ -1,5 +1,5 @@
 import ./draft { fake_draft }
-import ./sheets { clues, quota, sheet_of }
+import ./tests/support/shorthand { clues, quota, sheet_of }
 
 fn draft(clue_count: Size, needed: [Int], needless: [Int] = []) -> Draft {
   fake_draft(clue_count, sheet_of(needed, needless))

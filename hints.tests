@@ -1,10 +1,8 @@
-import ./lamps { Lamps, one_sum, two_sums }
 import ./solver { Uniqueness }
+import ./tests/support/lamps { Lamps, easy, hard, one_sum, two_sums }
 
 // Facts 0 to 2 are the lamps, and 3 to 5 are these sums.
 const puzzle = Lamps.new(3, [0b011, 0b111, 0b110])
-const easy = Technique { id: one_sum, cost: 1 }
-const hard = Technique { id: two_sums, cost: 10 }
 
 with Solver = puzzle
 

@@ -1,4 +1,4 @@
-import ./sheets { clues, quota, sheet_of }
+import ./tests/support/shorthand { clues, quota, sheet_of }
 
 // The puzzle has two clues, two needed hints by technique 1, and one of three by technique 2.
 fn unmet(lesson: Lesson) -> Text {

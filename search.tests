@@ -1,12 +1,9 @@
 import ./facts { Fact }
 import ./hints { Ladder, Technique }
-import ./lamps { Lamps, one_sum, two_sums }
 import ./lesson { Lesson }
 import ./solver { Rules, Solver }
 import ./target { Target }
-
-const easy = Technique { id: one_sum, cost: 1 }
-const hard = Technique { id: two_sums, cost: 10 }
+import ./tests/support/lamps { Lamps, easy, hard }
 
 test "the replacement is the group that defeats the most surviving rivals" {
   var rivals = Rivals()

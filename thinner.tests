@@ -1,49 +1,30 @@
 import ./facts { Clue }
 import ./hints { write_hints }
-import ./lamps { Lamps, one_sum, two_sums }
 import ./lesson { Quota }
-import ./sheets { clues, quota }
 import ./solver { Deduction, Solver, Uniqueness }
-
-const easy = Technique { id: one_sum, cost: 1 }
-const hard = Technique { id: two_sums, cost: 10 }
-
-// Facts 0 to 3 are the lamps, and 4 to 9 are these sums. Each is in a group of its own.
-const four_lamps = Lamps.new(4, [0b0011, 0b0111, 0b0110, 0b1100, 0b1110, 0b1011])
-const four_facts = four_lamps.facts(at => :in_group(at))
+import ./tests/support/lamps {
+  Lamps, easy, four_facts, four_lamps, hard, one_sum, thin_lamps, two_sums,
+}
+import ./tests/support/shorthand { Level, between, clue_count, clues, quota }
 
 with Solver = four_lamps
 
-fn thin_to(
-  easiest: Int,
-  hardest: Int,
-  facts: [Fact] = four_facts,
-  seed: u64 = 1,
-  max_swaps: u32 = 0,
-  lesson: Lesson = Lesson {},
-  blanks: [Int] = [],
-) -> Puzzle {
-  target = Target { easiest, hardest }
-  techniques = [easy, hard]
-  thin(Rules(0), Request { facts, techniques, target, max_swaps, seed, lesson, blanks })
-}
-
 test "a target that allows any difficulty leaves just one clue for each lamp" {
-  puzzle = thin_to(1, 40, seed: u64(each(0..9)))
-  expect puzzle.verdict == :on_target and puzzle.given.count(is_given => is_given) == 4
+  puzzle = thin_lamps(between(1, 40), seed: u64(each(0..9)))
+  expect puzzle.verdict == :on_target and clue_count(puzzle) == 4
 }
 
 test "clues that make no difference are removed even after the target is reached" {
-  expect thin_to(0, 0, seed: u64(each(0..5))).given == four_lamps.flags([0, 1, 2, 3])
+  expect thin_lamps(between(0, 0), seed: u64(each(0..5))).given == four_lamps.flags([0, 1, 2, 3])
 }
 
 test "removal stalls if every sum goes before any lamp does" {
-  puzzle = thin_to(1, 4, seed: 9)
+  puzzle = thin_lamps(between(1, 4), seed: 9)
   expect puzzle.verdict == :too_easy and puzzle.given == four_lamps.flags([0, 1, 2, 3])
 }
 
 test "swaps get past a stall" {
-  expect thin_to(1, 4, seed: 9, max_swaps: 10).verdict == :on_target
+  expect thin_lamps(between(1, 4), seed: 9, max_swaps: 10).verdict == :on_target
 }
 
 test "swaps reach each difficulty that any choice of clues has" {
@@ -57,7 +38,8 @@ test "swaps reach each difficulty that any choice of clues has" {
   expect possible.keys().sorted() == [0, 1, 2, 3, 12, 13, 22]
   for difficulty in possible {
     for seed in 0..5 {
-      expect thin_to(difficulty, difficulty, seed: u64(seed), max_swaps: 300).verdict == :on_target
+      expect thin_lamps(between(difficulty, difficulty), seed: u64(seed), max_swaps: 300).verdict
+        == :on_target
     }
   }
 }
@@ -67,22 +49,24 @@ test "swaps get out of a dead end" {
   lamps = Lamps.new(4, [0b0010, 0b1010, 0b1101, 0b1111, 0b1100])
   facts = lamps.facts(at => :in_group(max(at, 1)))
   with Solver = lamps {
-    expect thin_to(12, 12, facts, u64(each(0..10)), max_swaps: 500).verdict == :on_target
+    expect thin_lamps(between(12, 12), facts, u64(each(0..10)), max_swaps: 500).verdict
+      == :on_target
   }
 }
 
 test "more swaps never give a worse miss" (seed: u64) {
-  misses = [u32(0), 3, 30].map(max_swaps => thin_to(1000, 2000, four_facts, seed, max_swaps))
+  misses =
+    [u32(0), 3, 30].map(max_swaps => thin_lamps(between(1000, 2000), four_facts, seed, max_swaps))
   expect misses.map(puzzle => puzzle.difficulty).is_sorted()
 }
 
 test "a target that falls in a gap is missed on the easy side" {
-  puzzle = thin_to(10, 11, seed: u64(each(0..5)), max_swaps: 300)
+  puzzle = thin_lamps(between(10, 11), seed: u64(each(0..5)), max_swaps: 300)
   expect puzzle.verdict == :too_easy and puzzle.difficulty == 3
 }
 
 test "the solver isn't asked about clues that a known rival fits" {
-  _ = thin_to(1000, 2000, max_swaps: 100)
+  _ = thin_lamps(between(1000, 2000), max_swaps: 100)
   var rivals = List<List<Int>>()
   for call in Solver.find_rival.calls {
     expect rivals.all(false_facts => false_facts.any(fact => call.args.given[fact]))
@@ -94,37 +78,39 @@ test "the solver isn't asked about clues that a known rival fits" {
 
 test "swapping ends if there's no clue left to swap" {
   facts = four_lamps.facts(at => if at < 4 { :fixed } else { :in_group(at) })
-  expect thin_to(1, 9, facts, max_swaps: u32.max_value()).verdict == :too_easy
+  expect thin_lamps(between(1, 9), facts, max_swaps: u32.max_value()).verdict == :too_easy
   with Solver = Lamps(0, []) {
-    expect thin_to(1, 9, [], max_swaps: u32.max_value()).given.is_empty()
+    expect thin_lamps(between(1, 9), [], max_swaps: u32.max_value()).given.is_empty()
   }
 }
 
 test "a target that's out of reach gives a puzzle that's too easy, and says so" {
-  puzzle = thin_to(1000, 2000)
-  expect puzzle.verdict == :too_easy and puzzle.given.count(is_given => is_given) == 4
+  puzzle = thin_lamps(between(1000, 2000))
+  expect puzzle.verdict == :too_easy and clue_count(puzzle) == 4
   expect puzzle.statement.starts_with("Target missed: difficulty {puzzle.difficulty} is easier")
 }
 
 test "a puzzle that's too hard with every clue says so" {
-  puzzle = thin_to(0, 5, four_lamps.facts(at => if at < 4 { :hidden } else { :in_group(at) }))
+  puzzle =
+    thin_lamps(between(0, 5), four_lamps.facts(at => if at < 4 { :hidden } else { :in_group(at) }))
   expect puzzle.verdict == :too_hard and puzzle.difficulty == 13
 }
 
 test "a seed repeats its puzzle, and other seeds give other puzzles" {
-  expect thin_to(3, 3, seed: 5) == thin_to(3, 3, seed: 5)
-  expect [u64(6), 7, 8].any(seed => thin_to(3, 3, seed: seed).given != thin_to(3, 3, seed: 5).given)
+  expect thin_lamps(between(3, 3), seed: 5) == thin_lamps(between(3, 3), seed: 5)
+  expect [u64(6), 7, 8].any(
+    seed => thin_lamps(between(3, 3), seed: seed).given != thin_lamps(between(3, 3), seed: 5).given
+  )
 }
 
 test "a puzzle that's unfair with every clue is refused" {
-  expect thin_to(1, 9, four_lamps.facts(at => if at < 3 {
-    :fixed
-  } else {
-    :hidden
-  })) fails :ambiguous(:every_clue)
+  expect thin_lamps(
+    between(1, 9),
+    four_lamps.facts(at => if at < 3 { :fixed } else { :hidden }),
+  ) fails :ambiguous(:every_clue)
 
   facts = four_lamps.facts(at => if at < 4 { :hidden } else { :fixed })
-  target = Target { easiest: 1, hardest: 9 }
+  target = between(1, 9)
   expect thin(Rules(0), Request {
     facts,
     techniques: [easy],
@@ -134,36 +120,35 @@ test "a puzzle that's unfair with every clue is refused" {
   }) fails :stuck(:every_clue)
 
   Solver.find_rival.answer_next(:gave_up)
-  expect thin_to(1, 9) fails :undecided(:every_clue)
+  expect thin_lamps(between(1, 9)) fails :undecided(:every_clue)
 }
 
 test "an empty target is refused" {
-  expect thin_to(5, 4) fails :empty_target
+  expect thin_lamps(between(5, 4)) fails :empty_target
   expect explain(:empty_target) == "the target's easiest difficulty is above its hardest"
 }
 
 test "a faulty rival is reported" {
   Solver.find_rival.answer_next(:rival([10]))
-  expect thin_to(1, 9) fails :no_such_fact(10)
+  expect thin_lamps(between(1, 9)) fails :no_such_fact(10)
 
   Solver.find_rival.answer_next(:rival([2]))
-  expect thin_to(1, 9) fails :rival_breaks_clue(2)
+  expect thin_lamps(between(1, 9)) fails :rival_breaks_clue(2)
 
   Solver.find_rival.answer_next(:unique)
   Solver.find_rival.answer_next(:rival([]))
-  expect thin_to(1, 9) fails :contradiction
+  expect thin_lamps(between(1, 9)) fails :contradiction
 }
 
 test "a group stays if the solver gives up without it" {
   Solver.find_rival.answer_next(:unique)
   Solver.find_rival.answer_next(:gave_up)
   facts = four_lamps.facts(at => if at == 0 { :in_group(0) } else { :fixed })
-  expect thin_to(each(0, 1), 9, facts).given[0]
+  expect thin_lamps(between(each(0, 1), 9), facts).given[0]
 }
 
 type Sum = Int where 1 <= it < 16
 type Sums = List<Sum> where it.size <= 8
-type Level = Int where 0 <= it <= 25
 type Role = Int where 0 <= it < 8
 
 // Follows each lamp back to the clues, and flags the hints on the way.
@@ -230,7 +215,7 @@ test "any puzzle is thinned fairly" (
   request = Request {
     facts,
     techniques,
-    target: Target { easiest, hardest: easiest + width },
+    target: between(easiest, easiest + width),
     max_swaps: u32(swaps),
     seed,
   }
@@ -257,7 +242,12 @@ test "short of its target, a puzzle keeps no group that it could do without" (
 ) {
   lamps = Lamps.new(4, sums.map(sum => Int(sum)))
   with Solver = lamps {
-    given = thin_to(1000, 2000, lamps.facts(at => :in_group(groups[at])), seed, u32(swaps)).given
+    given = thin_lamps(
+      between(1000, 2000),
+      lamps.facts(at => :in_group(groups[at])),
+      seed,
+      u32(swaps),
+    ).given
     expect lamps.can_finish(given)
     for clue, is_given in given {
       without = List.filled_by(given.size, at => given[at] and groups[at] != groups[clue])
@@ -303,7 +293,7 @@ test "a wrong answer in the middle of a search gives a problem or a fair puzzle"
   honest_answers: Level,
   seed: u64,
 ) {
-  target = Target { easiest: 12, hardest: 13 }
+  target = between(12, 13)
   request = Request { facts: four_facts, techniques: [easy, hard], target, max_swaps: 5, seed }
   var liar = Liar { lie, honest_answers }
   with Solver = edit liar {
@@ -318,7 +308,7 @@ test "a wrong answer in the middle of a search gives a problem or a fair puzzle"
 }
 
 test "a rival that fits any clues that were called unique is reported" {
-  target = Target { easiest: 12, hardest: 13 }
+  target = between(12, 13)
   request = Request { facts: four_facts, techniques: [easy, hard], target, max_swaps: 5, seed: 1 }
   false_fact = each(0..10)
   var liar = Liar { lie: :rival([Number(false_fact)]), honest_answers: each(1..10) }
@@ -338,7 +328,7 @@ test "a rival that fits any clues that were called unique is reported" {
 test "a contradiction is reported at once, however many swaps are allowed" {
   Solver.find_rival.answer_next(:unique)
   Solver.find_rival.answer_next(:rival([]))
-  expect thin_to(1, 9, max_swaps: u32.max_value()) fails :contradiction
+  expect thin_lamps(between(1, 9), max_swaps: u32.max_value()) fails :contradiction
 }
 
 // A solver that knows just these rivals and these steps.
@@ -400,32 +390,20 @@ fn thin_cells(
 // This is the README's puzzle.
 const three_cells: List<Clue> = [:in_group(0), :in_group(1), :in_group(2)]
 
-fn thin_three_cells(
-  easiest: Int,
-  hardest: Int,
-  seed: u64,
-  lesson: Lesson = Lesson {},
-  blanks: [Int] = [],
-) -> Puzzle {
-  thin_cells(three_cells, Target { easiest, hardest }, seed, lesson, blanks)
-}
-
-fn Puzzle.clue_count(self) -> Int { @given.count(is_given => is_given) }
-
 test "a target that starts at 0 is thinned as far as fairness allows" (seed: u64) {
-  puzzle = thin_three_cells(0, 15, seed)
-  expect puzzle.given.count(is_given => is_given) == 1 and puzzle.hints.size == 2
+  puzzle = thin_cells(three_cells, between(0, 15), seed)
+  expect clue_count(puzzle) == 1 and puzzle.hints.size == 2
   expect puzzle.statement
     == "Target reached: difficulty 10 is within the 0 to 15 that was asked for."
 }
 
 test "thinning stops short of the top of the range if the next group would pass it" (seed: u64) {
-  puzzle = thin_three_cells(0, 7, seed)
-  expect puzzle.given.count(is_given => is_given) == 2 and puzzle.difficulty == 5
+  puzzle = thin_cells(three_cells, between(0, 7), seed)
+  expect clue_count(puzzle) == 2 and puzzle.difficulty == 5
 }
 
 test "a target of 0 to 0 gets a finished grid" (seed: u64) {
-  puzzle = thin_three_cells(0, 0, seed)
+  puzzle = thin_cells(three_cells, between(0, 0), seed)
   expect puzzle.given == [true, true, true] and puzzle.hints.is_empty()
   expect puzzle.verdict == :on_target
 }
@@ -447,12 +425,12 @@ fn thin_detour(clue_a: Clue, target: Target, seed: u64, lesson: Lesson = Lesson 
 }
 
 test "a group that couldn't go at first is removed once another has gone" (seed: u64) {
-  puzzle = thin_detour(:in_group(0), Target { easiest: 0, hardest: 6 }, seed)
+  puzzle = thin_detour(:in_group(0), between(0, 6), seed)
   expect not puzzle.given.has(true) and puzzle.difficulty == 5
 }
 
 test "a group stays if the puzzle would be too easy without it" (seed: u64) {
-  puzzle = thin_detour(:hidden, Target { easiest: 6, hardest: 9 }, seed)
+  puzzle = thin_detour(:hidden, between(6, 9), seed)
   expect puzzle.given == [false, true, false, false] and puzzle.difficulty == 9
 }
 
@@ -472,7 +450,7 @@ fn thin_dead_ends(z_follows_from: Int, seed: u64, lesson: Lesson = Lesson {}) ->
   ]
 
   with Solver = Listed { rivals: [], steps } {
-    thin_with_costs(facts, [1, 2, 3], Target { easiest: 0, hardest: 10 }, seed, 100, lesson)
+    thin_with_costs(facts, [1, 2, 3], between(0, 10), seed, 100, lesson)
   }
 }
 
@@ -487,32 +465,32 @@ test "a hint isn't needed for a fact that an earlier one made known" (seed: u64)
 }
 
 test "a lesson holds the thinning back" (seed: u64) {
-  puzzle = thin_three_cells(0, 15, seed, Lesson { clues: clues(2, 3) })
-  expect puzzle.clue_count() == 2 and puzzle.verdict == :on_target
+  puzzle = thin_cells(three_cells, between(0, 15), seed, Lesson { clues: clues(2, 3) })
+  expect clue_count(puzzle) == 2 and puzzle.verdict == :on_target
   expect puzzle.statement
     == "Target reached: difficulty 5 is within the 0 to 15 that was asked for."
 
-  by_quota = thin_three_cells(0, 15, seed, Lesson { quotas: [quota(0, 0, 1)] })
-  expect by_quota.clue_count() == 2 and by_quota.statement == puzzle.statement
+  by_quota = thin_cells(three_cells, between(0, 15), seed, Lesson { quotas: [quota(0, 0, 1)] })
+  expect clue_count(by_quota) == 2 and by_quota.statement == puzzle.statement
 }
 
 test "thinning goes on until a quota is met" (seed: u64) {
-  puzzle = thin_three_cells(0, 15, seed, Lesson { quotas: [quota(0, 2, 2)] })
-  expect puzzle.clue_count() == 1 and puzzle.verdict == :on_target
+  puzzle = thin_cells(three_cells, between(0, 15), seed, Lesson { quotas: [quota(0, 2, 2)] })
+  expect clue_count(puzzle) == 1 and puzzle.verdict == :on_target
   expect puzzle.hints.map(hint => hint.is_needed) == [true, true]
 }
 
 test "a quota that's out of reach leaves the puzzle off lesson" (seed: u64) {
-  puzzle = thin_three_cells(0, 15, seed, Lesson { quotas: [quota(0, 3, 5)] })
-  expect puzzle.clue_count() == 1 and puzzle.verdict == :off_lesson
+  puzzle = thin_cells(three_cells, between(0, 15), seed, Lesson { quotas: [quota(0, 3, 5)] })
+  expect clue_count(puzzle) == 1 and puzzle.verdict == :off_lesson
   expect puzzle.statement
     == "Target missed: difficulty 10 is within the 0 to 15 that was asked for."
       + " Too few needed hints by technique 0: 2 (at least 3)."
 }
 
 test "no clue goes for the sake of difficulty if there are too few already" (seed: u64) {
-  puzzle = thin_three_cells(10, 15, seed, Lesson { clues: clues(4, 9) })
-  expect puzzle.clue_count() == 3 and puzzle.verdict == :too_easy
+  puzzle = thin_cells(three_cells, between(10, 15), seed, Lesson { clues: clues(4, 9) })
+  expect clue_count(puzzle) == 3 and puzzle.verdict == :too_easy
   expect puzzle.statement
     == "Target missed: difficulty 0 is easier than the 10 to 15 that was asked for."
       + " Too few clues: 3 (at least 4)."
@@ -520,8 +498,8 @@ test "no clue goes for the sake of difficulty if there are too few already" (see
 }
 
 test "a choice with too few clues isn't worked through" (seed: u64) {
-  puzzle = thin_three_cells(10, 15, seed, Lesson { clues: clues(2, 3) })
-  expect puzzle.clue_count() == 2
+  puzzle = thin_cells(three_cells, between(10, 15), seed, Lesson { clues: clues(2, 3) })
+  expect clue_count(puzzle) == 2
   expect puzzle.statement
     == "Target missed: difficulty 5 is easier than the 10 to 15 that was asked for."
   expect Solver.next_deduction.calls.count(call => call.args.known.count(is_known => is_known) < 2)
@@ -530,12 +508,17 @@ test "a choice with too few clues isn't worked through" (seed: u64) {
 
 test "swaps still reach the target from a puzzle that has no clue to spare" {
   lesson = Lesson { clues: clues(5, 5) }
-  expect thin_to(12, 13, four_facts, u64(each(0..10)), 300, lesson).verdict == :on_target
+  expect thin_lamps(between(12, 13), four_facts, u64(each(0..10)), 300, lesson).verdict
+    == :on_target
 }
 
 test "a puzzle isn't made too hard for the sake of its lesson" (seed: u64) {
-  puzzle = thin_three_cells(0, 7, seed, Lesson { clues: clues(0, 1), quotas: [quota(0, 2, 2)] })
-  expect puzzle.clue_count() == 2 and puzzle.verdict == :off_lesson
+  puzzle = thin_cells(three_cells, between(0, 7), seed, Lesson {
+    clues: clues(0, 1),
+    quotas: [quota(0, 2, 2)],
+  })
+
+  expect clue_count(puzzle) == 2 and puzzle.verdict == :off_lesson
   expect puzzle.statement
     == "Target missed: difficulty 5 is within the 0 to 7 that was asked for."
       + " Too many clues: 2 (at most 1). Too few needed hints by technique 0: 1 (at least 2)."
@@ -543,12 +526,12 @@ test "a puzzle isn't made too hard for the sake of its lesson" (seed: u64) {
 
 test "a range of clues counts facts and not groups, and includes the fixed ones" (seed: u64) {
   roles: List<Clue> = [:fixed, :in_group(1), :in_group(1), :in_group(2), :in_group(2)]
-  target = Target { easiest: 0, hardest: 100 }
+  target = between(0, 100)
   reached = thin_cells(roles, target, seed, Lesson { clues: clues(2, 4) })
-  expect reached.clue_count() == 3 and reached.difficulty == 10 and reached.verdict == :on_target
+  expect clue_count(reached) == 3 and reached.difficulty == 10 and reached.verdict == :on_target
 
   missed = thin_cells(roles, target, seed, Lesson { clues: clues(2, 2) })
-  expect missed.clue_count() == 3 and missed.statement.ends_with(" Too many clues: 3 (at most 2).")
+  expect clue_count(missed) == 3 and missed.statement.ends_with(" Too many clues: 3 (at most 2).")
 }
 
 test "hints that lead nowhere can miss a quota at both ends" (seed: u64) {
@@ -563,7 +546,7 @@ test "hints that lead nowhere can miss a quota at both ends" (seed: u64) {
 // Without A there's no use for technique 1, and once B has gone too, there's nothing left to swap.
 test "a clue that could be spared stays if the practice depends on it" (seed: u64) {
   lesson = Lesson { clues: clues(0, 1), quotas: [quota(1, 1, 1)] }
-  puzzle = thin_detour(:in_group(0), Target { easiest: 0, hardest: 9 }, seed, lesson)
+  puzzle = thin_detour(:in_group(0), between(0, 9), seed, lesson)
   expect puzzle.given == [true, false, false, false] and puzzle.verdict == :on_target
 }
 
@@ -590,7 +573,7 @@ fn thin_shortcut(b_gives: Int, target: Target, wanted: Quota, seed: u64) -> Puzz
 }
 
 test "a miss isn't made harder for the sake of practice" {
-  puzzle = thin_shortcut(10, Target { easiest: 0, hardest: 4 }, quota(1, 1, 99), u64(each(1..41)))
+  puzzle = thin_shortcut(10, between(0, 4), quota(1, 1, 99), u64(each(1..41)))
   expect puzzle.given[..2] == [false, true]
   expect puzzle.statement
     == "Target missed: difficulty 5 is harder than the 0 to 4 that was asked for."
@@ -599,7 +582,7 @@ test "a miss isn't made harder for the sake of practice" {
 
 test "a miss isn't taken further over a quota for the sake of difficulty" {
   (easiest, relation) = each((0, "within"), (8, "easier than"))
-  puzzle = thin_shortcut(9, Target { easiest, hardest: 20 }, quota(1, 0, 0), u64(each(1..41)))
+  puzzle = thin_shortcut(9, between(easiest, 20), quota(1, 0, 0), u64(each(1..41)))
   expect puzzle.given[..2] == [false, true]
   expect puzzle.statement
     == "Target missed: difficulty 6 is {relation} the {easiest} to 20 that was asked for."
@@ -607,19 +590,29 @@ test "a miss isn't taken further over a quota for the sake of difficulty" {
 }
 
 test "a faulty lesson is refused before any solver is asked" {
-  expect thin_three_cells(0, 15, 1, Lesson { clues: clues(3, 2) }) fails :empty_clue_range
-  expect thin_three_cells(0, 15, 1, Lesson { quotas: [quota(0, 2, 1)] }) fails :empty_quota(0)
-  expect thin_three_cells(0, 15, 1, Lesson { quotas: [quota(9, 0, 0)] }) fails :quota_not_allowed(9)
+  expect thin_cells(three_cells, between(0, 15), 1, Lesson {
+    clues: clues(3, 2),
+  }) fails :empty_clue_range
+
+  expect thin_cells(three_cells, between(0, 15), 1, Lesson {
+    quotas: [quota(0, 2, 1)],
+  }) fails :empty_quota(0)
+
+  expect thin_cells(three_cells, between(0, 15), 1, Lesson {
+    quotas: [quota(9, 0, 0)],
+  }) fails :quota_not_allowed(9)
 
   twice = [quota(0, 1, 2), quota(0, 1, 2)]
-  expect thin_three_cells(0, 15, 1, Lesson { quotas: twice }) fails :repeated_quota(0)
+  expect thin_cells(three_cells, between(0, 15), 1, Lesson { quotas: twice }) fails :repeated_quota(
+    0
+  )
   expect Solver.find_rival never called and Solver.next_deduction never called
 }
 
 test "the largest quotas still get as much practice as there can be" {
   most = u64.max_value()
   quotas = [quota(one_sum, most, most), quota(two_sums, most, most)]
-  puzzle = thin_to(0, 100, max_swaps: 100, lesson: Lesson { quotas })
+  puzzle = thin_lamps(between(0, 100), max_swaps: 100, lesson: Lesson { quotas })
   expect puzzle.hints.count(hint => hint.is_needed) == 4
   expect puzzle.statement.ends_with(" (at least 18446744073709551615).")
 }
@@ -688,7 +681,7 @@ test "a puzzle that comes on target stays there, and keeps no group that it coul
   swaps: Level,
   seed: u64,
 ) {
-  target = Target { easiest: min(ends[0], ends[1]), hardest: max(ends[0], ends[1]) }
+  target = between(min(ends[0], ends[1]), max(ends[0], ends[1]))
   puzzle = thin_arbitrary(solver, target, seed, u32(swaps))
 
   asked = Solver.find_rival.calls.map(call => choice_of(call.args.given))
@@ -709,7 +702,7 @@ test "thinning asks about no choice twice, and short of the target tries each gr
   easiest: Cost,
   seed: u64,
 ) {
-  puzzle = thin_arbitrary(solver, Target { easiest, hardest: easiest + 1 }, seed, max_swaps: 0)
+  puzzle = thin_arbitrary(solver, between(easiest, easiest + 1), seed, max_swaps: 0)
   asked = Solver.find_rival.calls.map(call => choice_of(call.args.given))
   expect asked.all(choice => asked.count(other => other == choice) == 1)
   if puzzle.verdict != :on_target { expect asked.size <= 1 + 4 }
@@ -751,7 +744,7 @@ test "a lesson is met if it's come across, and no protective bound is given up f
   swaps: Level,
   seed: u64,
 ) {
-  target = Target { easiest: min(ends[0], ends[1]), hardest: max(ends[0], ends[1]) }
+  target = between(min(ends[0], ends[1]), max(ends[0], ends[1]))
   quotas = uses.map((technique, [a, b]) => quota(technique, min(a, b), max(a, b)))
   lesson = Lesson { clues: clue_ends.map(([a, b]) => clues(min(a, b), max(a, b))), quotas }
   puzzle = thin_arbitrary(solver, target, seed, u32(swaps), lesson)
@@ -776,27 +769,27 @@ test "a lesson is met if it's come across, and no protective bound is given up f
 
 test "a lesson that every puzzle meets changes nothing" (easiest: Level, width: Level, seed: u64) {
   lesson = Lesson { clues: clues(0, 10), quotas: [quota(two_sums, 0, 4), quota(one_sum, 0, 4)] }
-  expect thin_to(easiest, easiest + width, four_facts, seed, 10, lesson)
-    == thin_to(easiest, easiest + width, four_facts, seed, 10)
+  expect thin_lamps(between(easiest, easiest + width), four_facts, seed, 10, lesson)
+    == thin_lamps(between(easiest, easiest + width), four_facts, seed, 10)
 }
 
 test "blanks are worked out, whatever their order and however often they're listed" (seed: u64) {
-  puzzle = thin_three_cells(10, 15, seed, blanks: [0, 1])
+  puzzle = thin_cells(three_cells, between(10, 15), seed, blanks: [0, 1])
   expect puzzle.given == [false, false, true]
   expect puzzle.hints.map(hint => hint.deduction.conclusions) == [[0], [1]]
   expect puzzle.verdict == :on_target and puzzle.difficulty == 10
-  expect thin_three_cells(10, 15, seed, blanks: [1, 0, 1]) == puzzle
+  expect thin_cells(three_cells, between(10, 15), seed, blanks: [1, 0, 1]) == puzzle
 }
 
 test "a blank isn't printed even if that makes the puzzle too hard" (seed: u64) {
-  puzzle = thin_three_cells(0, 0, seed, blanks: [1])
+  puzzle = thin_cells(three_cells, between(0, 0), seed, blanks: [1])
   expect puzzle.given == [true, false, true]
   expect puzzle.statement
     == "Target missed: difficulty 5 is harder than the 0 to 0 that was asked for."
 }
 
 test "a blank isn't printed even if that leaves too few clues" (seed: u64) {
-  puzzle = thin_three_cells(0, 15, seed, Lesson { clues: clues(3, 3) }, blanks: [0])
+  puzzle = thin_cells(three_cells, between(0, 15), seed, Lesson { clues: clues(3, 3) }, blanks: [0])
   expect puzzle.given == [false, true, true] and puzzle.verdict == :off_lesson
   expect puzzle.statement
     == "Target missed: difficulty 5 is within the 0 to 15 that was asked for."
@@ -804,22 +797,24 @@ test "a blank isn't printed even if that leaves too few clues" (seed: u64) {
 }
 
 test "a blank that isn't a fact is refused after the lesson, and before any solver is asked" {
-  expect thin_three_cells(0, 15, 1, blanks: [0, 3, -1]) fails :no_such_blank(3)
-  expect thin_three_cells(0, 15, 1, blanks: [-1]) fails :no_such_blank(-1)
-  expect thin_three_cells(0, 15, 1, Lesson { clues: clues(3, 2) }, [3]) fails :empty_clue_range
+  expect thin_cells(three_cells, between(0, 15), 1, blanks: [0, 3, -1]) fails :no_such_blank(3)
+  expect thin_cells(three_cells, between(0, 15), 1, blanks: [-1]) fails :no_such_blank(-1)
+  expect thin_cells(three_cells, between(0, 15), 1, Lesson { clues: clues(3, 2) }, [
+    3,
+  ]) fails :empty_clue_range
   expect Solver.find_rival never called and Solver.next_deduction never called
 }
 
 test "a blank that's a fixed clue is refused, after any that isn't a fact" {
   roles: List<Clue> = [:in_group(0), :fixed, :fixed]
-  target = Target { easiest: 0, hardest: 15 }
+  target = between(0, 15)
   expect thin_cells(roles, target, 1, blanks: [0, 2, 1]) fails :fixed_blank(2)
   expect thin_cells(roles, target, 1, blanks: [2, 3]) fails :no_such_blank(3)
   expect Solver.find_rival never called and Solver.next_deduction never called
 }
 
 test "a blank that's hidden already changes nothing" (easiest: Level, width: Level, seed: u64) {
-  target = Target { easiest, hardest: easiest + width }
+  target = between(easiest, easiest + width)
   fourth = [Fact { clue: :hidden, is_answer: false }]
   expect thin_cells(three_cells, target, seed, blanks: [3], other_facts: fourth)
     == thin_cells(three_cells, target, seed, other_facts: fourth)
@@ -827,18 +822,20 @@ test "a blank that's hidden already changes nothing" (easiest: Level, width: Lev
 
 // No technique concludes a sum, so the puzzle would be stuck if this one had to be worked out.
 test "a blank doesn't become part of the answer" {
-  expect thin_to(0, 0, blanks: [4]).given == four_lamps.flags([0, 1, 2, 3])
+  expect thin_lamps(between(0, 0), blanks: [4]).given == four_lamps.flags([0, 1, 2, 3])
 }
 
 test "blanks that leave no fair puzzle are refused" {
-  expect thin_three_cells(0, 15, 1, blanks: [0, 1, 2]) fails :ambiguous(:all_but_blanks)
+  expect thin_cells(three_cells, between(0, 15), 1, blanks: [0, 1, 2]) fails :ambiguous(
+    :all_but_blanks
+  )
 
   // These sums leave no rival, but neither technique can start without a lamp.
   lamps = Lamps.new(4, [0b0111, 0b1011, 0b1101, 0b1110])
   with Solver = lamps {
-    expect thin_to(0, 99, lamps.facts(at => :in_group(at / 4)), blanks: [0]) fails :stuck(
-      :all_but_blanks
-    )
+    expect thin_lamps(between(0, 99), lamps.facts(at => :in_group(at / 4)), blanks: [
+      0,
+    ]) fails :stuck(:all_but_blanks)
   }
 }
 
@@ -849,13 +846,13 @@ fn refusal(call: fn() -> Puzzle fails Problem) -> Text? {
 }
 
 test "a second solution is said to come with the blanks left out" (seed: u64) {
-  expect refusal(() => thin_three_cells(10, 15, seed, blanks: [0, 1, 2]))
+  expect refusal(() => thin_cells(three_cells, between(10, 15), seed, blanks: [0, 1, 2]))
     == "the puzzle has a second solution even with every clue given but the blanks and their groups"
 }
 
 test "a puzzle is said to be stuck or undecided with the blanks left out" (seed: u64) {
   facts = three_cells.map(clue => Fact { clue, is_answer: true })
-  target = Target { easiest: 10, hardest: 15 }
+  target = between(10, 15)
   request = Request { facts, techniques: [], target, max_swaps: 100, seed, blanks: [0] }
   with Solver = Listed { rivals: [[0, 1, 2]], steps: [] } {
     expect refusal(() => thin(Rules(0), request))
@@ -872,7 +869,7 @@ test "a puzzle is said to be stuck or undecided with the blanks left out" (seed:
 test "a refusal doesn't mention a blank that was hidden already" (seed: u64) {
   fourth = [Fact { clue: :hidden, is_answer: true }]
   blanks: List<Int> = if each(false, true) { [3] } else { [] }
-  target = Target { easiest: 10, hardest: 15 }
+  target = between(10, 15)
   expect refusal(() => thin_cells(three_cells, target, seed, blanks: blanks, other_facts: fourth))
     == "the allowed techniques can't finish the puzzle even with every clue given"
 }
@@ -890,7 +887,7 @@ test "any blanks are left out of a fair puzzle, unless the other groups can't ma
 ) {
   facts = four_lamps.facts(at => :in_group(groups[at]))
   blanks = listed.map(blank => Int(blank))
-  target = Target { easiest, hardest: easiest + width }
+  target = between(easiest, easiest + width)
   request = Request { facts, techniques: [easy, hard], target, max_swaps: u32(swaps), seed, blanks }
 
   every_clue = groups.map(group => blanks.all(blank => groups[blank] != group))
@@ -919,7 +916,7 @@ test "a refusal speaks of the clues that the solver was really given" (
   facts =
     roles.map(clue => Fact { clue, is_answer: false }) + [Fact { clue: :hidden, is_answer: true }]
   blanks = listed.map(blank => Int(blank)).filter(blank => roles[blank] is not :fixed)
-  target = Target { easiest: 0, hardest: 9 }
+  target = between(0, 9)
   request = Request { facts, techniques: [], target, max_swaps: 0, seed: 1, blanks }
   Solver.find_rival.answer_next(match flaw {
     :has_rival => :rival([10])

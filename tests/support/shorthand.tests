@@ -1,14 +1,23 @@
-// Short ways to write lessons and sheets of hints in the tests.
+// Short ways to write targets, lessons and sheets of hints in the tests.
 
-import ./hints { Hint }
-import ./lesson { Quota, Range }
-import ./solver { Deduction }
+import /hints { Hint }
+import /lesson { Quota, Range }
+import /solver { Deduction }
+import /target { Target }
+import /thinner { Puzzle }
+
+// A generated difficulty, or number of swaps.
+pub type Level = Int where 0 <= it <= 25
+
+pub fn between(easiest: Int, hardest: Int) -> Target { Target { easiest, hardest } }
 
 pub fn clues(least: u64, most: u64) -> Range { Range { least, most } }
 
 pub fn quota(technique: Int, least: u64, most: u64) -> Quota {
   Quota { technique, hints: Range { least, most } }
 }
+
+pub fn clue_count(puzzle: Puzzle) -> Int { puzzle.given.count(is_given => is_given) }
 
 // Returns a hint by each of these techniques.
 pub fn sheet_of(needed: [Int], needless: [Int] = []) -> List<Hint> {

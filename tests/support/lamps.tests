@@ -4,12 +4,18 @@
 // and says that an even number of those are on. The first facts are the single lamps, which are the
 // answer, and the rest are called sums.
 
-import ./facts { Clue, Fact }
-import ./solver { Deduction, Rules, Solver, Uniqueness }
+import /facts { Clue, Fact }
+import /hints { Technique }
+import /lesson { Lesson }
+import /solver { Deduction, Rules, Solver, Uniqueness }
+import /target { Target }
+import /thinner { Puzzle, Request, thin }
 
 // The techniques. One sum, or the difference of two, leaves just one lamp that isn't known.
 pub const one_sum = 1
 pub const two_sums = 2
+pub const easy = Technique { id: one_sum, cost: 1 }
+pub const hard = Technique { id: two_sums, cost: 10 }
 
 pub data Lamps { count: Size, masks: List<Int> }
 
@@ -103,4 +109,21 @@ pub Lamps is Solver {
 
     none
   }
+}
+
+// Facts 0 to 3 are the lamps, and 4 to 9 are these sums. Each is in a group of its own.
+pub const four_lamps = Lamps.new(4, [0b0011, 0b0111, 0b0110, 0b1100, 0b1110, 0b1011])
+pub const four_facts = four_lamps.facts(at => :in_group(at))
+
+// The test provides the lamps as its solver, and the facts too if they aren't `four_lamps`.
+pub fn thin_lamps(
+  target: Target,
+  facts: [Fact] = four_facts,
+  seed: u64 = 1,
+  max_swaps: u32 = 0,
+  lesson: Lesson = Lesson {},
+  blanks: [Int] = [],
+) -> Puzzle {
+  techniques = [easy, hard]
+  thin(Rules(0), Request { facts, techniques, target, max_swaps, seed, lesson, blanks })
 }
