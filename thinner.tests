@@ -1,11 +1,13 @@
 import ./facts { Clue }
 import ./hints { write_hints }
-import ./lesson { Quota }
 import ./solver { Deduction, Solver, Uniqueness }
 import ./tests/support/lamps {
   Lamps, easy, four_facts, four_lamps, hard, one_sum, thin_lamps, two_sums,
 }
-import ./tests/support/shorthand { Level, between, clue_count, clues, quota }
+import ./tests/support/listed {
+  Listed, cells, dead_ends, detour, five_cells, shortcut, three_cells,
+}
+import ./tests/support/shorthand { Level, between, clue_count, clues, numbered_by_cost, quota }
 
 with Solver = four_lamps
 
@@ -331,157 +333,63 @@ test "a contradiction is reported at once, however many swaps are allowed" {
   expect thin_lamps(between(1, 9), max_swaps: u32.max_value()) fails :contradiction
 }
 
-// A solver that knows just these rivals and these steps.
-type Listed { rivals: List<List<Int>>, steps: List<Deduction> }
-
-Listed is Solver {
-  fn find_rival(self, _rules: Rules, given: [Bool]) -> Uniqueness {
-    rival = @rivals.first_where(false_facts => not false_facts.any(fact => given[fact]))
-      else return :unique
-
-    :rival(rival)
-  }
-
-  fn next_deduction(self, _rules: Rules, known: [Bool], techniques: [Int]) -> Deduction? {
-    @steps.first_where(
-      step => techniques.has(step.technique)
-        and step.premises.all(fact => known[fact])
-        and step.conclusions.any(fact => not known[fact])
-    )
-  }
-}
-
-// Thins a puzzle whose techniques are numbered by their costs.
-fn thin_with_costs(
-  facts: [Fact],
-  costs: [Int],
-  target: Target,
-  seed: u64,
-  max_swaps: u32 = 1000,
-  lesson: Lesson = Lesson {},
-) -> Puzzle {
-  techniques = costs.map(cost => Technique { id: cost, cost: u32(cost) })
-  thin(Rules(0), Request { facts, techniques, target, max_swaps, seed, lesson })
-}
-
-// The cells hold the same value, and technique 0 copies it from one to the next, at a cost of 5.
-fn thin_cells(
-  roles: [Clue],
-  target: Target,
-  seed: u64,
-  lesson: Lesson = Lesson {},
-  blanks: [Int] = [],
-  other_facts: [Fact] = [],
-) -> Puzzle {
-  facts = roles.map(clue => Fact { clue, is_answer: true }) + other_facts
-  cells = List.filled_by(roles.size, cell => Int(cell))
-  steps = cells.map(cell => Deduction {
-    technique: 0,
-    premises: [cell],
-    conclusions: [(cell + 1) % cells.size],
-  })
-
-  techniques = [Technique { id: 0, cost: 5 }]
-  with Solver = Listed { rivals: [cells], steps } {
-    thin(Rules(0), Request { facts, techniques, target, max_swaps: 100, seed, lesson, blanks })
-  }
-}
-
-// This is the README's puzzle.
-const three_cells: List<Clue> = [:in_group(0), :in_group(1), :in_group(2)]
-
 test "a target that starts at 0 is thinned as far as fairness allows" (seed: u64) {
-  puzzle = thin_cells(three_cells, between(0, 15), seed)
+  puzzle = three_cells.thin(between(0, 15), seed)
   expect clue_count(puzzle) == 1 and puzzle.hints.size == 2
   expect puzzle.statement
     == "Target reached: difficulty 10 is within the 0 to 15 that was asked for."
 }
 
 test "thinning stops short of the top of the range if the next group would pass it" (seed: u64) {
-  puzzle = thin_cells(three_cells, between(0, 7), seed)
+  puzzle = three_cells.thin(between(0, 7), seed)
   expect clue_count(puzzle) == 2 and puzzle.difficulty == 5
 }
 
 test "a target of 0 to 0 gets a finished grid" (seed: u64) {
-  puzzle = thin_cells(three_cells, between(0, 0), seed)
+  puzzle = three_cells.thin(between(0, 0), seed)
   expect puzzle.given == [true, true, true] and puzzle.hints.is_empty()
   expect puzzle.verdict == :on_target
 }
 
-// The facts are A, B, X and Y, and X is the answer. The difficulty is 1 if A is given, 9 with B
-// alone, which leads to a needless step, and 5 with neither.
-fn thin_detour(clue_a: Clue, target: Target, seed: u64, lesson: Lesson = Lesson {}) -> Puzzle {
-  roles = [clue_a, :in_group(1), :hidden, :hidden]
-  facts = List.filled_by(4, at => Fact { clue: roles[at], is_answer: at == 2 })
-  steps: List<Deduction> = [
-    Deduction { technique: 1, premises: [0], conclusions: [2] },
-    Deduction { technique: 4, premises: [1], conclusions: [3] },
-    Deduction { technique: 5, premises: [], conclusions: [2] },
-  ]
-
-  with Solver = Listed { rivals: [], steps } {
-    thin_with_costs(facts, [1, 4, 5], target, seed, lesson: lesson)
-  }
-}
-
 test "a group that couldn't go at first is removed once another has gone" (seed: u64) {
-  puzzle = thin_detour(:in_group(0), between(0, 6), seed)
+  puzzle = detour(:in_group(0)).thin(between(0, 6), seed, max_swaps: 1000)
   expect not puzzle.given.has(true) and puzzle.difficulty == 5
 }
 
 test "a group stays if the puzzle would be too easy without it" (seed: u64) {
-  puzzle = thin_detour(:hidden, between(6, 9), seed)
+  puzzle = detour(:hidden).thin(between(6, 9), seed, max_swaps: 1000)
   expect puzzle.given == [false, true, false, false] and puzzle.difficulty == 9
 }
 
-// The facts are A, W, X, Y and Z. A is a fixed clue, and Z is the answer, which follows from the
-// fact that's named.
-fn thin_dead_ends(z_follows_from: Int, seed: u64, lesson: Lesson = Lesson {}) -> Puzzle {
-  facts = List.filled_by(5, at => Fact {
-    clue: if at == 0 { :fixed } else { :hidden },
-    is_answer: at == 4,
-  })
-
-  steps: List<Deduction> = [
-    Deduction { technique: 1, premises: [0], conclusions: [1] },
-    Deduction { technique: 1, premises: [1], conclusions: [2] },
-    Deduction { technique: 2, premises: [0], conclusions: [1, 3] },
-    Deduction { technique: 3, premises: [z_follows_from], conclusions: [4] },
-  ]
-
-  with Solver = Listed { rivals: [], steps } {
-    thin_with_costs(facts, [1, 2, 3], between(0, 10), seed, 100, lesson)
-  }
-}
-
 test "a hint that leads nowhere isn't needed, and nor is one that only leads to it" (seed: u64) {
-  puzzle = thin_dead_ends(3, seed)
+  puzzle = dead_ends(3).thin(between(0, 10), seed)
   expect puzzle.hints.map(hint => hint.is_needed) == [false, false, true, true]
   expect puzzle.difficulty == 7
 }
 
 test "a hint isn't needed for a fact that an earlier one made known" (seed: u64) {
-  expect thin_dead_ends(1, seed).hints.map(hint => hint.is_needed) == [true, false, false, true]
+  expect dead_ends(1).thin(between(0, 10), seed).hints.map(hint => hint.is_needed)
+    == [true, false, false, true]
 }
 
 test "a lesson holds the thinning back" (seed: u64) {
-  puzzle = thin_cells(three_cells, between(0, 15), seed, Lesson { clues: clues(2, 3) })
+  puzzle = three_cells.thin(between(0, 15), seed, Lesson { clues: clues(2, 3) })
   expect clue_count(puzzle) == 2 and puzzle.verdict == :on_target
   expect puzzle.statement
     == "Target reached: difficulty 5 is within the 0 to 15 that was asked for."
 
-  by_quota = thin_cells(three_cells, between(0, 15), seed, Lesson { quotas: [quota(0, 0, 1)] })
+  by_quota = three_cells.thin(between(0, 15), seed, Lesson { quotas: [quota(0, 0, 1)] })
   expect clue_count(by_quota) == 2 and by_quota.statement == puzzle.statement
 }
 
 test "thinning goes on until a quota is met" (seed: u64) {
-  puzzle = thin_cells(three_cells, between(0, 15), seed, Lesson { quotas: [quota(0, 2, 2)] })
+  puzzle = three_cells.thin(between(0, 15), seed, Lesson { quotas: [quota(0, 2, 2)] })
   expect clue_count(puzzle) == 1 and puzzle.verdict == :on_target
   expect puzzle.hints.map(hint => hint.is_needed) == [true, true]
 }
 
 test "a quota that's out of reach leaves the puzzle off lesson" (seed: u64) {
-  puzzle = thin_cells(three_cells, between(0, 15), seed, Lesson { quotas: [quota(0, 3, 5)] })
+  puzzle = three_cells.thin(between(0, 15), seed, Lesson { quotas: [quota(0, 3, 5)] })
   expect clue_count(puzzle) == 1 and puzzle.verdict == :off_lesson
   expect puzzle.statement
     == "Target missed: difficulty 10 is within the 0 to 15 that was asked for."
@@ -489,7 +397,7 @@ test "a quota that's out of reach leaves the puzzle off lesson" (seed: u64) {
 }
 
 test "no clue goes for the sake of difficulty if there are too few already" (seed: u64) {
-  puzzle = thin_cells(three_cells, between(10, 15), seed, Lesson { clues: clues(4, 9) })
+  puzzle = three_cells.thin(between(10, 15), seed, Lesson { clues: clues(4, 9) })
   expect clue_count(puzzle) == 3 and puzzle.verdict == :too_easy
   expect puzzle.statement
     == "Target missed: difficulty 0 is easier than the 10 to 15 that was asked for."
@@ -498,7 +406,7 @@ test "no clue goes for the sake of difficulty if there are too few already" (see
 }
 
 test "a choice with too few clues isn't worked through" (seed: u64) {
-  puzzle = thin_cells(three_cells, between(10, 15), seed, Lesson { clues: clues(2, 3) })
+  puzzle = three_cells.thin(between(10, 15), seed, Lesson { clues: clues(2, 3) })
   expect clue_count(puzzle) == 2
   expect puzzle.statement
     == "Target missed: difficulty 5 is easier than the 10 to 15 that was asked for."
@@ -513,10 +421,8 @@ test "swaps still reach the target from a puzzle that has no clue to spare" {
 }
 
 test "a puzzle isn't made too hard for the sake of its lesson" (seed: u64) {
-  puzzle = thin_cells(three_cells, between(0, 7), seed, Lesson {
-    clues: clues(0, 1),
-    quotas: [quota(0, 2, 2)],
-  })
+  puzzle =
+    three_cells.thin(between(0, 7), seed, Lesson { clues: clues(0, 1), quotas: [quota(0, 2, 2)] })
 
   expect clue_count(puzzle) == 2 and puzzle.verdict == :off_lesson
   expect puzzle.statement
@@ -525,18 +431,17 @@ test "a puzzle isn't made too hard for the sake of its lesson" (seed: u64) {
 }
 
 test "a range of clues counts facts and not groups, and includes the fixed ones" (seed: u64) {
-  roles: List<Clue> = [:fixed, :in_group(1), :in_group(1), :in_group(2), :in_group(2)]
   target = between(0, 100)
-  reached = thin_cells(roles, target, seed, Lesson { clues: clues(2, 4) })
+  reached = five_cells.thin(target, seed, Lesson { clues: clues(2, 4) })
   expect clue_count(reached) == 3 and reached.difficulty == 10 and reached.verdict == :on_target
 
-  missed = thin_cells(roles, target, seed, Lesson { clues: clues(2, 2) })
+  missed = five_cells.thin(target, seed, Lesson { clues: clues(2, 2) })
   expect clue_count(missed) == 3 and missed.statement.ends_with(" Too many clues: 3 (at most 2).")
 }
 
 test "hints that lead nowhere can miss a quota at both ends" (seed: u64) {
-  puzzle = thin_dead_ends(3, seed, Lesson { quotas: [quota(1, 1, 1)] })
-  expect puzzle.hints == thin_dead_ends(3, seed).hints
+  puzzle = dead_ends(3).thin(between(0, 10), seed, Lesson { quotas: [quota(1, 1, 1)] })
+  expect puzzle.hints == dead_ends(3).thin(between(0, 10), seed).hints
   expect puzzle.statement
     == "Target missed: difficulty 7 is within the 0 to 10 that was asked for."
       + " Too few needed hints by technique 1: 0 (at least 1)."
@@ -546,34 +451,12 @@ test "hints that lead nowhere can miss a quota at both ends" (seed: u64) {
 // Without A there's no use for technique 1, and once B has gone too, there's nothing left to swap.
 test "a clue that could be spared stays if the practice depends on it" (seed: u64) {
   lesson = Lesson { clues: clues(0, 1), quotas: [quota(1, 1, 1)] }
-  puzzle = thin_detour(:in_group(0), between(0, 9), seed, lesson)
+  puzzle = detour(:in_group(0)).thin(between(0, 9), seed, lesson, max_swaps: 1000)
   expect puzzle.given == [true, false, false, false] and puzzle.verdict == :on_target
 }
 
-// The facts are the clues A and B, then C1 to C8, and X, which is the answer. Technique 1 leads
-// from A through each C to X, and technique 5 leads from B to the fact that's named.
-fn thin_shortcut(b_gives: Int, target: Target, wanted: Quota, seed: u64) -> Puzzle {
-  facts = List.filled_by(11, at => Fact {
-    clue: if at < 2 { :in_group(at) } else { :hidden },
-    is_answer: at == 10,
-  })
-
-  var steps: List<Deduction> = [
-    Deduction { technique: 5, premises: [1], conclusions: [b_gives] },
-    Deduction { technique: 1, premises: [0], conclusions: [2] },
-  ]
-
-  for at in 2..10 {
-    steps.push(Deduction { technique: 1, premises: [at], conclusions: [at + 1] })
-  }
-
-  with Solver = Listed { rivals: [[0, 1]], steps } {
-    thin_with_costs(facts, [1, 5], target, seed, 100, Lesson { quotas: [wanted] })
-  }
-}
-
 test "a miss isn't made harder for the sake of practice" {
-  puzzle = thin_shortcut(10, between(0, 4), quota(1, 1, 99), u64(each(1..41)))
+  puzzle = shortcut(10).thin(between(0, 4), u64(each(1..41)), Lesson { quotas: [quota(1, 1, 99)] })
   expect puzzle.given[..2] == [false, true]
   expect puzzle.statement
     == "Target missed: difficulty 5 is harder than the 0 to 4 that was asked for."
@@ -582,7 +465,8 @@ test "a miss isn't made harder for the sake of practice" {
 
 test "a miss isn't taken further over a quota for the sake of difficulty" {
   (easiest, relation) = each((0, "within"), (8, "easier than"))
-  puzzle = thin_shortcut(9, between(easiest, 20), quota(1, 0, 0), u64(each(1..41)))
+  lesson = Lesson { quotas: [quota(1, 0, 0)] }
+  puzzle = shortcut(9).thin(between(easiest, 20), u64(each(1..41)), lesson)
   expect puzzle.given[..2] == [false, true]
   expect puzzle.statement
     == "Target missed: difficulty 6 is {relation} the {easiest} to 20 that was asked for."
@@ -590,22 +474,15 @@ test "a miss isn't taken further over a quota for the sake of difficulty" {
 }
 
 test "a faulty lesson is refused before any solver is asked" {
-  expect thin_cells(three_cells, between(0, 15), 1, Lesson {
-    clues: clues(3, 2),
-  }) fails :empty_clue_range
+  target = between(0, 15)
+  expect three_cells.thin(target, 1, Lesson { clues: clues(3, 2) }) fails :empty_clue_range
+  expect three_cells.thin(target, 1, Lesson { quotas: [quota(0, 2, 1)] }) fails :empty_quota(0)
 
-  expect thin_cells(three_cells, between(0, 15), 1, Lesson {
-    quotas: [quota(0, 2, 1)],
-  }) fails :empty_quota(0)
-
-  expect thin_cells(three_cells, between(0, 15), 1, Lesson {
-    quotas: [quota(9, 0, 0)],
-  }) fails :quota_not_allowed(9)
+  stray = [quota(9, 0, 0)]
+  expect three_cells.thin(target, 1, Lesson { quotas: stray }) fails :quota_not_allowed(9)
 
   twice = [quota(0, 1, 2), quota(0, 1, 2)]
-  expect thin_cells(three_cells, between(0, 15), 1, Lesson { quotas: twice }) fails :repeated_quota(
-    0
-  )
+  expect three_cells.thin(target, 1, Lesson { quotas: twice }) fails :repeated_quota(0)
   expect Solver.find_rival never called and Solver.next_deduction never called
 }
 
@@ -670,8 +547,9 @@ fn thin_arbitrary(
     is_answer: at == 8,
   })
 
+  techniques = numbered_by_cost([0, 1, 2, 3, 4, 5])
   with Solver = solver {
-    thin_with_costs(facts, [0, 1, 2, 3, 4, 5], target, seed, max_swaps, lesson)
+    thin(Rules(0), Request { facts, techniques, target, max_swaps, seed, lesson })
   }
 }
 
@@ -774,22 +652,22 @@ test "a lesson that every puzzle meets changes nothing" (easiest: Level, width: 
 }
 
 test "blanks are worked out, whatever their order and however often they're listed" (seed: u64) {
-  puzzle = thin_cells(three_cells, between(10, 15), seed, blanks: [0, 1])
+  puzzle = three_cells.thin(between(10, 15), seed, blanks: [0, 1])
   expect puzzle.given == [false, false, true]
   expect puzzle.hints.map(hint => hint.deduction.conclusions) == [[0], [1]]
   expect puzzle.verdict == :on_target and puzzle.difficulty == 10
-  expect thin_cells(three_cells, between(10, 15), seed, blanks: [1, 0, 1]) == puzzle
+  expect three_cells.thin(between(10, 15), seed, blanks: [1, 0, 1]) == puzzle
 }
 
 test "a blank isn't printed even if that makes the puzzle too hard" (seed: u64) {
-  puzzle = thin_cells(three_cells, between(0, 0), seed, blanks: [1])
+  puzzle = three_cells.thin(between(0, 0), seed, blanks: [1])
   expect puzzle.given == [true, false, true]
   expect puzzle.statement
     == "Target missed: difficulty 5 is harder than the 0 to 0 that was asked for."
 }
 
 test "a blank isn't printed even if that leaves too few clues" (seed: u64) {
-  puzzle = thin_cells(three_cells, between(0, 15), seed, Lesson { clues: clues(3, 3) }, blanks: [0])
+  puzzle = three_cells.thin(between(0, 15), seed, Lesson { clues: clues(3, 3) }, blanks: [0])
   expect puzzle.given == [false, true, true] and puzzle.verdict == :off_lesson
   expect puzzle.statement
     == "Target missed: difficulty 5 is within the 0 to 15 that was asked for."
@@ -797,27 +675,25 @@ test "a blank isn't printed even if that leaves too few clues" (seed: u64) {
 }
 
 test "a blank that isn't a fact is refused after the lesson, and before any solver is asked" {
-  expect thin_cells(three_cells, between(0, 15), 1, blanks: [0, 3, -1]) fails :no_such_blank(3)
-  expect thin_cells(three_cells, between(0, 15), 1, blanks: [-1]) fails :no_such_blank(-1)
-  expect thin_cells(three_cells, between(0, 15), 1, Lesson { clues: clues(3, 2) }, [
-    3,
-  ]) fails :empty_clue_range
+  target = between(0, 15)
+  expect three_cells.thin(target, 1, blanks: [0, 3, -1]) fails :no_such_blank(3)
+  expect three_cells.thin(target, 1, blanks: [-1]) fails :no_such_blank(-1)
+  expect three_cells.thin(target, 1, Lesson { clues: clues(3, 2) }, [3]) fails :empty_clue_range
   expect Solver.find_rival never called and Solver.next_deduction never called
 }
 
 test "a blank that's a fixed clue is refused, after any that isn't a fact" {
-  roles: List<Clue> = [:in_group(0), :fixed, :fixed]
+  two_fixed = cells([:in_group(0), :fixed, :fixed])
   target = between(0, 15)
-  expect thin_cells(roles, target, 1, blanks: [0, 2, 1]) fails :fixed_blank(2)
-  expect thin_cells(roles, target, 1, blanks: [2, 3]) fails :no_such_blank(3)
+  expect two_fixed.thin(target, 1, blanks: [0, 2, 1]) fails :fixed_blank(2)
+  expect two_fixed.thin(target, 1, blanks: [2, 3]) fails :no_such_blank(3)
   expect Solver.find_rival never called and Solver.next_deduction never called
 }
 
 test "a blank that's hidden already changes nothing" (easiest: Level, width: Level, seed: u64) {
   target = between(easiest, easiest + width)
-  fourth = [Fact { clue: :hidden, is_answer: false }]
-  expect thin_cells(three_cells, target, seed, blanks: [3], other_facts: fourth)
-    == thin_cells(three_cells, target, seed, other_facts: fourth)
+  with_fourth = three_cells.with_hidden_fact(is_answer: false)
+  expect with_fourth.thin(target, seed, blanks: [3]) == with_fourth.thin(target, seed)
 }
 
 // No technique concludes a sum, so the puzzle would be stuck if this one had to be worked out.
@@ -826,9 +702,7 @@ test "a blank doesn't become part of the answer" {
 }
 
 test "blanks that leave no fair puzzle are refused" {
-  expect thin_cells(three_cells, between(0, 15), 1, blanks: [0, 1, 2]) fails :ambiguous(
-    :all_but_blanks
-  )
+  expect three_cells.thin(between(0, 15), 1, blanks: [0, 1, 2]) fails :ambiguous(:all_but_blanks)
 
   // These sums leave no rival, but neither technique can start without a lamp.
   lamps = Lamps.new(4, [0b0111, 0b1011, 0b1101, 0b1110])
@@ -846,31 +720,27 @@ fn refusal(call: fn() -> Puzzle fails Problem) -> Text? {
 }
 
 test "a second solution is said to come with the blanks left out" (seed: u64) {
-  expect refusal(() => thin_cells(three_cells, between(10, 15), seed, blanks: [0, 1, 2]))
+  expect refusal(() => three_cells.thin(between(10, 15), seed, blanks: [0, 1, 2]))
     == "the puzzle has a second solution even with every clue given but the blanks and their groups"
 }
 
 test "a puzzle is said to be stuck or undecided with the blanks left out" (seed: u64) {
-  facts = three_cells.map(clue => Fact { clue, is_answer: true })
-  target = between(10, 15)
-  request = Request { facts, techniques: [], target, max_swaps: 100, seed, blanks: [0] }
-  with Solver = Listed { rivals: [[0, 1, 2]], steps: [] } {
-    expect refusal(() => thin(Rules(0), request))
-      == "the allowed techniques can't finish the puzzle even with every clue given"
-        + " but the blanks and their groups"
+  no_technique = Listed { ..three_cells, techniques: [] }
+  expect refusal(() => no_technique.thin(between(10, 15), seed, blanks: [0]))
+    == "the allowed techniques can't finish the puzzle even with every clue given"
+      + " but the blanks and their groups"
 
-    Solver.find_rival.answer_next(:gave_up)
-    expect refusal(() => thin(Rules(0), request))
-      == "the solver couldn't tell if the puzzle is unique with every clue given"
-        + " but the blanks and their groups"
-  }
+  Solver.find_rival.answer_next(:gave_up)
+  expect refusal(() => no_technique.thin(between(10, 15), seed, blanks: [0]))
+    == "the solver couldn't tell if the puzzle is unique with every clue given"
+      + " but the blanks and their groups"
 }
 
 test "a refusal doesn't mention a blank that was hidden already" (seed: u64) {
-  fourth = [Fact { clue: :hidden, is_answer: true }]
+  with_fourth = three_cells.with_hidden_fact(is_answer: true)
   blanks: List<Int> = if each(false, true) { [3] } else { [] }
   target = between(10, 15)
-  expect refusal(() => thin_cells(three_cells, target, seed, blanks: blanks, other_facts: fourth))
+  expect refusal(() => with_fourth.thin(target, seed, blanks: blanks))
     == "the allowed techniques can't finish the puzzle even with every clue given"
 }
 

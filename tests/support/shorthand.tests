@@ -1,6 +1,6 @@
 // Short ways to write targets, lessons and sheets of hints in the tests.
 
-import /hints { Hint }
+import /hints { Hint, Technique }
 import /lesson { Quota, Range }
 import /solver { Deduction }
 import /target { Target }
@@ -18,6 +18,11 @@ pub fn quota(technique: Int, least: u64, most: u64) -> Quota {
 }
 
 pub fn clue_count(puzzle: Puzzle) -> Int { puzzle.given.count(is_given => is_given) }
+
+// Returns a technique of each cost, which is also its number.
+pub fn numbered_by_cost(costs: [Int]) -> List<Technique> {
+  costs.map(cost => Technique { id: cost, cost: u32(cost) })
+}
 
 // Returns a hint by each of these techniques.
 pub fn sheet_of(needed: [Int], needless: [Int] = []) -> List<Hint> {
