@@ -1,13 +1,18 @@
-import ./facts { Clue }
-import ./hints { write_hints }
-import ./solver { Deduction, Solver, Uniqueness }
+import ./facts { Clue, Fact }
+import ./hints { Ladder, Technique, write_hints }
+import ./lesson { Lesson }
+import ./problem { Problem }
+import ./solver { Rules, Solver }
+import ./tests/support/arbitrary { Arbitrary, Cost, choice_of }
+import ./tests/support/fair { expect_fair }
 import ./tests/support/lamps {
-  Lamps, easy, four_facts, four_lamps, hard, one_sum, thin_lamps, two_sums,
+  Lamps, Role, Sums, easy, four_facts, four_lamps, hard, one_sum, thin_lamps, two_sums,
 }
+import ./tests/support/liar { Liar, Lie, Number }
 import ./tests/support/listed {
   Listed, cells, dead_ends, detour, five_cells, shortcut, three_cells,
 }
-import ./tests/support/shorthand { Level, between, clue_count, clues, numbered_by_cost, quota }
+import ./tests/support/shorthand { Level, between, clue_count, clues, quota }
 
 with Solver = four_lamps
 
@@ -149,53 +154,6 @@ test "a group stays if the solver gives up without it" {
   expect thin_lamps(between(each(0, 1), 9), facts).given[0]
 }
 
-type Sum = Int where 1 <= it < 16
-type Sums = List<Sum> where it.size <= 8
-type Role = Int where 0 <= it < 8
-
-// Follows each lamp back to the clues, and flags the hints on the way.
-fn traced_from_answer(lamps: Lamps, puzzle: Puzzle) -> List<Bool> {
-  var flags = puzzle.hints.map(_ => false), waiting = List.filled_by(lamps.count, lamp => Int(lamp))
-  while waiting.pop() is some(fact) {
-    if puzzle.given[fact] { continue }
-    first = puzzle.hints.find_where(hint => hint.deduction.conclusions.has(fact))
-      else panic("some hint concludes it")
-
-    flags[first] = true
-    waiting.extend(puzzle.hints[first].deduction.premises)
-  }
-
-  flags
-}
-
-// This checks a puzzle by brute force, with nothing of the library's.
-fn expect_fair(lamps: Lamps, request: Request, puzzle: Puzzle) {
-  expect lamps.solutions(puzzle.given) == [0]
-
-  var known = copy puzzle.given, total = 0
-  for hint in puzzle.hints {
-    expect request.techniques.has(Technique { id: hint.deduction.technique, cost: hint.cost })
-    expect hint.deduction.premises.all(fact => known[fact])
-    for fact in hint.deduction.conclusions { known[fact] = true }
-    total += hint.cost
-  }
-
-  expect not known[..lamps.count].has(false)
-  expect puzzle.hints.map(hint => hint.is_needed) == traced_from_answer(lamps, puzzle)
-  expect puzzle.difficulty == total
-  expect (puzzle.verdict == :too_easy) == (total < request.target.easiest)
-  expect (puzzle.verdict == :too_hard) == (total > request.target.hardest)
-
-  for at, fact in request.facts {
-    first = request.facts.find_where(other => other.clue == fact.clue) else panic("it's there")
-    expect puzzle.given[at] == match fact.clue {
-      :hidden => false
-      :fixed => true
-      :in_group(_) => puzzle.given[first]
-    }
-  }
-}
-
 test "any puzzle is thinned fairly" (
   sums: Sums,
   roles: [Role; 12],
@@ -255,38 +213,6 @@ test "short of its target, a puzzle keeps no group that it could do without" (
       without = List.filled_by(given.size, at => given[at] and groups[at] != groups[clue])
       if is_given { expect not lamps.can_finish(without) }
     }
-  }
-}
-
-// These answers are arbitrary, but their numbers are often those of real facts and techniques.
-type Number = Int where -1 <= it <= 10
-type Numbers = List<Number> where it.size <= 3
-type Lie = rival(Numbers) | gave_up | deduction(Number, Numbers, Numbers) | stuck
-
-// Passes questions on to the honest solver, except for one.
-type Liar { lie: Lie, honest_answers: Int }
-
-fn Liar.is_due(edit self) -> Bool {
-  @honest_answers -= 1
-  @honest_answers == -1
-}
-
-fn ints(numbers: Numbers) -> List<Int> { numbers.map(number => Int(number)) }
-
-Liar is Solver {
-  fn find_rival(edit self, rules: Rules, given: [Bool]) -> Uniqueness {
-    if copy @lie is :rival(false_facts) and @is_due() { return :rival(ints(false_facts)) }
-    if @lie is :gave_up and @is_due() { return :gave_up }
-    Solver.find_rival(rules, given)
-  }
-
-  fn next_deduction(edit self, rules: Rules, known: [Bool], techniques: [Int]) -> Deduction? {
-    if copy @lie is :deduction(technique, premises, conclusions) and @is_due() {
-      return Deduction { technique, premises: ints(premises), conclusions: ints(conclusions) }
-    }
-
-    if @lie is :stuck and @is_due() { return none }
-    Solver.next_deduction(rules, known, techniques)
   }
 }
 
@@ -494,65 +420,6 @@ test "the largest quotas still get as much practice as there can be" {
   expect puzzle.statement.ends_with(" (at least 18446744073709551615).")
 }
 
-// Here a choice of groups has one bit for each of the four.
-type FalseGroups = Int where 1 <= it < 16
-type FewRivals = List<FalseGroups> where it.size <= 2
-
-// The cost of the one step that finishes a choice of clues. There's no technique for 6, so that
-// choice is stuck, and 7 stands for a choice that the solver gives up on.
-type Outcome = Int where 0 <= it <= 7
-type Cost = Int where 0 <= it <= 5
-
-// A solver whose puzzle may get harder, easier, stuck or unstuck as any group goes. Facts 0 to 7
-// are clues, with `at` in group `at % 4`, and fact 8 is the answer.
-type Arbitrary { with_every_clue: Cost, with_fewer: [Outcome; 15], rivals: FewRivals }
-
-fn Arbitrary.outcome(self, choice: Int) -> Int {
-  if choice == 15 { @with_every_clue } else { @with_fewer[choice] }
-}
-
-fn choice_of(given: [Bool]) -> Int {
-  [0, 1, 2, 3].sum(group => if given[group] { 1 << group } else { 0 })
-}
-
-Arbitrary is Solver {
-  fn find_rival(self, _rules: Rules, given: [Bool]) -> Uniqueness {
-    choice = choice_of(given)
-    if @outcome(choice) == 7 { return :gave_up }
-    groups = @rivals.first_where(groups => (groups & choice) == 0) else return :unique
-    :rival([0, 1, 2, 3].filter(group => (groups & (1 << group)) != 0))
-  }
-
-  fn next_deduction(self, _rules: Rules, known: [Bool], techniques: [Int]) -> Deduction? {
-    technique = @outcome(choice_of(known))
-    if not techniques.has(technique) { return none }
-    Deduction { technique, premises: [], conclusions: [8] }
-  }
-}
-
-fn Arbitrary.is_on_target(self, choice: Int, target: Target) -> Bool {
-  @rivals.all(groups => (groups & choice) != 0)
-    and target.easiest <= @outcome(choice) <= target.hardest
-}
-
-fn thin_arbitrary(
-  solver: Arbitrary,
-  target: Target,
-  seed: u64,
-  max_swaps: u32,
-  lesson: Lesson = Lesson {},
-) -> Puzzle {
-  facts = List.filled_by(9, at => Fact {
-    clue: if at < 8 { :in_group(at % 4) } else { :hidden },
-    is_answer: at == 8,
-  })
-
-  techniques = numbered_by_cost([0, 1, 2, 3, 4, 5])
-  with Solver = solver {
-    thin(Rules(0), Request { facts, techniques, target, max_swaps, seed, lesson })
-  }
-}
-
 test "a puzzle that comes on target stays there, and keeps no group that it could do without" (
   solver: Arbitrary,
   ends: [Cost; 2],
@@ -560,7 +427,7 @@ test "a puzzle that comes on target stays there, and keeps no group that it coul
   seed: u64,
 ) {
   target = between(min(ends[0], ends[1]), max(ends[0], ends[1]))
-  puzzle = thin_arbitrary(solver, target, seed, u32(swaps))
+  puzzle = solver.thin(target, seed, u32(swaps))
 
   asked = Solver.find_rival.calls.map(call => choice_of(call.args.given))
   expect (puzzle.verdict == :on_target) == asked.any(choice => solver.is_on_target(choice, target))
@@ -580,7 +447,7 @@ test "thinning asks about no choice twice, and short of the target tries each gr
   easiest: Cost,
   seed: u64,
 ) {
-  puzzle = thin_arbitrary(solver, between(easiest, easiest + 1), seed, max_swaps: 0)
+  puzzle = solver.thin(between(easiest, easiest + 1), seed, max_swaps: 0)
   asked = Solver.find_rival.calls.map(call => choice_of(call.args.given))
   expect asked.all(choice => asked.count(other => other == choice) == 1)
   if puzzle.verdict != :on_target { expect asked.size <= 1 + 4 }
@@ -588,31 +455,6 @@ test "thinning asks about no choice twice, and short of the target tries each gr
 
 type Count = u64 where it <= 9
 type Uses = u64 where it <= 1
-
-// How a fair choice of groups stands against a request, worked out with nothing of the library's.
-// `past` says how far it's past each bound that protects the member.
-type Standing { past: List<Int>, lacking: Int, extra_clues: Int }
-
-fn Arbitrary.standing(self, choice: Int, target: Target, lesson: Lesson) -> Standing {
-  difficulty = @outcome(choice)
-  printed = 2 * Int(u64(choice).count_ones())
-  range = lesson.clues else clues(0, 8)
-  var past: List<Int> = [difficulty - target.hardest, Int(range.least) - printed], lacking = 0
-  for wanted in lesson.quotas {
-    used = if wanted.technique == difficulty { 1 } else { 0 }
-    past.push(used - Int(wanted.hints.most))
-    lacking += max(Int(wanted.hints.least) - used, 0)
-  }
-
-  extra_clues = max(printed - Int(range.most), 0)
-  Standing { past: past.map(amount => max(amount, 0)), lacking, extra_clues }
-}
-
-fn Arbitrary.reaches(self, choice: Int, target: Target, lesson: Lesson) -> Bool {
-  standing = @standing(choice, target, lesson)
-  @is_on_target(choice, target)
-    and standing.past.sum() + standing.lacking + standing.extra_clues == 0
-}
 
 test "a lesson is met if it's come across, and no protective bound is given up for it" (
   solver: Arbitrary,
@@ -625,7 +467,7 @@ test "a lesson is met if it's come across, and no protective bound is given up f
   target = between(min(ends[0], ends[1]), max(ends[0], ends[1]))
   quotas = uses.map((technique, [a, b]) => quota(technique, min(a, b), max(a, b)))
   lesson = Lesson { clues: clue_ends.map(([a, b]) => clues(min(a, b), max(a, b))), quotas }
-  puzzle = thin_arbitrary(solver, target, seed, u32(swaps), lesson)
+  puzzle = solver.thin(target, seed, u32(swaps), lesson)
 
   printed = choice_of(puzzle.given)
   with_every_clue = solver.standing(15, target, lesson)

@@ -19,6 +19,11 @@ pub const hard = Technique { id: two_sums, cost: 10 }
 
 pub data Lamps { count: Size, masks: List<Int> }
 
+// Generated parts of a puzzle of four lamps. A test makes a fact's role into its kind of clue.
+pub type Sum = Int where 1 <= it < 16
+pub type Sums = List<Sum> where it.size <= 8
+pub type Role = Int where 0 <= it < 8
+
 pub fn Lamps.new(count: Size, sums: [Int]) -> Lamps {
   Lamps { count, masks: List.filled_by(count, lamp => 1 << lamp) + copy sums }
 }
