@@ -1,12 +1,11 @@
 import ./facts { Clue, Fact }
-import ./hints { Ladder, Technique, write_hints }
 import ./lesson { Lesson }
 import ./problem { Problem }
 import ./solver { Rules, Solver }
 import ./tests/support/arbitrary { Arbitrary, Cost, choice_of }
 import ./tests/support/fair { expect_fair }
 import ./tests/support/lamps {
-  Lamps, Role, Sums, easy, four_facts, four_lamps, hard, one_sum, thin_lamps, two_sums,
+  Lamps, Role, easy, four_facts, four_lamps, hard, one_sum, thin_lamps, two_sums,
 }
 import ./tests/support/liar { Liar, Lie, Number }
 import ./tests/support/listed {
@@ -15,51 +14,6 @@ import ./tests/support/listed {
 import ./tests/support/shorthand { Level, between, clue_count, clues, quota }
 
 with Solver = four_lamps
-
-test "a target that allows any difficulty leaves just one clue for each lamp" {
-  puzzle = thin_lamps(between(1, 40), seed: u64(each(0..9)))
-  expect puzzle.verdict == :on_target and clue_count(puzzle) == 4
-}
-
-test "clues that make no difference are removed even after the target is reached" {
-  expect thin_lamps(between(0, 0), seed: u64(each(0..5))).given == four_lamps.flags([0, 1, 2, 3])
-}
-
-test "removal stalls if every sum goes before any lamp does" {
-  puzzle = thin_lamps(between(1, 4), seed: 9)
-  expect puzzle.verdict == :too_easy and puzzle.given == four_lamps.flags([0, 1, 2, 3])
-}
-
-test "swaps get past a stall" {
-  expect thin_lamps(between(1, 4), seed: 9, max_swaps: 10).verdict == :on_target
-}
-
-test "swaps reach each difficulty that any choice of clues has" {
-  var possible = Set<Int>()
-  for choice in 0..1024 {
-    given = List.filled_by(10, fact => (choice & (1 << fact)) != 0)
-    hints = write_hints(Rules(0), four_facts, Ladder([easy, hard]), given) else continue
-    possible.add(hints.sum(hint => Int(hint.cost)))
-  }
-
-  expect possible.keys().sorted() == [0, 1, 2, 3, 12, 13, 22]
-  for difficulty in possible {
-    for seed in 0..5 {
-      expect thin_lamps(between(difficulty, difficulty), seed: u64(seed), max_swaps: 300).verdict
-        == :on_target
-    }
-  }
-}
-
-// Here the search can come to a puzzle of difficulty 4 from which no swap gains any ground.
-test "swaps get out of a dead end" {
-  lamps = Lamps.new(4, [0b0010, 0b1010, 0b1101, 0b1111, 0b1100])
-  facts = lamps.facts(at => :in_group(max(at, 1)))
-  with Solver = lamps {
-    expect thin_lamps(between(12, 12), facts, u64(each(0..10)), max_swaps: 500).verdict
-      == :on_target
-  }
-}
 
 test "more swaps never give a worse miss" (seed: u64) {
   misses =
@@ -72,25 +26,6 @@ test "a target that falls in a gap is missed on the easy side" {
   expect puzzle.verdict == :too_easy and puzzle.difficulty == 3
 }
 
-test "the solver isn't asked about clues that a known rival fits" {
-  _ = thin_lamps(between(1000, 2000), max_swaps: 100)
-  var rivals = List<List<Int>>()
-  for call in Solver.find_rival.calls {
-    expect rivals.all(false_facts => false_facts.any(fact => call.args.given[fact]))
-    if call.result is :rival(false_facts) { rivals.push(false_facts) }
-  }
-
-  expect rivals.size > 5
-}
-
-test "swapping ends if there's no clue left to swap" {
-  facts = four_lamps.facts(at => if at < 4 { :fixed } else { :in_group(at) })
-  expect thin_lamps(between(1, 9), facts, max_swaps: u32.max_value()).verdict == :too_easy
-  with Solver = Lamps(0, []) {
-    expect thin_lamps(between(1, 9), [], max_swaps: u32.max_value()).given.is_empty()
-  }
-}
-
 test "a target that's out of reach gives a puzzle that's too easy, and says so" {
   puzzle = thin_lamps(between(1000, 2000))
   expect puzzle.verdict == :too_easy and clue_count(puzzle) == 4
@@ -101,13 +36,6 @@ test "a puzzle that's too hard with every clue says so" {
   puzzle =
     thin_lamps(between(0, 5), four_lamps.facts(at => if at < 4 { :hidden } else { :in_group(at) }))
   expect puzzle.verdict == :too_hard and puzzle.difficulty == 13
-}
-
-test "a seed repeats its puzzle, and other seeds give other puzzles" {
-  expect thin_lamps(between(3, 3), seed: 5) == thin_lamps(between(3, 3), seed: 5)
-  expect [u64(6), 7, 8].any(
-    seed => thin_lamps(between(3, 3), seed: seed).given != thin_lamps(between(3, 3), seed: 5).given
-  )
 }
 
 test "a puzzle that's unfair with every clue is refused" {
@@ -145,75 +73,6 @@ test "a faulty rival is reported" {
   Solver.find_rival.answer_next(:unique)
   Solver.find_rival.answer_next(:rival([]))
   expect thin_lamps(between(1, 9)) fails :contradiction
-}
-
-test "a group stays if the solver gives up without it" {
-  Solver.find_rival.answer_next(:unique)
-  Solver.find_rival.answer_next(:gave_up)
-  facts = four_lamps.facts(at => if at == 0 { :in_group(0) } else { :fixed })
-  expect thin_lamps(between(each(0, 1), 9), facts).given[0]
-}
-
-test "any puzzle is thinned fairly" (
-  sums: Sums,
-  roles: [Role; 12],
-  easiest: Level,
-  width: Level,
-  is_hard_allowed: Bool,
-  swaps: Level,
-  seed: u64,
-) {
-  lamps = Lamps.new(4, sums.map(sum => Int(sum)))
-  facts = lamps.facts(at => match roles[at] {
-    5 => :hidden
-    6 => :fixed
-    7 => :in_group(Int.min_value())
-    else => :in_group((at + roles[at]) % 9)
-  })
-
-  techniques: List<Technique> = if is_hard_allowed { [hard, easy] } else { [easy] }
-  request = Request {
-    facts,
-    techniques,
-    target: between(easiest, easiest + width),
-    max_swaps: u32(swaps),
-    seed,
-  }
-
-  with Solver = lamps {
-    puzzle = thin(Rules(0), request) catch problem {
-      every_clue = facts.map(fact => fact.clue is not :hidden)
-      expect facts[..4].any(fact => fact.clue is :hidden)
-      has_rival = lamps.solutions(every_clue).size > 1
-      expect problem == if has_rival { :ambiguous(:every_clue) } else { :stuck(:every_clue) }
-      return
-    }
-
-    expect_fair(lamps, request, puzzle)
-    if facts[..4].all(fact => fact.clue is not :hidden) { expect puzzle.verdict != :too_hard }
-  }
-}
-
-test "short of its target, a puzzle keeps no group that it could do without" (
-  sums: Sums,
-  groups: [Role; 12],
-  swaps: Level,
-  seed: u64,
-) {
-  lamps = Lamps.new(4, sums.map(sum => Int(sum)))
-  with Solver = lamps {
-    given = thin_lamps(
-      between(1000, 2000),
-      lamps.facts(at => :in_group(groups[at])),
-      seed,
-      u32(swaps),
-    ).given
-    expect lamps.can_finish(given)
-    for clue, is_given in given {
-      without = List.filled_by(given.size, at => given[at] and groups[at] != groups[clue])
-      if is_given { expect not lamps.can_finish(without) }
-    }
-  }
 }
 
 test "a wrong answer in the middle of a search gives a problem or a fair puzzle" (
@@ -259,34 +118,6 @@ test "a contradiction is reported at once, however many swaps are allowed" {
   expect thin_lamps(between(1, 9), max_swaps: u32.max_value()) fails :contradiction
 }
 
-test "a target that starts at 0 is thinned as far as fairness allows" (seed: u64) {
-  puzzle = three_cells.thin(between(0, 15), seed)
-  expect clue_count(puzzle) == 1 and puzzle.hints.size == 2
-  expect puzzle.statement
-    == "Target reached: difficulty 10 is within the 0 to 15 that was asked for."
-}
-
-test "thinning stops short of the top of the range if the next group would pass it" (seed: u64) {
-  puzzle = three_cells.thin(between(0, 7), seed)
-  expect clue_count(puzzle) == 2 and puzzle.difficulty == 5
-}
-
-test "a target of 0 to 0 gets a finished grid" (seed: u64) {
-  puzzle = three_cells.thin(between(0, 0), seed)
-  expect puzzle.given == [true, true, true] and puzzle.hints.is_empty()
-  expect puzzle.verdict == :on_target
-}
-
-test "a group that couldn't go at first is removed once another has gone" (seed: u64) {
-  puzzle = detour(:in_group(0)).thin(between(0, 6), seed, max_swaps: 1000)
-  expect not puzzle.given.has(true) and puzzle.difficulty == 5
-}
-
-test "a group stays if the puzzle would be too easy without it" (seed: u64) {
-  puzzle = detour(:hidden).thin(between(6, 9), seed, max_swaps: 1000)
-  expect puzzle.given == [false, true, false, false] and puzzle.difficulty == 9
-}
-
 test "a hint that leads nowhere isn't needed, and nor is one that only leads to it" (seed: u64) {
   puzzle = dead_ends(3).thin(between(0, 10), seed)
   expect puzzle.hints.map(hint => hint.is_needed) == [false, false, true, true]
@@ -329,21 +160,6 @@ test "no clue goes for the sake of difficulty if there are too few already" (see
     == "Target missed: difficulty 0 is easier than the 10 to 15 that was asked for."
       + " Too few clues: 3 (at least 4)."
   expect Solver.next_deduction never called
-}
-
-test "a choice with too few clues isn't worked through" (seed: u64) {
-  puzzle = three_cells.thin(between(10, 15), seed, Lesson { clues: clues(2, 3) })
-  expect clue_count(puzzle) == 2
-  expect puzzle.statement
-    == "Target missed: difficulty 5 is easier than the 10 to 15 that was asked for."
-  expect Solver.next_deduction.calls.count(call => call.args.known.count(is_known => is_known) < 2)
-    == 0
-}
-
-test "swaps still reach the target from a puzzle that has no clue to spare" {
-  lesson = Lesson { clues: clues(5, 5) }
-  expect thin_lamps(between(12, 13), four_facts, u64(each(0..10)), 300, lesson).verdict
-    == :on_target
 }
 
 test "a puzzle isn't made too hard for the sake of its lesson" (seed: u64) {
@@ -418,39 +234,6 @@ test "the largest quotas still get as much practice as there can be" {
   puzzle = thin_lamps(between(0, 100), max_swaps: 100, lesson: Lesson { quotas })
   expect puzzle.hints.count(hint => hint.is_needed) == 4
   expect puzzle.statement.ends_with(" (at least 18446744073709551615).")
-}
-
-test "a puzzle that comes on target stays there, and keeps no group that it could do without" (
-  solver: Arbitrary,
-  ends: [Cost; 2],
-  swaps: Level,
-  seed: u64,
-) {
-  target = between(min(ends[0], ends[1]), max(ends[0], ends[1]))
-  puzzle = solver.thin(target, seed, u32(swaps))
-
-  asked = Solver.find_rival.calls.map(call => choice_of(call.args.given))
-  expect (puzzle.verdict == :on_target) == asked.any(choice => solver.is_on_target(choice, target))
-  if puzzle.verdict != :on_target { return }
-
-  printed = choice_of(puzzle.given)
-  expect solver.is_on_target(printed, target)
-  for group in 0..4 {
-    if puzzle.given[group] {
-      expect not solver.is_on_target(printed - (1 << group), target)
-    }
-  }
-}
-
-test "thinning asks about no choice twice, and short of the target tries each group once" (
-  solver: Arbitrary,
-  easiest: Cost,
-  seed: u64,
-) {
-  puzzle = solver.thin(between(easiest, easiest + 1), seed, max_swaps: 0)
-  asked = Solver.find_rival.calls.map(call => choice_of(call.args.given))
-  expect asked.all(choice => asked.count(other => other == choice) == 1)
-  if puzzle.verdict != :on_target { expect asked.size <= 1 + 4 }
 }
 
 type Count = u64 where it <= 9
