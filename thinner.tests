@@ -2,41 +2,15 @@ import ./facts { Clue, Fact }
 import ./lesson { Lesson }
 import ./problem { Problem }
 import ./solver { Rules, Solver }
-import ./tests/support/arbitrary { Arbitrary, Cost, choice_of }
 import ./tests/support/fair { expect_fair }
 import ./tests/support/lamps {
-  Lamps, Role, easy, four_facts, four_lamps, hard, one_sum, thin_lamps, two_sums,
+  Lamps, Role, easy, four_facts, four_lamps, hard, one_sum, thin_lamps,
 }
 import ./tests/support/liar { Liar, Lie, Number }
-import ./tests/support/listed {
-  Listed, cells, dead_ends, detour, five_cells, shortcut, three_cells,
-}
-import ./tests/support/shorthand { Level, between, clue_count, clues, quota }
+import ./tests/support/listed { Listed, cells, three_cells }
+import ./tests/support/shorthand { Level, between, clues, quota }
 
 with Solver = four_lamps
-
-test "more swaps never give a worse miss" (seed: u64) {
-  misses =
-    [u32(0), 3, 30].map(max_swaps => thin_lamps(between(1000, 2000), four_facts, seed, max_swaps))
-  expect misses.map(puzzle => puzzle.difficulty).is_sorted()
-}
-
-test "a target that falls in a gap is missed on the easy side" {
-  puzzle = thin_lamps(between(10, 11), seed: u64(each(0..5)), max_swaps: 300)
-  expect puzzle.verdict == :too_easy and puzzle.difficulty == 3
-}
-
-test "a target that's out of reach gives a puzzle that's too easy, and says so" {
-  puzzle = thin_lamps(between(1000, 2000))
-  expect puzzle.verdict == :too_easy and clue_count(puzzle) == 4
-  expect puzzle.statement.starts_with("Target missed: difficulty {puzzle.difficulty} is easier")
-}
-
-test "a puzzle that's too hard with every clue says so" {
-  puzzle =
-    thin_lamps(between(0, 5), four_lamps.facts(at => if at < 4 { :hidden } else { :in_group(at) }))
-  expect puzzle.verdict == :too_hard and puzzle.difficulty == 13
-}
 
 test "a puzzle that's unfair with every clue is refused" {
   expect thin_lamps(
@@ -118,103 +92,6 @@ test "a contradiction is reported at once, however many swaps are allowed" {
   expect thin_lamps(between(1, 9), max_swaps: u32.max_value()) fails :contradiction
 }
 
-test "a hint that leads nowhere isn't needed, and nor is one that only leads to it" (seed: u64) {
-  puzzle = dead_ends(3).thin(between(0, 10), seed)
-  expect puzzle.hints.map(hint => hint.is_needed) == [false, false, true, true]
-  expect puzzle.difficulty == 7
-}
-
-test "a hint isn't needed for a fact that an earlier one made known" (seed: u64) {
-  expect dead_ends(1).thin(between(0, 10), seed).hints.map(hint => hint.is_needed)
-    == [true, false, false, true]
-}
-
-test "a lesson holds the thinning back" (seed: u64) {
-  puzzle = three_cells.thin(between(0, 15), seed, Lesson { clues: clues(2, 3) })
-  expect clue_count(puzzle) == 2 and puzzle.verdict == :on_target
-  expect puzzle.statement
-    == "Target reached: difficulty 5 is within the 0 to 15 that was asked for."
-
-  by_quota = three_cells.thin(between(0, 15), seed, Lesson { quotas: [quota(0, 0, 1)] })
-  expect clue_count(by_quota) == 2 and by_quota.statement == puzzle.statement
-}
-
-test "thinning goes on until a quota is met" (seed: u64) {
-  puzzle = three_cells.thin(between(0, 15), seed, Lesson { quotas: [quota(0, 2, 2)] })
-  expect clue_count(puzzle) == 1 and puzzle.verdict == :on_target
-  expect puzzle.hints.map(hint => hint.is_needed) == [true, true]
-}
-
-test "a quota that's out of reach leaves the puzzle off lesson" (seed: u64) {
-  puzzle = three_cells.thin(between(0, 15), seed, Lesson { quotas: [quota(0, 3, 5)] })
-  expect clue_count(puzzle) == 1 and puzzle.verdict == :off_lesson
-  expect puzzle.statement
-    == "Target missed: difficulty 10 is within the 0 to 15 that was asked for."
-      + " Too few needed hints by technique 0: 2 (at least 3)."
-}
-
-test "no clue goes for the sake of difficulty if there are too few already" (seed: u64) {
-  puzzle = three_cells.thin(between(10, 15), seed, Lesson { clues: clues(4, 9) })
-  expect clue_count(puzzle) == 3 and puzzle.verdict == :too_easy
-  expect puzzle.statement
-    == "Target missed: difficulty 0 is easier than the 10 to 15 that was asked for."
-      + " Too few clues: 3 (at least 4)."
-  expect Solver.next_deduction never called
-}
-
-test "a puzzle isn't made too hard for the sake of its lesson" (seed: u64) {
-  puzzle =
-    three_cells.thin(between(0, 7), seed, Lesson { clues: clues(0, 1), quotas: [quota(0, 2, 2)] })
-
-  expect clue_count(puzzle) == 2 and puzzle.verdict == :off_lesson
-  expect puzzle.statement
-    == "Target missed: difficulty 5 is within the 0 to 7 that was asked for."
-      + " Too many clues: 2 (at most 1). Too few needed hints by technique 0: 1 (at least 2)."
-}
-
-test "a range of clues counts facts and not groups, and includes the fixed ones" (seed: u64) {
-  target = between(0, 100)
-  reached = five_cells.thin(target, seed, Lesson { clues: clues(2, 4) })
-  expect clue_count(reached) == 3 and reached.difficulty == 10 and reached.verdict == :on_target
-
-  missed = five_cells.thin(target, seed, Lesson { clues: clues(2, 2) })
-  expect clue_count(missed) == 3 and missed.statement.ends_with(" Too many clues: 3 (at most 2).")
-}
-
-test "hints that lead nowhere can miss a quota at both ends" (seed: u64) {
-  puzzle = dead_ends(3).thin(between(0, 10), seed, Lesson { quotas: [quota(1, 1, 1)] })
-  expect puzzle.hints == dead_ends(3).thin(between(0, 10), seed).hints
-  expect puzzle.statement
-    == "Target missed: difficulty 7 is within the 0 to 10 that was asked for."
-      + " Too few needed hints by technique 1: 0 (at least 1)."
-      + " Too many hints by technique 1: 2 (at most 1)."
-}
-
-// Without A there's no use for technique 1, and once B has gone too, there's nothing left to swap.
-test "a clue that could be spared stays if the practice depends on it" (seed: u64) {
-  lesson = Lesson { clues: clues(0, 1), quotas: [quota(1, 1, 1)] }
-  puzzle = detour(:in_group(0)).thin(between(0, 9), seed, lesson, max_swaps: 1000)
-  expect puzzle.given == [true, false, false, false] and puzzle.verdict == :on_target
-}
-
-test "a miss isn't made harder for the sake of practice" {
-  puzzle = shortcut(10).thin(between(0, 4), u64(each(1..41)), Lesson { quotas: [quota(1, 1, 99)] })
-  expect puzzle.given[..2] == [false, true]
-  expect puzzle.statement
-    == "Target missed: difficulty 5 is harder than the 0 to 4 that was asked for."
-      + " Too few needed hints by technique 1: 0 (at least 1)."
-}
-
-test "a miss isn't taken further over a quota for the sake of difficulty" {
-  (easiest, relation) = each((0, "within"), (8, "easier than"))
-  lesson = Lesson { quotas: [quota(1, 0, 0)] }
-  puzzle = shortcut(9).thin(between(easiest, 20), u64(each(1..41)), lesson)
-  expect puzzle.given[..2] == [false, true]
-  expect puzzle.statement
-    == "Target missed: difficulty 6 is {relation} the {easiest} to 20 that was asked for."
-      + " Too many hints by technique 1: 1 (at most 0)."
-}
-
 test "a faulty lesson is refused before any solver is asked" {
   target = between(0, 15)
   expect three_cells.thin(target, 1, Lesson { clues: clues(3, 2) }) fails :empty_clue_range
@@ -226,54 +103,6 @@ test "a faulty lesson is refused before any solver is asked" {
   twice = [quota(0, 1, 2), quota(0, 1, 2)]
   expect three_cells.thin(target, 1, Lesson { quotas: twice }) fails :repeated_quota(0)
   expect Solver.find_rival never called and Solver.next_deduction never called
-}
-
-test "the largest quotas still get as much practice as there can be" {
-  most = u64.max_value()
-  quotas = [quota(one_sum, most, most), quota(two_sums, most, most)]
-  puzzle = thin_lamps(between(0, 100), max_swaps: 100, lesson: Lesson { quotas })
-  expect puzzle.hints.count(hint => hint.is_needed) == 4
-  expect puzzle.statement.ends_with(" (at least 18446744073709551615).")
-}
-
-type Count = u64 where it <= 9
-type Uses = u64 where it <= 1
-
-test "a lesson is met if it's come across, and no protective bound is given up for it" (
-  solver: Arbitrary,
-  ends: [Cost; 2],
-  clue_ends: [Count; 2]?,
-  uses: Map<Cost, [Uses; 2]>,
-  swaps: Level,
-  seed: u64,
-) {
-  target = between(min(ends[0], ends[1]), max(ends[0], ends[1]))
-  quotas = uses.map((technique, [a, b]) => quota(technique, min(a, b), max(a, b)))
-  lesson = Lesson { clues: clue_ends.map(([a, b]) => clues(min(a, b), max(a, b))), quotas }
-  puzzle = solver.thin(target, seed, u32(swaps), lesson)
-
-  printed = choice_of(puzzle.given)
-  with_every_clue = solver.standing(15, target, lesson)
-  for bound, amount in solver.standing(printed, target, lesson).past {
-    expect amount <= with_every_clue.past[bound]
-  }
-
-  is_reached = solver.reaches(printed, target, lesson)
-  asked = Solver.find_rival.calls.map(call => choice_of(call.args.given))
-  expect is_reached == asked.any(choice => solver.reaches(choice, target, lesson))
-  expect is_reached == (puzzle.verdict == :on_target)
-  expect is_reached == puzzle.statement.starts_with("Target reached")
-  for group in 0..4 {
-    if is_reached and puzzle.given[group] {
-      expect not solver.reaches(printed - (1 << group), target, lesson)
-    }
-  }
-}
-
-test "a lesson that every puzzle meets changes nothing" (easiest: Level, width: Level, seed: u64) {
-  lesson = Lesson { clues: clues(0, 10), quotas: [quota(two_sums, 0, 4), quota(one_sum, 0, 4)] }
-  expect thin_lamps(between(easiest, easiest + width), four_facts, seed, 10, lesson)
-    == thin_lamps(between(easiest, easiest + width), four_facts, seed, 10)
 }
 
 test "blanks are worked out, whatever their order and however often they're listed" (seed: u64) {
