@@ -23,6 +23,8 @@ pub data Lamps { count: Size, masks: List<Int> }
 pub type Sum = Int where 1 <= it < 16
 pub type Sums = List<Sum> where it.size <= 8
 pub type Role = Int where 0 <= it < 8
+pub type FactNumber = Int where 0 <= it < 10
+pub type Blanks = List<FactNumber> where it.size <= 5
 
 pub fn Lamps.new(count: Size, sums: [Int]) -> Lamps {
   Lamps { count, masks: List.filled_by(count, lamp => 1 << lamp) + copy sums }
