@@ -4,7 +4,7 @@ import /lesson { Lesson }
 import /solver { Solver }
 import /thinner { explain }
 import ./support/lamps { four_lamps, thin_lamps }
-import ./support/listed { cells, three_cells }
+import ./support/listed { Listed, cells, three_cells }
 import ./support/shorthand { between, clues, quota }
 
 with Solver = four_lamps
@@ -41,4 +41,15 @@ test "a blank that's a fixed clue is refused, after any that isn't a fact" {
   expect two_fixed.thin(target, 1, blanks: [0, 2, 1]) fails :fixed_blank(2)
   expect two_fixed.thin(target, 1, blanks: [2, 3]) fails :no_such_blank(3)
   expect Solver.find_rival never called and Solver.next_deduction never called
+}
+
+test "faults go in the order of target, techniques, clues, quotas and blanks" (seed: u64) {
+  repeated = Listed { ..three_cells, techniques: three_cells.techniques + three_cells.techniques }
+  quotas = [quota(9, 2, 1)]
+  lesson = Lesson { clues: clues(3, 2), quotas }
+  blanks = [3]
+  expect repeated.thin(between(5, 4), seed, lesson, blanks) fails :empty_target
+  expect repeated.thin(between(0, 15), seed, lesson, blanks) fails :repeated_technique(0)
+  expect three_cells.thin(between(0, 15), seed, lesson, blanks) fails :empty_clue_range
+  expect three_cells.thin(between(0, 15), seed, Lesson { quotas }, blanks) fails :empty_quota(9)
 }

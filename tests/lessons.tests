@@ -3,7 +3,7 @@
 import /lesson { Lesson }
 import /solver { Solver }
 import ./support/lamps { four_facts, four_lamps, one_sum, thin_lamps, two_sums }
-import ./support/listed { detour, five_cells, three_cells }
+import ./support/listed { Listed, cells, detour, five_cells, three_cells }
 import ./support/shorthand { Level, between, clue_count, clues, quota }
 
 with Solver = four_lamps
@@ -50,4 +50,13 @@ test "a lesson that every puzzle meets changes nothing" (easiest: Level, width: 
   lesson = Lesson { clues: clues(0, 10), quotas: [quota(two_sums, 0, 4), quota(one_sum, 0, 4)] }
   expect thin_lamps(between(easiest, easiest + width), four_facts, seed, 10, lesson)
     == thin_lamps(between(easiest, easiest + width), four_facts, seed, 10)
+}
+
+test "a puzzle with no facts has too few clues" (seed: u64) {
+  empty = Listed { ..cells([]), rivals: [] }
+  puzzle = empty.thin(between(0, 0), seed, Lesson { clues: clues(1, 2) })
+  expect puzzle.hints.is_empty()
+  expect puzzle.statement
+    == "Target missed: difficulty 0 is within the 0 to 0 that was asked for."
+      + " Too few clues: 0 (at least 1)."
 }

@@ -2,6 +2,7 @@
 
 import /solver { Solver }
 import ./support/lamps { four_facts, four_lamps, thin_lamps }
+import ./support/listed { three_cells }
 import ./support/shorthand { between, clue_count }
 
 with Solver = four_lamps
@@ -27,4 +28,11 @@ test "more swaps never give a worse miss" (seed: u64) {
   misses =
     [u32(0), 3, 30].map(max_swaps => thin_lamps(between(1000, 2000), four_facts, seed, max_swaps))
   expect misses.map(puzzle => puzzle.difficulty).is_sorted()
+}
+
+test "a target below 0 is missed with a finished grid" (seed: u64) {
+  puzzle = three_cells.thin(between(-5, -1), seed)
+  expect puzzle.given == [true, true, true] and puzzle.hints.is_empty()
+  expect puzzle.statement
+    == "Target missed: difficulty 0 is harder than the -5 to -1 that was asked for."
 }

@@ -3,7 +3,7 @@
 import /lesson { Lesson }
 import /solver { Solver }
 import ./support/arbitrary { Arbitrary, Cost, choice_of }
-import ./support/listed { shortcut, three_cells }
+import ./support/listed { five_cells, shortcut, three_cells }
 import ./support/shorthand { Level, between, clue_count, clues, quota }
 
 test "a lesson holds the thinning back" (seed: u64) {
@@ -51,6 +51,16 @@ test "a miss isn't taken further over a quota for the sake of difficulty" {
   expect puzzle.statement
     == "Target missed: difficulty 6 is {relation} the {easiest} to 20 that was asked for."
       + " Too many hints by technique 1: 1 (at most 0)."
+}
+
+test "a blank may put a puzzle past every bound, and then no more clues go" (seed: u64) {
+  lesson = Lesson { clues: clues(4, 5), quotas: [quota(0, 0, 1)] }
+  puzzle = five_cells.thin(between(0, 5), seed, lesson, blanks: [1])
+  expect Solver.find_rival.calls.size == 1
+  expect puzzle.given == [true, false, false, true, true]
+  expect puzzle.statement
+    == "Target missed: difficulty 10 is harder than the 0 to 5 that was asked for."
+      + " Too few clues: 3 (at least 4). Too many hints by technique 0: 2 (at most 1)."
 }
 
 type Count = u64 where it <= 9

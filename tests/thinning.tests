@@ -35,6 +35,19 @@ test "a target of 0 to 0 gets a finished grid" (seed: u64) {
   expect puzzle.verdict == :on_target
 }
 
+test "a technique that costs nothing lets a target of 0 to 0 be thinned" (seed: u64) {
+  puzzle = three_cells.with_cost(0).thin(between(0, 0), seed)
+  expect clue_count(puzzle) == 1 and puzzle.hints.size == 2
+  expect puzzle.statement == "Target reached: difficulty 0 is within the 0 to 0 that was asked for."
+}
+
+test "the largest costs add up without wrapping" (seed: u64) {
+  puzzle = three_cells.with_cost(4294967295).thin(between(0, 9000000000), seed)
+  expect clue_count(puzzle) == 1 and puzzle.hints.size == 2
+  expect puzzle.statement
+    == "Target reached: difficulty 8589934590 is within the 0 to 9000000000 that was asked for."
+}
+
 test "a group that couldn't go at first is removed once another has gone" (seed: u64) {
   puzzle = detour(:in_group(0)).thin(between(0, 6), seed, max_swaps: 1000)
   expect not puzzle.given.has(true) and puzzle.difficulty == 5
@@ -52,13 +65,9 @@ test "short of its target, a puzzle keeps no group that it could do without" (
   seed: u64,
 ) {
   lamps = Lamps.new(4, sums.map(sum => Int(sum)))
+  facts = lamps.facts(at => :in_group(groups[at]))
   with Solver = lamps {
-    given = thin_lamps(
-      between(1000, 2000),
-      lamps.facts(at => :in_group(groups[at])),
-      seed,
-      u32(swaps),
-    ).given
+    given = thin_lamps(between(1000, 2000), facts, seed, u32(swaps)).given
     expect lamps.can_finish(given)
     for clue, is_given in given {
       without = List.filled_by(given.size, at => given[at] and groups[at] != groups[clue])

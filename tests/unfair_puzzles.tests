@@ -17,23 +17,16 @@ fn refusal(call: fn() -> Puzzle fails Problem) -> Text? {
 }
 
 test "a puzzle that's unfair with every clue is refused" {
-  expect thin_lamps(
-    between(1, 9),
-    four_lamps.facts(at => if at < 3 { :fixed } else { :hidden }),
-  ) fails :ambiguous(:every_clue)
-
-  facts = four_lamps.facts(at => if at < 4 { :hidden } else { :fixed })
   target = between(1, 9)
-  expect thin(Rules(0), Request {
-    facts,
-    techniques: [easy],
-    target,
-    max_swaps: 0,
-    seed: 1,
-  }) fails :stuck(:every_clue)
+  three_lamps = four_lamps.facts(at => if at < 3 { :fixed } else { :hidden })
+  expect thin_lamps(target, three_lamps) fails :ambiguous(:every_clue)
+
+  only_sums = four_lamps.facts(at => if at < 4 { :hidden } else { :fixed })
+  request = Request { facts: only_sums, techniques: [easy], target, max_swaps: 0, seed: 1 }
+  expect thin(Rules(0), request) fails :stuck(:every_clue)
 
   Solver.find_rival.answer_next(:gave_up)
-  expect thin_lamps(between(1, 9)) fails :undecided(:every_clue)
+  expect thin_lamps(target) fails :undecided(:every_clue)
 }
 
 test "blanks that leave no fair puzzle are refused" {
@@ -41,10 +34,9 @@ test "blanks that leave no fair puzzle are refused" {
 
   // These sums leave no rival, but neither technique can start without a lamp.
   lamps = Lamps.new(4, [0b0111, 0b1011, 0b1101, 0b1110])
+  facts = lamps.facts(at => :in_group(at / 4))
   with Solver = lamps {
-    expect thin_lamps(between(0, 99), lamps.facts(at => :in_group(at / 4)), blanks: [
-      0,
-    ]) fails :stuck(:all_but_blanks)
+    expect thin_lamps(between(0, 99), facts, blanks: [0]) fails :stuck(:all_but_blanks)
   }
 }
 

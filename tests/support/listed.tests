@@ -46,6 +46,10 @@ pub fn Listed.thin(
   }
 }
 
+pub fn Listed.with_cost(self, cost: u32) -> Listed {
+  Listed { ..self, techniques: @techniques.map(technique => Technique { ..technique, cost }) }
+}
+
 pub fn Listed.with_hidden_fact(self, is_answer: Bool) -> Listed {
   Listed { ..self, facts: @facts + [Fact { clue: :hidden, is_answer }] }
 }
