@@ -11,28 +11,33 @@ build() {
 build hosts/c/*.c -o dist/circle
 python3 test/pages.py dist/circle
 
-# Callers start from the example in the README, so it has to work as it's printed there.
-sed -n '/^```c$/,/^```$/p' README.md | sed '/^```/d' > dist/example.c
-build -Wno-unused-parameter -Wno-missing-field-initializers dist/example.c -o dist/example
-statement=$(dist/example)
-test "$statement" = "Target reached: difficulty 10 is within the 10 to 15 that was asked for."
+# Prints the lines of the README from one pattern to the next, and fails if there are none.
+from_readme() {
+  sed -n "/$1/,/$2/p" README.md | grep -v '^```' || { echo "README.md has no $1" >&2; exit 1; }
+}
 
-# So does its lesson, which goes in just before the call, and misses.
-sed -n '/^    thinner_Quota quotas/,/^    };$/p' README.md > dist/lesson.inc
-sed '/The first argument is any pointer/r dist/lesson.inc' dist/example.c > dist/lesson.c
-build -Wno-unused-parameter -Wno-missing-field-initializers dist/lesson.c -o dist/lesson
-status=0
-statement=$(dist/lesson) || status=$?
-test "$status" = 1
-test "    $statement" = "$(grep '^    Target missed.*Too few' README.md)"
+# Callers start from the README's example, so it has to work as it's printed there. This builds it with
+# some more lines just before its call, and compares its exit code and what it prints.
+check_example() {
+  name=$1 more_lines=$2 expected_status=$3 expected=$4
+  printf '%s\n' "$more_lines" > "dist/$name.inc"
+  from_readme '^```c$' '^```$' | sed "/The first argument is any pointer/r dist/$name.inc" > "dist/$name.c"
+  build -Wno-unused-parameter -Wno-missing-field-initializers "dist/$name.c" -o "dist/$name"
+  status=0
+  printed=$("dist/$name") || status=$?
+  if [ "$status" != "$expected_status" ] || [ "$printed" != "$expected" ]; then
+    echo "The README's $name exited with $status, and printed: $printed" >&2
+    exit 1
+  fi
+}
 
-# And its blanks, which go in at the same place.
-sed -n '/^    int64_t blanks/,/^    request.blanks/p' README.md > dist/blanks.inc
-test -s dist/blanks.inc
-sed '/The first argument is any pointer/r dist/blanks.inc' dist/example.c > dist/blanks.c
-build -Wno-unused-parameter -Wno-missing-field-initializers dist/blanks.c -o dist/blanks
-statement=$(dist/blanks)
-test "$statement" = "Target reached: difficulty 10 is within the 10 to 15 that was asked for."
+reached="Target reached: difficulty 10 is within the 10 to 15 that was asked for."
+missed=$(sed -n 's/^    \(Target missed.*Too few.*\)/\1/p' README.md)
+lesson=$(from_readme '^    thinner_Quota quotas' '^    };$')
+blanks=$(from_readme '^    int64_t blanks' '^    request.blanks')
+check_example example "" 0 "$reached"
+check_example lesson "$lesson" 1 "$missed"
+check_example blanks "$blanks" 0 "$reached"
 
 # The sanitizers also fail the test if the library leaks.
 build -fsanitize=address,undefined -fno-sanitize-recover=all test/interface.c -o dist/interface
