@@ -9,7 +9,7 @@ typedef struct Rules Rules;
 #define thinner_Rules Rules *
 #include "thinner.h"
 
-enum { MAX_FACTS = 16 * 16 * 16 };
+enum { MAX_SIDE = 16, MAX_CELLS = MAX_SIDE * MAX_SIDE, MAX_FACTS = MAX_CELLS * MAX_SIDE };
 
 typedef struct {
   size_t size;
@@ -26,9 +26,6 @@ struct Rules {
   // Returns true if the technique gets anywhere, and fills in `premises`, `conclusions` and `detail`.
   bool (*deduce)(Rules *, const bool *known, int64_t technique);
 
-  // Returns the fact that gives the number in a cell, counted from 0 along the rows. Only a grid has this.
-  int64_t (*answer_in)(const Rules *, int cell);
-
   void (*print_clues)(const Rules *, const bool *given, const FactList *blanks);
   void (*print_fact)(const Rules *, int64_t fact);
   void (*print_reason)(const Rules *, const thinner_Deduction *);
@@ -37,6 +34,14 @@ struct Rules {
   FactList false_facts, premises, conclusions;
   int64_t detail;
 };
+
+// What a kind of puzzle also provides if it has cells. They're counted from 0, along the rows.
+typedef struct {
+  // Reads a name such as r2c3. Returns false if a puzzle of this size has no such cell.
+  bool (*read)(int size, const char *name, int *cell);
+  // Returns the fact that gives the number in a cell.
+  int64_t (*answer_in)(const Rules *, int cell);
+} Cells;
 
 bool has_fact(const FactList *list, int64_t fact);
 
@@ -48,9 +53,7 @@ void shuffle(int *items, int count, uint64_t *seed);
 // A sudoku whose boxes are 2, 3 or 4 cells wide. This returns NULL if there's no memory.
 enum { ONLY_PLACE, ONLY_NUMBER, LOCKED };
 Rules *new_sudoku(int box, uint64_t seed);
-
-// Reads a name such as r2c3. Returns false if a sudoku with these boxes has no such cell.
-bool read_cell(int box, const char *name, int *cell);
+extern const Cells sudoku_cells;
 
 // A queue of 2 to 7 people. This also returns NULL if there's no memory.
 enum { LAST_CHOICE, COMPARE };

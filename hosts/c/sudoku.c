@@ -5,7 +5,7 @@
 #include <string.h>
 #include "rules.h"
 
-enum { MAX_SIDE = 16, MAX_CELLS = MAX_SIDE * MAX_SIDE, EMPTY = -1, MAX_GUESSES = 20000 };
+enum { EMPTY = -1, MAX_GUESSES = 20000 };
 
 // The units are the rows, then the columns, then the boxes.
 typedef struct {
@@ -169,7 +169,7 @@ static bool deduce(Rules *rules, const bool *known, int64_t technique) {
   return false;
 }
 
-bool read_cell(int box, const char *name, int *cell) {
+static bool read_cell(int box, const char *name, int *cell) {
   int side = box * box;
   for (*cell = 0; *cell < side * side; ++*cell) {
     char spelling[32];
@@ -183,6 +183,8 @@ static int64_t answer_in(const Rules *rules, int cell) {
   const Sudoku *s = (const Sudoku *)rules;
   return fact_of(s, cell, s->solution[cell]);
 }
+
+const Cells sudoku_cells = {.read = read_cell, .answer_in = answer_in};
 
 static void print_clues(const Rules *rules, const bool *given, const FactList *blanks) {
   const Sudoku *s = (const Sudoku *)rules;
@@ -248,7 +250,6 @@ Rules *new_sudoku(int box, uint64_t seed) {
   s->rules.fact_count = s->cells * s->side;
   s->rules.find_rival = find_rival;
   s->rules.deduce = deduce;
-  s->rules.answer_in = answer_in;
   s->rules.print_clues = print_clues;
   s->rules.print_fact = print_fact;
   s->rules.print_reason = print_reason;
