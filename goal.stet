@@ -72,7 +72,7 @@ pub fn Goal.statement(self, draft: Draft) -> Text {
     )
   }
 
-  @target.statement(draft.difficulty, @lesson.is_met(draft.given, draft.hints))
+  @target.statement(draft.difficulty, @verdict(draft))
     + @lesson.unmet_parts(draft.given, draft.hints)
 }
 

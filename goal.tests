@@ -21,6 +21,13 @@ test "a lesson that's met adds nothing to the statement" {
     == "Target missed: difficulty 6 is easier than the 10 to 20 that was asked for."
 }
 
+test "a difficulty that's out of range is stated whether or not the lesson is met" {
+  asked = Goal { target: ten_to_twenty, lesson: Lesson { clues: clues(each(u64(0), 6), 9) } }
+  (cost, relation) = each((9, "easier than"), (21, "harder than"))
+  opening = "Target missed: difficulty {cost} is {relation} the 10 to 20 that was asked for."
+  expect asked.statement(draft(5, [cost])).starts_with(opening)
+}
+
 test "a puzzle that's on target stays there" {
   expect goal.allows(reached, draft(4, [1, 1, 1, 2, 2, 3]))
   expect not goal.allows(reached, draft(7, [1, 1, 2, 2, 9]))

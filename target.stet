@@ -28,10 +28,10 @@ pub fn Target.prefers(self, difficulty: Int, other: Int) -> Bool {
 // above the target, or further above it.
 pub fn Target.allows(self, before: Int, after: Int) -> Bool { after <= max(@hardest, before) }
 
-pub fn Target.statement(self, difficulty: Int, is_lesson_met: Bool) -> Text {
-  (opening, relation) = match @verdict(difficulty) {
-    :on_target if is_lesson_met => ("Target reached", "within")
-    :on_target | :off_lesson => ("Target missed", "within")
+pub fn Target.statement(self, difficulty: Int, verdict: Verdict) -> Text {
+  (opening, relation) = match verdict {
+    :on_target => ("Target reached", "within")
+    :off_lesson => ("Target missed", "within")
     :too_easy => ("Target missed", "easier than")
     :too_hard => ("Target missed", "harder than")
   }

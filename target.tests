@@ -6,13 +6,13 @@ test "both ends of the range are on target" {
 }
 
 test "a miss is stated plainly" {
-  expect target.statement(9, is_lesson_met: each(false, true))
+  expect target.statement(9, :too_easy)
     == "Target missed: difficulty 9 is easier than the 10 to 20 that was asked for."
-  expect target.statement(21, is_lesson_met: each(false, true))
+  expect target.statement(21, :too_hard)
     == "Target missed: difficulty 21 is harder than the 10 to 20 that was asked for."
-  expect target.statement(10, is_lesson_met: false)
+  expect target.statement(10, :off_lesson)
     == "Target missed: difficulty 10 is within the 10 to 20 that was asked for."
-  expect target.statement(10, is_lesson_met: true)
+  expect target.statement(10, :on_target)
     == "Target reached: difficulty 10 is within the 10 to 20 that was asked for."
 }
 
