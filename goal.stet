@@ -38,11 +38,7 @@ pub proof fn safer_ranks_higher(goal: Goal, facts: [Fact], full: Draft, chosen: 
   require fairness.is_every_clue(facts, full.given), keeps_to_bounds(goal, full, chosen)
   claim every other: Draft {
     if fairness.respects_groups(facts, other.given) and is_safer(goal, other, chosen) {
-      not teaching.is_no_worse(
-        standing_of(goal, chosen),
-        standing_of(goal, other),
-        goal.target.hardest,
-      )
+      not teaching.is_no_worse(standing_of(goal, chosen), standing_of(goal, other))
     }
   } by {
     teaching.every_clue_is_the_most(facts, full.given, other.given)
@@ -107,9 +103,9 @@ fn Goal.is_as_safe(self, draft: Draft, other: Draft) -> Bool {
     )
 }
 
+// The puzzle with the lesser flaws is preferred, and if they're the same, the harder one.
 pub fn Goal.prefers(self, draft: Draft, other: Draft) -> Bool {
-  claim result
-    != teaching.is_no_worse(standing_of(self, other), standing_of(self, draft), @target.hardest)
+  claim result != teaching.is_no_worse(standing_of(self, other), standing_of(self, draft))
 
   // No miss is ever chosen over a puzzle that's on target.
   claim if reaches(self, draft) != reaches(self, other) { result == reaches(self, draft) }
@@ -117,30 +113,38 @@ pub fn Goal.prefers(self, draft: Draft, other: Draft) -> Bool {
   flaws = @flaws(draft)
   other_flaws = @flaws(other)
   if flaws != other_flaws { return flaws < other_flaws }
-  @target.prefers(draft.difficulty, other.difficulty)
+  draft.difficulty > other.difficulty
 }
 
-// Counts what's wrong with a puzzle, worst first: the protective bounds that it's past, how far
-// it's above the hardest difficulty, the hints that it has too many of, the needed hints that it
-// lacks, and the clues that it has too many of.
-fn Goal.flaws(self, draft: Draft) -> (Int, i128, i128, i128, u64) {
+// What's wrong with a puzzle, apart from being too easy. These are compared in order, worst first.
+type Flaws {
+  bounds_passed: Int = 0,
+  above_hardest: i128 = 0,
+  hints_too_many: i128 = 0,
+  hints_lacking: i128 = 0,
+  clues_too_many: u64 = 0,
+}
+
+Flaws is Ordered
+
+fn Goal.flaws(self, draft: Draft) -> Flaws {
   spec standing = standing_of(self, draft)
-  claim result.0 == standing.bounds_passed
-    and result.1 == standing.above_hardest
-    and result.2 == standing.hints_too_many
-    and result.3 == standing.hints_lacking
-    and result.4 == standing.clues_too_many
-  claim (result == (0, 0, 0, 0, 0))
+  claim result.bounds_passed == standing.bounds_passed
+    and result.above_hardest == standing.above_hardest
+    and result.hints_too_many == standing.hints_too_many
+    and result.hints_lacking == standing.hints_lacking
+    and result.clues_too_many == standing.clues_too_many
+  claim (result == Flaws {})
     == (draft.difficulty <= @target.hardest and teaching.meets(@lesson, draft.given, draft.hints))
 
-  var bounds: Int = @lesson.quotas.count(quota => quota.extra_hints(draft.hints) > 0)
-  if draft.difficulty > @target.hardest { bounds += 1 }
-  if @lesson.missing_clues(draft.given) > 0 { bounds += 1 }
-  (
-    bounds,
-    @target.excess(draft.difficulty),
-    @lesson.extra_hints(draft.hints),
-    @lesson.missing_hints(draft.hints),
-    @lesson.extra_clues(draft.given),
-  )
+  var bounds_passed: Int = @lesson.quotas.count(quota => quota.extra_hints(draft.hints) > 0)
+  if draft.difficulty > @target.hardest { bounds_passed += 1 }
+  if @lesson.missing_clues(draft.given) > 0 { bounds_passed += 1 }
+  Flaws {
+    bounds_passed,
+    above_hardest: @target.excess(draft.difficulty),
+    hints_too_many: @lesson.extra_hints(draft.hints),
+    hints_lacking: @lesson.missing_hints(draft.hints),
+    clues_too_many: @lesson.extra_clues(draft.given),
+  }
 }

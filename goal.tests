@@ -8,6 +8,7 @@ fn draft(clue_count: Size, needed: [Int], needless: [Int] = []) -> Draft {
 const ten_to_twenty = Target { easiest: 10, hardest: 20 }
 const quotas = [quota(1, 2, 3), quota(2, 2, 2)]
 const goal = Goal { target: ten_to_twenty, lesson: Lesson { clues: clues(4, 6), quotas } }
+const no_lesson = Goal { target: ten_to_twenty, lesson: Lesson {} }
 const reached = draft(5, [1, 1, 2, 2, 9])
 
 test "too easy and too hard go by difficulty alone" {
@@ -32,8 +33,6 @@ test "a puzzle that's on target stays there" {
   expect goal.allows(reached, draft(4, [1, 1, 1, 2, 2, 3]))
   expect not goal.allows(reached, draft(7, [1, 1, 2, 2, 9]))
   expect not goal.allows(reached, draft(5, [1, 2, 2, 9], needless: [1]))
-
-  no_lesson = Goal { target: ten_to_twenty, lesson: Lesson {} }
   expect [9, 10, 20, 21].map(cost => no_lesson.allows(reached, draft(5, [cost])))
     == [false, true, true, false]
 }
@@ -97,6 +96,16 @@ test "misses go by bounds passed and how far, then hints lacking, extra clues an
   for at, one in best_first {
     for other_at, other in best_first { expect goal.prefers(one, other) == (at < other_at) }
   }
+}
+
+fn prefers_difficulty(difficulty: Int, other: Int) -> Bool {
+  no_lesson.prefers(draft(5, [difficulty]), draft(5, [other]))
+}
+
+test "an easy puzzle is preferred to a nearer one that's too hard" {
+  expect prefers_difficulty(1, 21) and not prefers_difficulty(21, 1)
+  expect prefers_difficulty(9, 8) and prefers_difficulty(20, 9) and prefers_difficulty(21, 22)
+  expect not prefers_difficulty(9, 9) and not prefers_difficulty(21, 21)
 }
 
 test "the gentler miss is preferred however low the target is" {

@@ -72,7 +72,7 @@ spec fn has_to_stay(number: Int, kept: Set<Int>, setting: Setting, goal: Goal) -
 // None of the puzzles that were fully thinned ranks above this one.
 pub spec fn is_best_thinned(goal: Goal, best: Standing) -> Bool {
   every Search.remove_clues(_, _, _) returned thinned {
-    teaching.is_no_worse(best, standing_of(goal, thinned), goal.target.hardest)
+    teaching.is_no_worse(best, standing_of(goal, thinned))
   }
 }
 

@@ -19,11 +19,6 @@ pub fn Target.verdict(self, difficulty: Int) -> Verdict {
 
 pub fn Target.excess(self, difficulty: Int) -> i128 { max(i128(difficulty) - @hardest, 0) }
 
-// The search wants the hardest puzzle that isn't too hard, or failing that, the easiest one.
-pub fn Target.prefers(self, difficulty: Int, other: Int) -> Bool {
-  if other > @hardest { difficulty < other } else { other < difficulty <= @hardest }
-}
-
 // Says whether a change of clues may take a puzzle from one difficulty to another. It may not go
 // above the target, or further above it.
 pub fn Target.allows(self, before: Int, after: Int) -> Bool { after <= max(@hardest, before) }

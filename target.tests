@@ -16,12 +16,6 @@ test "a miss is stated plainly" {
     == "Target reached: difficulty 10 is within the 10 to 20 that was asked for."
 }
 
-test "an easy puzzle is preferred to a nearer one that's too hard" {
-  expect target.prefers(1, 21) and not target.prefers(21, 1)
-  expect target.prefers(9, 8) and target.prefers(20, 9) and target.prefers(21, 22)
-  expect not target.prefers(9, 9) and not target.prefers(21, 21)
-}
-
 test "a change never overshoots the target" {
   expect target.allows(5, 20) and target.allows(5, 4) and not target.allows(5, 21)
   expect target.allows(15, 15) and target.allows(15, 10) and target.allows(15, 20)

@@ -171,16 +171,12 @@ pub spec fn standing(goal: Goal, given: [Bool], hints: [Hint], difficulty: Int) 
   }
 }
 
-// The last tie goes to the hardest puzzle that isn't above the target, or if both are, the easier.
-pub spec fn is_no_worse(one: Standing, other: Standing, hardest: Int) -> Bool {
+// The last tie goes to the harder puzzle. It never decides between two that are too hard.
+pub spec fn is_no_worse(one: Standing, other: Standing) -> Bool {
   if one.bounds_passed != other.bounds_passed { return one.bounds_passed < other.bounds_passed }
   if one.above_hardest != other.above_hardest { return one.above_hardest < other.above_hardest }
   if one.hints_too_many != other.hints_too_many { return one.hints_too_many < other.hints_too_many }
   if one.hints_lacking != other.hints_lacking { return one.hints_lacking < other.hints_lacking }
   if one.clues_too_many != other.clues_too_many { return one.clues_too_many < other.clues_too_many }
-  if other.difficulty <= hardest {
-    other.difficulty <= one.difficulty <= hardest
-  } else {
-    one.difficulty <= other.difficulty
-  }
+  one.difficulty >= other.difficulty
 }
