@@ -165,20 +165,6 @@ pub spec fn is_every_clue(facts: [Fact], given: [Bool]) -> Bool {
   given.size == facts.size and every at, fact in facts { given[at] == (fact.clue is not :hidden) }
 }
 
-// The puzzle was worked through with every clue given, and was at least this difficult.
-pub spec fn is_as_hard_with_every_clue(
-  rules: Rules,
-  facts: [Fact],
-  techniques: [Technique],
-  difficulty: Int,
-) -> Bool {
-  any write_hints(_, _, _, given) returned some(hints) {
-    is_every_clue(facts, given)
-      and is_sheet(rules, facts, techniques, given, hints)
-      and difficulty <= hints.sum(hint => Int(hint.cost))
-  }
-}
-
 // The solver was asked about exactly these clues, and said that they have no rival.
 pub spec fn was_called_unique(rules: Rules, given: [Bool]) -> Bool {
   any Solver.find_rival(asked_of, asked) returned answer {

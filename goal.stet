@@ -5,8 +5,9 @@ import ./draft { Draft }
 import ./facts { Fact }
 import ./fairness
 import ./lesson { Lesson }
+import ./protection { Standing }
 import ./target { Target, Verdict }
-import ./teaching { Standing }
+import ./teaching
 
 pub data Goal { target: Target, lesson: Lesson }
 
@@ -15,15 +16,12 @@ pub spec fn reaches(goal: Goal, draft: Draft) -> Bool {
 }
 
 pub spec fn standing_of(goal: Goal, draft: Draft) -> Standing {
-  teaching.standing(goal, draft.given, draft.hints, draft.difficulty)
+  protection.standing(goal, draft.given, draft.hints, draft.difficulty)
 }
 
 // The change takes the puzzle past no bound that protects the member, and no further past any.
 pub spec fn keeps_to_bounds(goal: Goal, before: Draft, after: Draft) -> Bool {
-  after.difficulty <= max(goal.target.hardest, before.difficulty)
-    and teaching.is_no_further_past(
-      goal.lesson, after.given, after.hints, before.given, before.hints,
-    )
+  protection.is_no_further_past(goal, after.given, after.hints, before.given, before.hints)
 }
 
 // One puzzle is less far past some protective bound than the other, and no further past any.
@@ -38,7 +36,7 @@ pub proof fn safer_ranks_higher(goal: Goal, facts: [Fact], full: Draft, chosen: 
   require fairness.is_every_clue(facts, full.given), keeps_to_bounds(goal, full, chosen)
   claim every other: Draft {
     if fairness.respects_groups(facts, other.given) and is_safer(goal, other, chosen) {
-      not teaching.is_no_worse(standing_of(goal, chosen), standing_of(goal, other))
+      not protection.is_no_worse(standing_of(goal, chosen), standing_of(goal, other))
     }
   } by {
     teaching.every_clue_is_the_most(facts, full.given, other.given)
@@ -105,7 +103,7 @@ fn Goal.is_as_safe(self, draft: Draft, other: Draft) -> Bool {
 
 // The puzzle with the lesser flaws is preferred, and if they're the same, the harder one.
 pub fn Goal.prefers(self, draft: Draft, other: Draft) -> Bool {
-  claim result != teaching.is_no_worse(standing_of(self, other), standing_of(self, draft))
+  claim result != protection.is_no_worse(standing_of(self, other), standing_of(self, draft))
 
   // No miss is ever chosen over a puzzle that's on target.
   claim if reaches(self, draft) != reaches(self, other) { result == reaches(self, draft) }

@@ -12,9 +12,10 @@ import ./goal { Goal, is_safer, keeps_to_bounds, reaches, safer_ranks_higher, st
 import ./hints { Hint, Technique }
 import ./memory { Memory }
 import ./problem { Problem }
+import ./protection { Standing }
 import ./rivals { Rivals }
 import ./solver { Rules, Solver }
-import ./teaching { Standing }
+import ./teaching
 
 // One swap in this many is kept even though it loses ground, so that the search can leave a dead
 // end.
@@ -72,7 +73,7 @@ spec fn has_to_stay(number: Int, kept: Set<Int>, setting: Setting, goal: Goal) -
 // None of the puzzles that were fully thinned ranks above this one.
 pub spec fn is_best_thinned(goal: Goal, best: Standing) -> Bool {
   every Search.remove_clues(_, _, _) returned thinned {
-    teaching.is_no_worse(best, standing_of(goal, thinned))
+    protection.is_no_worse(best, standing_of(goal, thinned))
   }
 }
 
@@ -107,15 +108,9 @@ pub fn find_puzzle(setting: Setting, goal: Goal, seed: u64, max_swaps: u32) -> D
       and faults.mentions_blanks_just_if(problem, setting.printable is :all_but_blanks)
   }
 
-  claim if succeeds and result.difficulty > goal.target.hardest {
-    fairness.is_as_hard_with_every_clue(
-      setting.rules, setting.facts, setting.ladder.allowed, result.difficulty,
-    )
-  }
-
   claim if succeeds {
-    teaching.is_as_far_past_with_every_clue(
-      setting.rules, setting.facts, setting.ladder.allowed, goal.lesson, result.given, result.hints,
+    protection.is_as_far_past_with_every_clue(
+      setting.rules, setting.facts, setting.ladder.allowed, goal, result.given, result.hints,
     )
   }
 
@@ -209,12 +204,6 @@ fn Search.keep_every_clue(edit self, setting: Setting) -> Draft {
   claim if fails problem {
     faults.solvers_showed(problem, setting.rules, setting.facts, setting.ladder.allowed)
       and faults.mentions_blanks_just_if(problem, setting.printable is :all_but_blanks)
-  }
-
-  claim if succeeds {
-    fairness.is_as_hard_with_every_clue(
-      setting.rules, setting.facts, setting.ladder.allowed, result.difficulty,
-    )
   }
 
   claim if succeeds {

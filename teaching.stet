@@ -2,12 +2,11 @@
 // of this runs, and it calls none of the code that it judges.
 
 import ./facts { Fact }
-import ./fairness { is_every_clue, is_sheet, respects_groups }
+import ./fairness { is_every_clue, respects_groups }
 import ./goal { Goal }
-import ./hints { Hint, Technique, write_hints }
+import ./hints { Hint, Technique }
 import ./lesson { Lesson, Quota }
 import ./problem { Problem }
-import ./solver { Rules }
 
 pub spec fn is_valid(lesson: Lesson, techniques: [Technique]) -> Bool {
   (if lesson.clues is some(clues) { clues.least <= clues.most })
@@ -97,86 +96,4 @@ pub spec fn about_quota(quota: Quota, hints: [Hint]) -> [u8] {
 
 spec fn said_if(is_so: Bool, sentence: [u8]) -> [u8] {
   if is_so { sentence } else { [] }
-}
-
-pub spec fn lacks_no_more_clues(lesson: Lesson, given: [Bool], other_given: [Bool]) -> Bool {
-  if lesson.clues is some(clues) and printed(given) < clues.least {
-    printed(other_given) <= printed(given)
-  }
-}
-
-// The puzzle is only past a bound that protects the member if the other is at least as far past it.
-pub spec fn is_no_further_past(
-  lesson: Lesson,
-  given: [Bool],
-  hints: [Hint],
-  other_given: [Bool],
-  other_hints: [Hint],
-) -> Bool {
-  lacks_no_more_clues(lesson, given, other_given) and every quota in lesson.quotas {
-    if hints_by(quota.technique, hints) > quota.hints.most {
-      hints_by(quota.technique, other_hints) >= hints_by(quota.technique, hints)
-    }
-  }
-}
-
-// The puzzle was worked through with every clue given, and was then at least as far past the least
-// clues, and past each quota's most.
-pub spec fn is_as_far_past_with_every_clue(
-  rules: Rules,
-  facts: [Fact],
-  techniques: [Technique],
-  lesson: Lesson,
-  given: [Bool],
-  hints: [Hint],
-) -> Bool {
-  any write_hints(_, _, _, full) returned some(full_hints) {
-    is_every_clue(facts, full)
-      and is_sheet(rules, facts, techniques, full, full_hints)
-      and is_no_further_past(lesson, given, hints, full, full_hints)
-  }
-}
-
-// What one miss is compared with another by.
-pub spec data Standing {
-  bounds_passed: Int,
-  above_hardest: Int,
-  hints_too_many: Int,
-  hints_lacking: Int,
-  clues_too_many: Int,
-  difficulty: Int,
-}
-
-pub spec fn standing(goal: Goal, given: [Bool], hints: [Hint], difficulty: Int) -> Standing {
-  opaque
-  quotas = goal.lesson.quotas
-  has_too_few = goal.lesson.clues is some(clues) and printed(given) < clues.least
-  Standing {
-    bounds_passed: quotas.count(quota => hints_by(quota.technique, hints) > quota.hints.most)
-      + (if difficulty > goal.target.hardest { 1 } else { 0 })
-      + (if has_too_few { 1 } else { 0 }),
-    above_hardest: max(difficulty - goal.target.hardest, 0),
-    hints_too_many: quotas.sum(
-      quota => max(hints_by(quota.technique, hints) - quota.hints.most, 0)
-    ),
-    hints_lacking: quotas.sum(
-      quota => max(quota.hints.least - practice_at(quota.technique, hints), 0)
-    ),
-    clues_too_many: if goal.lesson.clues is some(clues) {
-      max(printed(given) - clues.most, 0)
-    } else {
-      0
-    },
-    difficulty,
-  }
-}
-
-// The last tie goes to the harder puzzle. It never decides between two that are too hard.
-pub spec fn is_no_worse(one: Standing, other: Standing) -> Bool {
-  if one.bounds_passed != other.bounds_passed { return one.bounds_passed < other.bounds_passed }
-  if one.above_hardest != other.above_hardest { return one.above_hardest < other.above_hardest }
-  if one.hints_too_many != other.hints_too_many { return one.hints_too_many < other.hints_too_many }
-  if one.hints_lacking != other.hints_lacking { return one.hints_lacking < other.hints_lacking }
-  if one.clues_too_many != other.clues_too_many { return one.clues_too_many < other.clues_too_many }
-  one.difficulty >= other.difficulty
 }

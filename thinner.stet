@@ -12,6 +12,7 @@ import ./goal { Goal }
 import ./hints { Hint, Ladder, Technique, write_hints }
 import ./lesson { Lesson }
 import ./problem { Printable, Problem }
+import ./protection
 import ./search {
   came_across_target, find_puzzle, is_best_thinned, is_safest_thinned, needs_every_group,
   ran_out_of_swaps, was_thinned,
@@ -139,21 +140,20 @@ export fn thin(rules: Rules, request: Request) -> Puzzle fails Problem {
   }
 
   // Nobody gets a harder puzzle than they asked for, unless it's that hard with every clue given.
-  claim if succeeds and result.difficulty > request.target.hardest {
-    fairness.is_as_hard_with_every_clue(rules, printable, request.techniques, result.difficulty)
-  }
-
   // The same goes for too few clues, and for too many hints by a technique.
   claim if succeeds {
-    teaching.is_as_far_past_with_every_clue(
-      rules, printable, request.techniques, request.lesson, result.given, result.hints,
+    protection.is_as_far_past_with_every_clue(
+      rules, printable, request.techniques, asked, result.given, result.hints,
     )
   }
 
   // A puzzle that's on target is never passed over, and a miss is the best that was thinned.
   claim if succeeds and came_across_target(asked) { result.verdict is :on_target }
   claim if succeeds {
-    is_best_thinned(asked, teaching.standing(asked, result.given, result.hints, result.difficulty))
+    is_best_thinned(
+      asked,
+      protection.standing(asked, result.given, result.hints, result.difficulty),
+    )
   }
 
   claim if succeeds { was_thinned(result.given) }
