@@ -220,7 +220,7 @@ sums out of range. It can still abort on an unlisted `kind`, a lack of memory or
 
 Most of the claims are on `thin`, in thinner.stet, and fairness.stet, faults.stet, teaching.stet and
 withholding.stet define their words. Those about the search are in search.stet and goal.stet, and those
-about the memory are in rivals.stet, memory.stet and draft.stet.
+about the memory are in rivals.stet, memory.stet and remembering.stet.
 
 ## What's checked on every call
 It's proved that these checks miss nothing of their kind, and that if one fails, no other choice of clues

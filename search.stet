@@ -1,10 +1,7 @@
 // Looks for a choice of clues that reaches the target.
 
 import random
-import ./draft {
-  Draft, Setting, examine, has_kept_up, is_fair, is_wrong_answer, remembers_everything,
-  was_worked_through,
-}
+import ./draft { Draft, Setting, examine, is_fair, was_worked_through }
 import ./facts { Fact, Group, given_facts, groups_of, has_every_group }
 import ./fairness
 import ./faults
@@ -13,6 +10,7 @@ import ./hints { Hint, Technique }
 import ./memory { Memory }
 import ./problem { Problem }
 import ./protection { Standing }
+import ./remembering { has_kept_up, is_wrong_answer, remembers_everything }
 import ./rivals { Rivals }
 import ./solver { Rules, Solver }
 import ./teaching
@@ -141,11 +139,11 @@ pub fn find_puzzle(setting: Setting, goal: Goal, seed: u64, max_swaps: u32) -> D
     rng: random.new(seed),
   }
 
-  spec blank = search.memory
+  spec empty_memory = search.memory
   full = search.keep_every_clue(setting)
   spec start = full
   var current = search.remove_clues(setting, full)
-  prove has_kept_up(setting.facts, blank, search.memory)
+  prove has_kept_up(setting.facts, empty_memory, search.memory)
   var best = copy current
   for swaps in 0..max_swaps {
     // Only `examine` makes a draft, so however the search wanders, its best puzzle is fair.
@@ -168,7 +166,7 @@ pub fn find_puzzle(setting: Setting, goal: Goal, seed: u64, max_swaps: u32) -> D
     invariant identical(search.goal, goal) and is_best_thinned(goal, standing_of(goal, best))
     invariant if came_across_target(goal) or reaches(goal, current) { reaches(goal, best) }
 
-    invariant has_kept_up(setting.facts, blank, search.memory)
+    invariant has_kept_up(setting.facts, empty_memory, search.memory)
 
     // The prover can do without this one, but only after a long search.
     invariant remembers_everything(setting.facts, search.memory)
@@ -177,9 +175,9 @@ pub fn find_puzzle(setting: Setting, goal: Goal, seed: u64, max_swaps: u32) -> D
 
     if goal.verdict(best) is :on_target or current.kept.is_empty() { break }
     swapped = search.swap_clues(setting, current) else continue
-    prove has_kept_up(setting.facts, blank, search.memory)
+    prove has_kept_up(setting.facts, empty_memory, search.memory)
     next = search.remove_clues(setting, swapped)
-    prove has_kept_up(setting.facts, blank, search.memory)
+    prove has_kept_up(setting.facts, empty_memory, search.memory)
     prove keeps_to_bounds(goal, start, next)
     if goal.prefers(next, best) { best = next }
 
