@@ -1,7 +1,7 @@
 // Keeps the facts that a request lists as blanks from being printed.
 
 import ./facts { Fact }
-import ./problem { Problem }
+import ./problem { Printable, Problem }
 import ./withholding
 
 // Returns the facts with each blank hidden, along with the rest of its group, which can't be split.
@@ -31,4 +31,11 @@ pub fn hide_blanks(facts: [Fact], blanks: [Int]) -> List<Fact> {
     :in_group(number) if left_out.has(number) => Fact { ..fact, clue: :hidden }
     else => fact
   })
+}
+
+pub fn what_is_printable(facts: [Fact], blanks: [Int]) -> Printable {
+  claim (result is :all_but_blanks) == withholding.keeps_a_clue_back(facts, blanks)
+
+  is_clue_kept_back = blanks.any(blank => facts.get(blank)?.clue is some(:in_group(_)))
+  if is_clue_kept_back { :all_but_blanks } else { :every_clue }
 }

@@ -7,20 +7,14 @@ import ./faults
 import ./hints { Hint, Ladder, difficulty_of, write_hints }
 import ./lesson { count_clues }
 import ./memory { Memory }
-import ./problem { Printable, Problem }
+import ./problem { Problem }
 import ./remembering { has_kept_up, is_wrong_answer }
 import ./rivals { survives }
 import ./solver { Rules, Solver }
 import ./teaching
 
 // The puzzle's rules and facts, and the techniques that may be used on it.
-pub data Setting {
-  rules: Rules,
-  facts: [Fact],
-  // Whether any of those facts is only hidden because of a blank.
-  printable: Printable,
-  ladder: Ladder,
-}
+pub data Setting { rules: Rules, facts: [Fact], ladder: Ladder }
 
 // A fair puzzle, with the numbers of the groups that it keeps.
 pub type Draft {
@@ -46,31 +40,60 @@ pub spec fn was_worked_through(draft: Draft) -> Bool {
   }
 }
 
-pub type Finding = fair(Draft) | ambiguous | undecided | stuck | too_few_clues
+pub type Finding = fair(Draft) | ambiguous | undecided | stuck
 
-// The solvers take most of the time, so they aren't asked about fewer than `least_clues`.
-pub fn examine(setting: Setting, edit memory: Memory, kept: Set<Int>, least_clues: u64) -> Finding {
-  claim if succeeds and result is :fair(draft) { is_fair(setting, draft) }
-  claim if succeeds and result is :fair(draft) { was_worked_through(draft) }
+// Returns none for fewer than `least_clues`. The solvers take most of the time, so they aren't
+// asked about those.
+pub fn examine(
+  setting: Setting,
+  edit memory: Memory,
+  kept: Set<Int>,
+  least_clues: u64,
+) -> Finding? {
+  claim if succeeds {
+    (result is none) == (teaching.printed(given_facts(setting.facts, kept)) < least_clues)
+  }
+
+  claim if succeeds {
+    every judge(_, _, _, _) returned finding { result is some(same) and identical(same, finding) }
+  }
+
+  claim if succeeds and result is some(finding) { is_borne_out(finding, setting, old memory, kept) }
   claim if succeeds { has_kept_up(setting.facts, old memory, memory) }
   claim if succeeds { faults.answers_are_valid() }
   claim if fails problem { is_wrong_answer(problem, setting.facts, old memory) }
 
-  // No choice of clues is turned down without a reason.
-  spec clues = given_facts(setting.facts, kept)
-  claim if succeeds {
-    match result {
-      :fair(draft) => draft.given == clues and identical(draft.kept, kept)
-      :ambiguous => (old memory).rivals.rules_out(clues)
-        or any Solver.find_rival(_, asked) returned :rival(_) { asked == clues }
-      :undecided => any Solver.find_rival(_, asked) returned :gave_up { asked == clues }
-      :stuck => faults.got_stuck(setting.rules, setting.facts, setting.ladder.allowed, clues)
-      :too_few_clues => teaching.printed(clues) < least_clues
-    }
-  }
-
   given = given_facts(setting.facts, kept)
-  if count_clues(given) < least_clues { return :too_few_clues }
+  if count_clues(given) < least_clues { return none }
+  judge(setting, edit memory, kept, given)
+}
+
+// No choice of clues is called fair, or turned down, without a reason.
+spec fn is_borne_out(finding: Finding, setting: Setting, before: Memory, kept: Set<Int>) -> Bool {
+  clues = given_facts(setting.facts, kept)
+  match finding {
+    :fair(draft) =>
+      is_fair(setting, draft) and was_worked_through(draft) and identical(draft.kept, kept)
+    :ambiguous => before.rivals.rules_out(clues)
+      or any Solver.find_rival(_, asked) returned :rival(_) { asked == clues }
+    :undecided => any Solver.find_rival(_, asked) returned :gave_up { asked == clues }
+    :stuck => faults.got_stuck(setting.rules, setting.facts, setting.ladder.allowed, clues)
+  }
+}
+
+// Asks the solvers about the clues that are `given` when these groups are kept.
+pub fn judge(
+  setting: Setting,
+  edit memory: Memory,
+  kept: Set<Int>,
+  take given: List<Bool>,
+) -> Finding {
+  proved require given == given_facts(setting.facts, kept)
+  claim if succeeds { is_borne_out(result, setting, old memory, kept) }
+  claim if succeeds { has_kept_up(setting.facts, old memory, memory) }
+  claim if succeeds { faults.answers_are_valid() }
+  claim if fails problem { is_wrong_answer(problem, setting.facts, old memory) }
+
   if not memory.rivals.survivors(given).is_empty() { return :ambiguous }
 
   match Solver.find_rival(setting.rules, given) {

@@ -1,16 +1,16 @@
 // Looks for a choice of clues that reaches the target.
 
 import random
-import ./draft { Draft, Setting, examine, is_fair, was_worked_through }
+import ./draft { Draft, Setting, examine, is_fair, judge, was_worked_through }
 import ./facts { Fact, Group, given_facts, groups_of, has_every_group }
 import ./fairness
 import ./faults
 import ./goal { Goal, is_safer, keeps_to_bounds, reaches, safer_ranks_higher, standing_of }
 import ./hints { Hint, Technique }
 import ./memory { Memory }
-import ./problem { Problem }
+import ./problem { Printable, Problem }
 import ./protection { Standing }
-import ./remembering { has_kept_up, is_wrong_answer, remembers_everything }
+import ./remembering { has_kept_up, is_wrong_answer }
 import ./rivals { Rivals }
 import ./solver { Rules, Solver }
 import ./teaching
@@ -19,11 +19,11 @@ import ./teaching
 // end.
 const setback_odds = 20
 
-type Search { goal: Goal, groups: List<Group>, memory: Memory, rng: random.Rng }
+pub type Search { goal: Goal, groups: List<Group>, memory: Memory, rng: random.Rng }
 
 // One of the fair puzzles that the search came across was on target.
 pub spec fn came_across_target(goal: Goal) -> Bool {
-  any examine(_, _, _, _) returned :fair(draft) { reaches(goal, draft) }
+  any judge(_, _, _, _) returned :fair(draft) { reaches(goal, draft) }
 }
 
 // Each group that's printed was struck out of these very clues, and what was left wasn't a fair
@@ -43,7 +43,7 @@ pub spec fn needs_every_group(
           and setting.ladder.allowed == techniques
           and least_clues == teaching.least_clues(goal.lesson)
           and is_all_but(number, facts, given, kept)
-          and not (finding is :fair(draft) and reaches(goal, draft))
+          and not (finding is some(:fair(draft)) and reaches(goal, draft))
       }
     }
   }
@@ -64,7 +64,7 @@ spec fn has_to_stay(number: Int, kept: Set<Int>, setting: Setting, goal: Goal) -
     identical(tried_in, setting)
       and least_clues == teaching.least_clues(goal.lesson)
       and (every other: Int { tried.has(other) == (kept.has(other) and other != number) })
-      and not (finding is :fair(draft) and reaches(goal, draft))
+      and not (finding is some(:fair(draft)) and reaches(goal, draft))
   }
 }
 
@@ -96,104 +96,13 @@ pub spec fn ran_out_of_swaps(max_swaps: u32) -> Bool {
     or any Search.remove_clues(_, _, _) returned thinned { thinned.kept.is_empty() }
 }
 
-// Returns a fair puzzle that's on target, or else the best one that was found.
-pub fn find_puzzle(setting: Setting, goal: Goal, seed: u64, max_swaps: u32) -> Draft {
-  claim if succeeds { is_fair(setting, result) }
-  claim if succeeds { not faults.is_contradicted() }
-  claim if succeeds { faults.answers_are_valid() }
-  claim if fails problem {
-    faults.solvers_showed(problem, setting.rules, setting.facts, setting.ladder.allowed)
-      and faults.mentions_blanks_just_if(problem, setting.printable is :all_but_blanks)
-  }
-
-  claim if succeeds {
-    protection.is_as_far_past_with_every_clue(
-      setting.rules, setting.facts, setting.ladder.allowed, goal, result.given, result.hints,
-    )
-  }
-
-  claim if succeeds and came_across_target(goal) { reaches(goal, result) }
-  claim if succeeds { is_best_thinned(goal, standing_of(goal, result)) }
-  claim if succeeds { was_thinned(result.given) }
-  claim if succeeds { is_safest_thinned(goal, result.given, result.hints) }
-  claim if succeeds and reaches(goal, result) {
-    needs_every_group(setting.rules, setting.facts, setting.ladder.allowed, goal, result.given)
-  }
-
-  // Swapping goes on until the target is reached, the swaps are used up or no clue is left to swap.
-  claim before Search.swap_clues(_, _, _) { not came_across_target(goal) }
-  claim Search.swap_clues.calls.size <= max_swaps
-  claim if succeeds and not reaches(goal, result) { ran_out_of_swaps(max_swaps) }
-
-  // Once a wrong answer can be seen, no other choice of clues is tried.
-  claim before examine(_, memory, _, _) {
-    remembers_everything(setting.facts, memory)
-      and faults.answers_are_valid()
-      and not faults.is_contradicted()
-  }
-
-  var search = Search {
-    goal,
-    groups: groups_of(setting.facts),
-    memory: Memory(),
-    rng: random.new(seed),
-  }
-
-  spec empty_memory = search.memory
-  full = search.keep_every_clue(setting)
-  spec start = full
-  var current = search.remove_clues(setting, full)
-  prove has_kept_up(setting.facts, empty_memory, search.memory)
-  var best = copy current
-  for swaps in 0..max_swaps {
-    // Only `examine` makes a draft, so however the search wanders, its best puzzle is fair.
-    invariant is_fair(setting, best)
-    invariant keeps_to_bounds(goal, start, best) and keeps_to_bounds(goal, start, current)
-    invariant Search.swap_clues.calls.size == swaps
-    invariant any Search.remove_clues(_, _, _) returned thinned { identical(thinned, best) }
-    invariant every Search.remove_clues(_, _, _) returned thinned {
-      fairness.respects_groups(setting.facts, thinned.given)
-    }
-
-    invariant if reaches(goal, best) {
-      every number in best.kept { has_to_stay(number, best.kept, setting, goal) }
-    }
-
-    invariant any Search.remove_clues(_, _, _) returned thinned {
-      thinned.kept.size == current.kept.size
-    }
-
-    invariant identical(search.goal, goal) and is_best_thinned(goal, standing_of(goal, best))
-    invariant if came_across_target(goal) or reaches(goal, current) { reaches(goal, best) }
-
-    invariant has_kept_up(setting.facts, empty_memory, search.memory)
-
-    // The prover can do without this one, but only after a long search.
-    invariant remembers_everything(setting.facts, search.memory)
-    invariant faults.answers_are_valid()
-    invariant not faults.is_contradicted()
-
-    if goal.verdict(best) is :on_target or current.kept.is_empty() { break }
-    swapped = search.swap_clues(setting, current) else continue
-    prove has_kept_up(setting.facts, empty_memory, search.memory)
-    next = search.remove_clues(setting, swapped)
-    prove has_kept_up(setting.facts, empty_memory, search.memory)
-    prove keeps_to_bounds(goal, start, next)
-    if goal.prefers(next, best) { best = next }
-
-    is_setback = goal.prefers(current, next)
-    if not is_setback or search.rng.below(setback_odds) == 0 { current = next }
-  }
-
-  prove every at, fact in setting.facts {
-    if fact.clue is :in_group(number) { (best.given.get(at) == true) == best.kept.has(number) }
-  }
-
-  proof safer_ranks_higher(goal, setting.facts, start, best)
-  best
+pub fn Search.new(facts: [Fact], take goal: Goal, seed: u64) -> Search {
+  Search { goal, groups: groups_of(facts), memory: Memory(), rng: random.new(seed) }
 }
 
-fn Search.keep_every_clue(edit self, setting: Setting) -> Draft {
+// Returns the puzzle that the search starts from, even if it has too few clues for the lesson. If
+// it's unfair, the problem says which clues were `printable`.
+pub fn Search.keep_every_clue(edit self, setting: Setting, printable: Printable) -> Draft {
   proved require has_every_group(setting.facts, @groups)
   proved require @memory.rivals.found.is_empty() and @memory.called_unique.is_empty()
   claim if succeeds { is_fair(setting, result) }
@@ -201,7 +110,7 @@ fn Search.keep_every_clue(edit self, setting: Setting) -> Draft {
   claim if succeeds { faults.answers_are_valid() }
   claim if fails problem {
     faults.solvers_showed(problem, setting.rules, setting.facts, setting.ladder.allowed)
-      and faults.mentions_blanks_just_if(problem, setting.printable is :all_but_blanks)
+      and faults.mentions_blanks_just_if(problem, printable is :all_but_blanks)
   }
 
   claim if succeeds {
@@ -210,15 +119,91 @@ fn Search.keep_every_clue(edit self, setting: Setting) -> Draft {
 
   claim if succeeds and came_across_target(@goal) { reaches(@goal, result) }
 
-  // If even these are too few for the lesson, they're still the puzzle that's returned.
   every_group = Set.of(@groups.map(group => group.number))
-  match examine(setting, edit @memory, every_group, least_clues: 0) {
+  match judge(setting, edit @memory, every_group, given_facts(setting.facts, every_group)) {
     :fair(full) => full
-    :ambiguous => fail Problem.ambiguous(setting.printable)
-    :undecided => fail Problem.undecided(setting.printable)
-    :stuck => fail Problem.stuck(setting.printable)
-    :too_few_clues => panic("no choice has fewer than 0 clues")
+    :ambiguous => fail Problem.ambiguous(printable)
+    :undecided => fail Problem.undecided(printable)
+    :stuck => fail Problem.stuck(printable)
   }
+}
+
+// Returns a fair puzzle that's on target, or else the best one that was found.
+pub fn Search.find_puzzle(edit self, setting: Setting, take full: Draft, max_swaps: u32) -> Draft {
+  proved require fairness.is_every_clue(setting.facts, full.given)
+  proved require full.given == given_facts(setting.facts, full.kept)
+  claim if succeeds { identical(result, old full) or is_fair(setting, result) }
+  claim if succeeds { has_kept_up(setting.facts, old @memory, @memory) }
+  claim if succeeds { faults.answers_are_valid() }
+  claim if fails problem { is_wrong_answer(problem, setting.facts, old @memory) }
+  claim before judge(_, memory, _, _) {
+    faults.answers_are_valid() and has_kept_up(setting.facts, old @memory, memory)
+  }
+
+  claim if succeeds { keeps_to_bounds(@goal, old full, result) }
+  claim if succeeds and (came_across_target(@goal) or reaches(@goal, old full)) {
+    reaches(@goal, result)
+  }
+
+  claim if succeeds { is_best_thinned(@goal, standing_of(@goal, result)) }
+  claim if succeeds { was_thinned(result.given) }
+  claim if succeeds { is_safest_thinned(@goal, result.given, result.hints) }
+  claim if succeeds and reaches(@goal, result) {
+    needs_every_group(setting.rules, setting.facts, setting.ladder.allowed, @goal, result.given)
+  }
+
+  // Swapping goes on until the target is reached, the swaps are used up or no clue is left to swap.
+  claim before Search.swap_clues(_, _, _) {
+    not came_across_target(old @goal) and not reaches(old @goal, old full)
+  }
+
+  claim Search.swap_clues.calls.size <= max_swaps
+  claim if succeeds and not reaches(@goal, result) { ran_out_of_swaps(max_swaps) }
+
+  var current = @remove_clues(setting, full)
+  var best = copy current
+  for swaps in 0..max_swaps {
+    // Only `judge` makes a draft, so however the search wanders, its best puzzle is fair.
+    invariant identical(best, old full) or is_fair(setting, best)
+    invariant keeps_to_bounds(@goal, old full, best) and keeps_to_bounds(@goal, old full, current)
+    invariant Search.swap_clues.calls.size == swaps
+    invariant any Search.remove_clues(_, _, _) returned thinned { identical(thinned, best) }
+    invariant every Search.remove_clues(_, _, _) returned thinned {
+      fairness.respects_groups(setting.facts, thinned.given)
+    }
+
+    invariant if reaches(@goal, best) {
+      every number in best.kept { has_to_stay(number, best.kept, setting, @goal) }
+    }
+
+    invariant any Search.remove_clues(_, _, _) returned thinned {
+      thinned.kept.size == current.kept.size
+    }
+
+    invariant is_best_thinned(@goal, standing_of(@goal, best))
+    invariant if came_across_target(@goal) or reaches(@goal, old full) or reaches(@goal, current) {
+      reaches(@goal, best)
+    }
+
+    invariant has_kept_up(setting.facts, old @memory, @memory)
+    invariant faults.answers_are_valid()
+
+    if @goal.verdict(best) is :on_target or current.kept.is_empty() { break }
+    swapped = @swap_clues(setting, current) else continue
+    next = @remove_clues(setting, swapped)
+    prove keeps_to_bounds(@goal, old full, next)
+    if @goal.prefers(next, best) { best = next }
+
+    is_setback = @goal.prefers(current, next)
+    if not is_setback or @rng.below(setback_odds) == 0 { current = next }
+  }
+
+  prove every at, fact in setting.facts {
+    if fact.clue is :in_group(number) { (best.given.get(at) == true) == best.kept.has(number) }
+  }
+
+  proof safer_ranks_higher(@goal, setting.facts, old full, best)
+  best
 }
 
 // Tries to remove each group, in a random order. Difficulty can fall as well as rise when a clue
@@ -228,7 +213,7 @@ fn Search.remove_clues(edit self, setting: Setting, take start: Draft) -> Draft 
   claim if succeeds { has_kept_up(setting.facts, old @memory, @memory) }
   claim if succeeds { faults.answers_are_valid() }
   claim if fails problem { is_wrong_answer(problem, setting.facts, old @memory) }
-  claim before examine(_, memory, _, _) {
+  claim before judge(_, memory, _, _) {
     faults.answers_are_valid() and has_kept_up(setting.facts, old @memory, memory)
   }
 
@@ -263,7 +248,7 @@ fn Search.remove_clues(edit self, setting: Setting, take start: Draft) -> Draft 
     _ = kept.swap_remove(number)
     prove every group in kept { waiting.has(group) or refused.has(group) }
     finding = examine(setting, edit @memory, kept, @goal.lesson.least_clues())
-    if finding is :fair(thinner) and @goal.allows_removal(current, thinner) {
+    if finding is some(:fair(thinner)) and @goal.allows_removal(current, thinner) {
       current = thinner
       if @goal.verdict(current) is :on_target {
         for at, again in refused {
@@ -290,7 +275,7 @@ fn Search.swap_clues(edit self, setting: Setting, current: Draft) -> Draft? {
   claim if succeeds { has_kept_up(setting.facts, old @memory, @memory) }
   claim if succeeds { faults.answers_are_valid() }
   claim if fails problem { is_wrong_answer(problem, setting.facts, old @memory) }
-  claim before examine(_, memory, _, _) {
+  claim before judge(_, memory, _, _) {
     faults.answers_are_valid() and has_kept_up(setting.facts, old @memory, memory)
   }
 
@@ -306,13 +291,14 @@ fn Search.swap_clues(edit self, setting: Setting, current: Draft) -> Draft? {
   loop {
     invariant has_kept_up(setting.facts, old @memory, @memory)
     invariant faults.answers_are_valid()
+    invariant if came_across_target(@goal) { reaches(@goal, current) }
 
-    // Memory claims this too, but `find_puzzle` needs it here to rule out a contradiction.
+    // Memory claims this too, but `thin` needs it here to rule out a contradiction.
     invariant every given in @memory.called_unique { not @memory.rivals.rules_out(given) }
     decreases spare.size
 
     finding = examine(setting, edit @memory, kept, @goal.lesson.least_clues())
-    if finding is :fair(draft) and @goal.allows(current, draft) { return draft }
+    if finding is some(:fair(draft)) and @goal.allows(current, draft) { return draft }
 
     at = try choose_replacement(@memory.rivals, given_facts(setting.facts, kept), spare)
     kept.add(spare.swap_remove(at).number)

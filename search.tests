@@ -21,7 +21,7 @@ test "the replacement is the group that defeats the most surviving rivals" {
 // Starts from a puzzle that keeps only group 0, and returns the groups that one swap puts in its
 // place. The target is out of reach, and anything above 5 overshoots it.
 fn swap_once(facts: [Fact], allowed: [Technique], seed: Int) -> List<Int>? {
-  setting = Setting { rules: Rules(0), facts, printable: :every_clue, ladder: Ladder(allowed) }
+  setting = Setting { rules: Rules(0), facts, ladder: Ladder(allowed) }
   var search = Search {
     goal: Goal { target: Target { easiest: 5, hardest: 5 }, lesson: Lesson {} },
     groups: groups_of(facts),
@@ -29,7 +29,7 @@ fn swap_once(facts: [Fact], allowed: [Technique], seed: Int) -> List<Int>? {
     rng: random.new(u64(seed)),
   }
 
-  :fair(start) =
+  some(:fair(start)) =
     examine(setting, edit search.memory, Set.of([0]), least_clues: 0) else panic("it starts fair")
   swapped = try search.swap_clues(setting, start)
   swapped.kept.keys()

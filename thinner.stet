@@ -3,18 +3,19 @@
 // A panic would end the caller's process, so each index and sum has to be proved.
 must only panic explicitly
 
-import ./blanks { hide_blanks }
-import ./draft { Setting }
+import ./blanks { hide_blanks, what_is_printable }
+import ./draft { Setting, judge }
 import ./facts { Fact }
 import ./fairness
 import ./faults
 import ./goal { Goal }
 import ./hints { Hint, Ladder, Technique, write_hints }
 import ./lesson { Lesson }
-import ./problem { Printable, Problem }
+import ./problem { Problem }
 import ./protection
+import ./remembering { remembers_everything }
 import ./search {
-  came_across_target, find_puzzle, is_best_thinned, is_safest_thinned, needs_every_group,
+  Search, came_across_target, is_best_thinned, is_safest_thinned, needs_every_group,
   ran_out_of_swaps, was_thinned,
 }
 import ./solver { Rules, Solver }
@@ -59,7 +60,7 @@ export fn thin(rules: Rules, request: Request) -> Puzzle fails Problem {
   spec asked = Goal { target: request.target, lesson: request.lesson }
 
   // "Every clue" means every clue that can still be printed.
-  spec printable = withholding.still_printable(request.facts, request.blanks)
+  spec printable_facts = withholding.still_printable(request.facts, request.blanks)
 
   // A valid request gets a puzzle if the solvers are sound, and an invalid one never does.
   spec is_valid = request.target.easiest <= request.target.hardest
@@ -67,7 +68,9 @@ export fn thin(rules: Rules, request: Request) -> Puzzle fails Problem {
     and teaching.is_valid(request.lesson, request.techniques)
     and withholding.are_valid(request.blanks, request.facts)
 
-  claim if is_valid and faults.solvers_are_sound(rules, printable, request.techniques) { succeeds }
+  claim if is_valid and faults.solvers_are_sound(rules, printable_facts, request.techniques) {
+    succeeds
+  }
 
   claim if succeeds { is_valid }
 
@@ -143,7 +146,7 @@ export fn thin(rules: Rules, request: Request) -> Puzzle fails Problem {
   // The same goes for too few clues, and for too many hints by a technique.
   claim if succeeds {
     protection.is_as_far_past_with_every_clue(
-      rules, printable, request.techniques, asked, result.given, result.hints,
+      rules, printable_facts, request.techniques, asked, result.given, result.hints,
     )
   }
 
@@ -164,7 +167,7 @@ export fn thin(rules: Rules, request: Request) -> Puzzle fails Problem {
 
   // If it's on target, no one group can be struck out and leave a fair puzzle that's on target.
   claim if succeeds and result.verdict is :on_target {
-    needs_every_group(rules, printable, request.techniques, asked, result.given)
+    needs_every_group(rules, printable_facts, request.techniques, asked, result.given)
   }
 
   // The search doesn't settle for a miss while the request allows more swaps.
@@ -181,6 +184,13 @@ export fn thin(rules: Rules, request: Request) -> Puzzle fails Problem {
   claim if succeeds { faults.answers_are_valid() }
   claim if succeeds { not faults.is_contradicted() }
 
+  // Once a wrong answer can be seen, no other choice of clues is tried.
+  claim before judge(_, memory, _, _) {
+    remembers_everything(printable_facts, memory)
+      and faults.answers_are_valid()
+      and not faults.is_contradicted()
+  }
+
   // A problem that's reported is true.
   claim if fails problem {
     match problem {
@@ -190,7 +200,7 @@ export fn thin(rules: Rules, request: Request) -> Puzzle fails Problem {
         teaching.is_fault_of_lesson(problem, request.lesson, request.techniques)
       :no_such_blank(_) | :fixed_blank(_) =>
         withholding.is_fault_of_blanks(problem, request.blanks, request.facts)
-      else => faults.solvers_showed(problem, rules, printable, request.techniques)
+      else => faults.solvers_showed(problem, rules, printable_facts, request.techniques)
     }
   }
 
@@ -220,11 +230,11 @@ export fn thin(rules: Rules, request: Request) -> Puzzle fails Problem {
   // Nor is any spent on a choice with fewer than the least clues, unless it has every clue.
   spec least = teaching.least_clues(request.lesson)
   claim before Solver.find_rival(_, given) {
-    teaching.has_enough_or_every_clue(printable, least, given)
+    teaching.has_enough_or_every_clue(printable_facts, least, given)
   }
 
   claim before write_hints(_, _, _, given) {
-    teaching.has_enough_or_every_clue(printable, least, given)
+    teaching.has_enough_or_every_clue(printable_facts, least, given)
   }
 
   claim never uses Solver.next_deduction except [write_hints]
@@ -237,11 +247,12 @@ export fn thin(rules: Rules, request: Request) -> Puzzle fails Problem {
   ladder = Ladder(request.techniques)
   request.lesson.check(request.techniques)
   facts = hide_blanks(request.facts, request.blanks)
-  clues: Printable = if facts == request.facts { :every_clue } else { :all_but_blanks }
-  setting = Setting { rules, facts, printable: clues, ladder }
-
+  setting = Setting { rules, facts, ladder }
   goal = Goal { target, lesson: request.lesson }
-  found = find_puzzle(setting, goal, request.seed, request.max_swaps)
+
+  var search = Search(facts, goal, request.seed)
+  full = search.keep_every_clue(setting, what_is_printable(request.facts, request.blanks))
+  found = search.find_puzzle(setting, full, request.max_swaps)
   Puzzle {
     given: found.given,
     hints: found.hints,

@@ -32,6 +32,7 @@ pub spec fn still_printable(facts: [Fact], blanks: [Int]) -> [Fact] {
 }
 
 pub spec fn keeps_a_clue_back(facts: [Fact], blanks: [Int]) -> Bool {
+  opaque
   any fact in facts { is_withheld(fact, facts, blanks) }
 }
 
