@@ -204,6 +204,7 @@ pub spec fn states_plainly(
   is_lesson_met: Bool,
   complaints: [u8],
 ) -> Bool {
+  opaque
   asked = "the {target.easiest} to {target.hardest} that was asked for."
   opening = if difficulty < target.easiest {
     "Target missed: difficulty {difficulty} is easier than {asked}"

@@ -56,6 +56,7 @@ pub fn Goal.verdict(self, draft: Draft) -> Verdict {
 }
 
 pub fn Goal.statement(self, draft: Draft) -> Text {
+  claim result.starts_with("Target missed") != reaches(self, draft)
   claim if @target.easiest <= @target.hardest {
     fairness.states_plainly(
       result,

@@ -26,8 +26,6 @@ pub spec fn came_across_target(goal: Goal) -> Bool {
   any judge(_, _, _, _) returned :fair(draft) { reaches(goal, draft) }
 }
 
-// Each group that's printed was struck out of these very clues, and what was left wasn't a fair
-// puzzle that's on target.
 pub spec fn needs_every_group(
   rules: Rules,
   facts: [Fact],
@@ -37,15 +35,28 @@ pub spec fn needs_every_group(
 ) -> Bool {
   every at, fact in facts {
     if fact.clue is :in_group(number) and given.get(at) == true {
-      any examine(setting, _, kept, least_clues) returned finding {
-        setting.rules == rules
-          and setting.facts == facts
-          and setting.ladder.allowed == techniques
-          and least_clues == teaching.least_clues(goal.lesson)
-          and is_all_but(number, facts, given, kept)
-          and not (finding is some(:fair(draft)) and reaches(goal, draft))
-      }
+      has_to_stay(number, rules, facts, techniques, goal, given)
     }
+  }
+}
+
+// The group was struck out of these very clues, and what was left wasn't a fair puzzle that's on
+// target.
+spec fn has_to_stay(
+  number: Int,
+  rules: Rules,
+  facts: [Fact],
+  techniques: [Technique],
+  goal: Goal,
+  given: [Bool],
+) -> Bool {
+  any examine(setting, _, kept, least_clues) returned finding {
+    setting.rules == rules
+      and setting.facts == facts
+      and setting.ladder.allowed == techniques
+      and least_clues == teaching.least_clues(goal.lesson)
+      and is_all_but(number, facts, given, kept)
+      and not (finding is some(:fair(draft)) and reaches(goal, draft))
   }
 }
 
@@ -55,16 +66,6 @@ spec fn is_all_but(struck_out: Int, facts: [Fact], given: [Bool], kept: Set<Int>
     if fact.clue is :in_group(number) {
       kept.has(number) == (given.get(at) == true and number != struck_out)
     }
-  }
-}
-
-// These groups were tried without this one, and didn't make a fair puzzle that's on target.
-spec fn has_to_stay(number: Int, kept: Set<Int>, setting: Setting, goal: Goal) -> Bool {
-  any examine(tried_in, _, tried, least_clues) returned finding {
-    identical(tried_in, setting)
-      and least_clues == teaching.least_clues(goal.lesson)
-      and (every other: Int { tried.has(other) == (kept.has(other) and other != number) })
-      and not (finding is some(:fair(draft)) and reaches(goal, draft))
   }
 }
 
@@ -84,10 +85,6 @@ pub spec fn is_safest_thinned(goal: Goal, given: [Bool], hints: [Hint]) -> Bool 
         not is_safer(goal, thinned, chosen)
       }
   }
-}
-
-pub spec fn was_thinned(given: [Bool]) -> Bool {
-  any Search.remove_clues(_, _, _) returned thinned { thinned.given == given }
 }
 
 // The search made this many swaps, or had no clue left to swap.
@@ -146,7 +143,6 @@ pub fn Search.find_puzzle(edit self, setting: Setting, take full: Draft, max_swa
   }
 
   claim if succeeds { is_best_thinned(@goal, standing_of(@goal, result)) }
-  claim if succeeds { was_thinned(result.given) }
   claim if succeeds { is_safest_thinned(@goal, result.given, result.hints) }
   claim if succeeds and reaches(@goal, result) {
     needs_every_group(setting.rules, setting.facts, setting.ladder.allowed, @goal, result.given)
@@ -173,7 +169,7 @@ pub fn Search.find_puzzle(edit self, setting: Setting, take full: Draft, max_swa
     }
 
     invariant if reaches(@goal, best) {
-      every number in best.kept { has_to_stay(number, best.kept, setting, @goal) }
+      needs_every_group(setting.rules, setting.facts, setting.ladder.allowed, @goal, best.given)
     }
 
     invariant any Search.remove_clues(_, _, _) returned thinned {
@@ -198,10 +194,6 @@ pub fn Search.find_puzzle(edit self, setting: Setting, take full: Draft, max_swa
     if not is_setback or @rng.below(setback_odds) == 0 { current = next }
   }
 
-  prove every at, fact in setting.facts {
-    if fact.clue is :in_group(number) { (best.given.get(at) == true) == best.kept.has(number) }
-  }
-
   proof safer_ranks_higher(@goal, setting.facts, old full, best)
   best
 }
@@ -209,6 +201,7 @@ pub fn Search.find_puzzle(edit self, setting: Setting, take full: Draft, max_swa
 // Tries to remove each group, in a random order. Difficulty can fall as well as rise when a clue
 // goes, so each removal that leaves the puzzle on target gives the refused groups another try.
 fn Search.remove_clues(edit self, setting: Setting, take start: Draft) -> Draft {
+  proved require start.given == given_facts(setting.facts, start.kept)
   claim if succeeds { identical(result, old start) or is_fair(setting, result) }
   claim if succeeds { has_kept_up(setting.facts, old @memory, @memory) }
   claim if succeeds { faults.answers_are_valid() }
@@ -224,7 +217,7 @@ fn Search.remove_clues(edit self, setting: Setting, take start: Draft) -> Draft 
   }
 
   claim if succeeds and reaches(@goal, result) {
-    every number in result.kept { has_to_stay(number, result.kept, setting, @goal) }
+    needs_every_group(setting.rules, setting.facts, setting.ladder.allowed, @goal, result.given)
   }
 
   var current = start, order = current.kept.keys()
@@ -239,7 +232,11 @@ fn Search.remove_clues(edit self, setting: Setting, take start: Draft) -> Draft 
     invariant faults.answers_are_valid()
     invariant every group in current.kept { waiting.has(group) or refused.has(group) }
     invariant if reaches(@goal, current) {
-      every group in refused { has_to_stay(group, current.kept, setting, @goal) }
+      every group in refused {
+        has_to_stay(
+          group, setting.rules, setting.facts, setting.ladder.allowed, @goal, current.given,
+        )
+      }
     }
 
     decreases (waiting.size + refused.size, waiting.size)

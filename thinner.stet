@@ -16,7 +16,7 @@ import ./protection
 import ./remembering { remembers_everything }
 import ./search {
   Search, came_across_target, is_best_thinned, is_safest_thinned, needs_every_group,
-  ran_out_of_swaps, was_thinned,
+  ran_out_of_swaps,
 }
 import ./solver { Rules, Solver }
 import ./target { Target, Verdict }
@@ -159,10 +159,8 @@ export fn thin(rules: Rules, request: Request) -> Puzzle fails Problem {
     )
   }
 
-  claim if succeeds { was_thinned(result.given) }
-
-  // However misses are ranked, nobody gets one that's further past a protective bound than another
-  // thinned puzzle, if that one is no further past any.
+  // It was fully thinned. However misses are ranked, it's no further past a protective bound than
+  // another thinned puzzle, if that one is no further past any.
   claim if succeeds { is_safest_thinned(asked, result.given, result.hints) }
 
   // If it's on target, no one group can be struck out and leave a fair puzzle that's on target.
