@@ -87,6 +87,17 @@ pub spec fn is_safest_thinned(goal: Goal, given: [Bool], hints: [Hint]) -> Bool 
   }
 }
 
+// A round of removals ended at this puzzle, which is still all that the search may not give up.
+spec fn is_thinned_from(full: Draft, setting: Setting, goal: Goal, draft: Draft) -> Bool {
+  (any Search.remove_clues(_, _, _) returned thinned { identical(thinned, draft) })
+    and (identical(draft, full) or is_fair(setting, draft))
+    and keeps_to_bounds(goal, full, draft)
+    and (if reaches(goal, full) { reaches(goal, draft) })
+    and if reaches(goal, draft) {
+      needs_every_group(setting.rules, setting.facts, setting.ladder.allowed, goal, draft.given)
+    }
+}
+
 // The search made this many swaps, or had no clue left to swap.
 pub spec fn ran_out_of_swaps(max_swaps: u32) -> Bool {
   Search.swap_clues.calls.size == max_swaps
@@ -159,26 +170,13 @@ pub fn Search.find_puzzle(edit self, setting: Setting, take full: Draft, max_swa
   var current = @remove_clues(setting, full)
   var best = copy current
   for swaps in 0..max_swaps {
-    // Only `judge` makes a draft, so however the search wanders, its best puzzle is fair.
-    invariant identical(best, old full) or is_fair(setting, best)
-    invariant keeps_to_bounds(@goal, old full, best) and keeps_to_bounds(@goal, old full, current)
+    invariant is_thinned_from(old full, setting, @goal, best)
+      and is_thinned_from(old full, setting, @goal, current)
+    invariant is_best_thinned(@goal, standing_of(@goal, best))
+    invariant if came_across_target(@goal) or reaches(@goal, current) { reaches(@goal, best) }
     invariant Search.swap_clues.calls.size == swaps
-    invariant any Search.remove_clues(_, _, _) returned thinned { identical(thinned, best) }
     invariant every Search.remove_clues(_, _, _) returned thinned {
       fairness.respects_groups(setting.facts, thinned.given)
-    }
-
-    invariant if reaches(@goal, best) {
-      needs_every_group(setting.rules, setting.facts, setting.ladder.allowed, @goal, best.given)
-    }
-
-    invariant any Search.remove_clues(_, _, _) returned thinned {
-      thinned.kept.size == current.kept.size
-    }
-
-    invariant is_best_thinned(@goal, standing_of(@goal, best))
-    invariant if came_across_target(@goal) or reaches(@goal, old full) or reaches(@goal, current) {
-      reaches(@goal, best)
     }
 
     invariant has_kept_up(setting.facts, old @memory, @memory)

@@ -245,11 +245,12 @@ export fn thin(rules: Rules, request: Request) -> Puzzle fails Problem {
   ladder = Ladder(request.techniques)
   request.lesson.check(request.techniques)
   facts = hide_blanks(request.facts, request.blanks)
+  printable = what_is_printable(request.facts, request.blanks)
   setting = Setting { rules, facts, ladder }
   goal = Goal { target, lesson: request.lesson }
 
   var search = Search(facts, goal, request.seed)
-  full = search.keep_every_clue(setting, what_is_printable(request.facts, request.blanks))
+  full = search.keep_every_clue(setting, printable)
   found = search.find_puzzle(setting, full, request.max_swaps)
   Puzzle {
     given: found.given,
