@@ -39,6 +39,7 @@ pub proof fn safer_ranks_higher(goal: Goal, facts: [Fact], full: Draft, chosen: 
       not protection.is_no_worse(standing_of(goal, chosen), standing_of(goal, other))
     }
   } by {
+    // No choice has more clues than the full one.
     teaching.every_clue_is_the_most(facts, full.given, other.given)
   }
 }
