@@ -18,6 +18,7 @@ pub spec fn is_no_further_past(
   other_given: [Bool],
   other_hints: [Hint],
 ) -> Bool {
+  opaque
   total_cost(hints) <= max(goal.target.hardest, total_cost(other_hints))
     and (if goal.lesson.clues is some(clues) and printed(given) < clues.least {
       printed(other_given) <= printed(given)

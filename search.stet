@@ -32,8 +32,19 @@ pub fn Search.new(facts: [Fact], take goal: Goal, seed: u64) -> Search {
 pub fn Search.keep_every_clue(edit self, setting: Setting, printable: Printable) -> Draft {
   proved require has_every_group(setting.facts, @groups)
   proved require @memory.rivals.found.is_empty() and @memory.called_unique.is_empty()
+
+  // The solver has said just one thing about uniqueness, and the memory holds just that.
+  claim if succeeds {
+    @memory.rivals.found.is_empty() and @memory.called_unique == [result.given]
+  }
+
+  claim if succeeds {
+    every Solver.find_rival(_, given) returned answer {
+      answer is :unique and given == result.given
+    }
+  }
+
   claim if succeeds { is_fair(setting, result) }
-  claim if succeeds { has_kept_up(setting.facts, old @memory, @memory) }
   claim if succeeds { faults.answers_are_valid() }
   claim if fails problem {
     faults.solvers_showed(problem, setting.rules, setting.facts, setting.ladder.allowed)
@@ -59,7 +70,8 @@ pub fn Search.keep_every_clue(edit self, setting: Setting, printable: Printable)
 pub fn Search.find_puzzle(edit self, setting: Setting, take full: Draft, max_swaps: u32) -> Draft {
   proved require fairness.is_every_clue(setting.facts, full.given)
   proved require full.given == given_facts(setting.facts, full.kept)
-  claim if succeeds { identical(result, old full) or is_fair(setting, result) }
+
+  // Each step of the search repeats these five, so that no caller's proof has to read its loops.
   claim if succeeds { has_kept_up(setting.facts, old @memory, @memory) }
   claim if succeeds { faults.answers_are_valid() }
   claim if fails problem { is_wrong_answer(problem, setting.facts, old @memory) }
@@ -67,6 +79,11 @@ pub fn Search.find_puzzle(edit self, setting: Setting, take full: Draft, max_swa
     faults.answers_are_valid() and has_kept_up(setting.facts, old @memory, memory)
   }
 
+  claim before Solver.find_rival(asked_of, given) {
+    asked_of == setting.rules and is_worth_asking(given, setting.facts, old @goal, old @memory)
+  }
+
+  claim if succeeds { identical(result, old full) or is_fair(setting, result) }
   claim if succeeds { keeps_to_bounds(@goal, old full, result) }
   claim if succeeds and (came_across_target(@goal) or reaches(@goal, old full)) {
     reaches(@goal, result)
@@ -125,6 +142,10 @@ fn Search.remove_clues(edit self, setting: Setting, take start: Draft) -> Draft 
   claim if fails problem { is_wrong_answer(problem, setting.facts, old @memory) }
   claim before judge(_, memory, _, _) {
     faults.answers_are_valid() and has_kept_up(setting.facts, old @memory, memory)
+  }
+
+  claim before Solver.find_rival(asked_of, given) {
+    asked_of == setting.rules and is_worth_asking(given, setting.facts, old @goal, old @memory)
   }
 
   claim if succeeds { keeps_to_bounds(@goal, old start, result) }
@@ -191,6 +212,10 @@ fn Search.swap_clues(edit self, setting: Setting, current: Draft) -> Draft? {
   claim if fails problem { is_wrong_answer(problem, setting.facts, old @memory) }
   claim before judge(_, memory, _, _) {
     faults.answers_are_valid() and has_kept_up(setting.facts, old @memory, memory)
+  }
+
+  claim before Solver.find_rival(asked_of, given) {
+    asked_of == setting.rules and is_worth_asking(given, setting.facts, old @goal, old @memory)
   }
 
   claim if succeeds and came_across_target(@goal) and not reaches(@goal, current) {

@@ -86,3 +86,12 @@ pub spec fn ran_out_of_swaps(max_swaps: u32) -> Bool {
   Search.swap_clues.calls.size == max_swaps
     or any Search.remove_clues(_, _, _) returned thinned { thinned.kept.is_empty() }
 }
+
+// These clues could be printed and aren't too few, and no rival fits them that was known `before`
+// or has been reported since.
+spec fn is_worth_asking(given: [Bool], facts: [Fact], goal: Goal, before: Memory) -> Bool {
+  fairness.respects_groups(facts, given)
+    and teaching.printed(given) >= teaching.least_clues(goal.lesson)
+    and not before.rivals.rules_out(given)
+    and not fairness.has_known_rival(given)
+}

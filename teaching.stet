@@ -74,6 +74,7 @@ pub spec fn is_on_target(goal: Goal, given: [Bool], hints: [Hint], difficulty: I
 
 // There's a sentence for each part of the lesson that isn't met, and for no other.
 pub spec fn complaints(lesson: Lesson, given: [Bool], hints: [Hint]) -> [u8] {
+  opaque
   about_clues(lesson, given) + lesson.quotas.flat_map(quota => about_quota(quota, hints))
 }
 

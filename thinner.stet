@@ -189,7 +189,8 @@ export fn thin(rules: Rules, request: Request) -> Puzzle fails Problem {
       and not faults.is_contradicted()
   }
 
-  // A problem that's reported is true.
+  // A problem that's reported is true. An unfair puzzle's mentions the blanks just if they keep a
+  // clue from being printed, which is far slower to prove as a claim of its own.
   claim if fails problem {
     match problem {
       :empty_target => request.target.easiest > request.target.hardest
@@ -200,14 +201,10 @@ export fn thin(rules: Rules, request: Request) -> Puzzle fails Problem {
         withholding.is_fault_of_blanks(problem, request.blanks, request.facts)
       else => faults.solvers_showed(problem, rules, printable_facts, request.techniques)
     }
-  }
-
-  // An unfair puzzle's problem mentions the blanks just if they keep a clue from being printed.
-  claim if fails problem {
-    faults.mentions_blanks_just_if(
-      problem,
-      withholding.keeps_a_clue_back(request.facts, request.blanks),
-    )
+      and faults.mentions_blanks_just_if(
+        problem,
+        withholding.keeps_a_clue_back(request.facts, request.blanks),
+      )
   }
 
   // The solvers get the caller's own pointer, and a flag for each fact, which C reads unchecked.

@@ -24,6 +24,7 @@ pub spec fn prints_no_blank(blanks: [Int], given: [Bool]) -> Bool {
 
 // A clue can still be printed unless its group has a blank.
 pub spec fn still_printable(facts: [Fact], blanks: [Int]) -> [Fact] {
+  opaque
   facts.map(fact => if is_withheld(fact, facts, blanks) {
     Fact { ..fact, clue: :hidden }
   } else {
