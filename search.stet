@@ -231,9 +231,6 @@ fn Search.swap_clues(edit self, setting: Setting, current: Draft) -> Draft? {
     invariant has_kept_up(setting.facts, old @memory, @memory)
     invariant faults.answers_are_valid()
     invariant if came_across_target(@goal) { reaches(@goal, current) }
-
-    // Memory claims this too, but `thin` needs it here to rule out a contradiction.
-    invariant every given in @memory.called_unique { not @memory.rivals.rules_out(given) }
     decreases spare.size
 
     finding = examine(setting, edit @memory, kept, @goal.lesson.least_clues())

@@ -189,8 +189,8 @@ export fn thin(rules: Rules, request: Request) -> Puzzle fails Problem {
       and not faults.is_contradicted()
   }
 
-  // A problem that's reported is true. An unfair puzzle's mentions the blanks just if they keep a
-  // clue from being printed, which is far slower to prove as a claim of its own.
+  // A problem that's reported is true. If it's that the puzzle is unfair, it mentions the blanks
+  // just if they keep a clue back. That part is far slower to prove as a claim of its own.
   claim if fails problem {
     match problem {
       :empty_target => request.target.easiest > request.target.hardest
