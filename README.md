@@ -1,18 +1,53 @@
 # thinner
 
-A library for C programs that make number and logic puzzles. Give it a solved puzzle and a range of
-difficulty. It removes clues in symmetric groups, and swaps them when that stalls, asking your own
-solvers whether each choice is fair. It returns the clues to print, their measured difficulty and an
-ordered sheet of hints, and says plainly if it missed the target. For a lesson, you can also ask for
-practice at a technique, and for a number of clues. For a contest, you can have chosen facts left blank.
+This is a library for C programs that make number and logic puzzles. You give it a solved puzzle and a range
+of difficulty. It removes clues in symmetric groups, and swaps them when that stalls, asking your own solvers
+about each choice. It returns the clues to print, their measured difficulty and an ordered sheet of hints.
+
+It makes three promises, and [each is proved](#whats-proved), as far as your solvers' answers go:
+
+1. **Every puzzle is fair.** It has exactly one solution, according to your solver, and can be finished with
+   only the techniques that you allow.
+2. **Each hint relies only on the printed clues and on earlier hints.**
+3. **A missed target is stated plainly.**
+
+For a [lesson](#lessons), you can also ask for practice at a technique, and for a number of clues. For a
+contest, you can have chosen facts left [blank](#blanks).
 
 ## Try it
-hosts/c/ is a small caller that prints sudoku and who-stands-where logic puzzles.
+The sample in hosts/c/ is a small caller that prints sudoku and who-stands-where logic puzzles. These commands
+build the library and the sample, and then ask for a 4×4 sudoku:
 
 ```sh
 stet release thinner.stet --lib c -o dist/c
 cc -O2 -iquote dist/c hosts/c/*.c dist/c/thinner_rt.c dist/c/libthinner.a -pthread -o dist/circle
-dist/circle sudoku hard 1        # a kind, a level and a seed
+dist/circle mini easy 1    # a kind, a level and a seed
+```
+
+Its page has ten hints, and begins like this:
+
+```text
+Target reached: difficulty 10 is within the 8 to 10 that was asked for.
+
+Put 1 to 4 in every row, column and box. r2c3 means row 2, column 3.
+
+  .  .    .  4
+  .  1    3  .
+
+  .  4    2  .
+  3  .    .  .
+
+Hints
+  1. r3c4 is 3: it fits nowhere else in box 4.
+     Uses r3c3 is 2, r2c3 is 3, r4c1 is 3.
+  2. r4c3 is 4: it fits nowhere else in box 4.
+     Uses r3c3 is 2, r3c4 is 3, r1c4 is 4.
+```
+
+With no arguments, the sample lists its kinds and levels. Here are some more pages to try:
+
+```sh
+dist/circle sudoku hard 1
 dist/circle queue easy 2
 dist/circle sudoku hard 1 --use locked 3 4 --clues 28 32    # a lesson
 dist/circle sudoku easy 3 --blank r5c5    # a prize cell, with a seed of its own
@@ -21,7 +56,9 @@ dist/circle mini easy 1 13 20    # a target of your own
 
 The last one can't be met, so its page begins:
 
-    Target missed: difficulty 12 is easier than the 13 to 20 that was asked for.
+```text
+Target missed: difficulty 12 is easier than the 13 to 20 that was asked for.
+```
 
 After the other arguments, give `--clues LEAST MOST` once and `--use TECHNIQUE LEAST MOST` for as many
 techniques as you like. They're `only-place`, `only-number` and `locked` for the grids, and `last-choice`
@@ -31,7 +68,8 @@ the page puts "(not needed)" on each hint that isn't. Any miss exits with 1, and
 For a grid, give `--blank CELL` as often as you like, anywhere among those options. Each chosen cell shows
 "?", and the cell opposite it is left empty too, to keep the pattern. **A contest needs a seed of its own,**
 since a seed has the same solution at every level of sudoku: `sudoku medium 1` prints the 3 that
-`sudoku hard 1 --blank r5c5` hides.
+`sudoku hard 1 --blank r5c5` hides. **The hints give the prize away too,** and the sample prints them under the
+grid, so keep them back in a contest.
 
 ## Use it
 The library never sees your puzzle's rules or values. It only knows **facts**, numbered from 0. A fact
@@ -44,10 +82,10 @@ For each one, you say:
 
 You define two functions, and each is given one flag for each fact:
 
-| Function | It returns |
+| Function | What it does |
 |-|-|
-| `thinner_Solver_find_rival` | `unique`, `gave_up`, or a `rival` solution, as a list of **all** the clues that are false of it, none of which may be given. The library remembers it, and doesn't ask about any choice of clues that it fits. |
-| `thinner_Solver_next_deduction` | A deduction by one of the techniques offered, with its premises and conclusions, or none. Work only from the facts that are flagged as known, and only answer none if they're really stuck. |
+| `thinner_Solver_find_rival` | It returns `unique`, `gave_up` or a `rival` solution. A rival is a list of **all** the clues that are false of it, none of which may be given. The library remembers it, and doesn't ask about any choice of clues that it fits. |
+| `thinner_Solver_next_deduction` | It returns a deduction by one of the techniques offered, with its premises and conclusions, or none. Work only from the facts that are flagged as known, and only answer none if they're really stuck. |
 
 Each allowed technique has a cost. A dearer one is only offered when the cheaper ones are stuck, and
 the **difficulty** is the total cost of the hints. To insist on a technique, ask for a [lesson](#lessons).
@@ -170,57 +208,56 @@ does a repeat or a fact that's `hidden` already. Put this before the call above,
 deduction lists every premise that it uses. If it leaves one out, a hint that the member does need may be
 flagged as not needed.
 
-Below, a puzzle is **fair** if your solvers say that it has one solution, and finish it with the allowed
-techniques.
+### The three promises
+These hold for every puzzle that's returned, whatever your solvers answer.
 
-**For every puzzle that's returned,** whatever your solvers answer:
+1. **The puzzle is fair.** Your solver was asked about exactly those clues, and said that they have one
+   solution. The hints reach every part of the answer, stop there, and use only the allowed techniques.
+2. **No hint looks ahead.** Each hint's premises are clues or the conclusions of earlier hints. Your solver
+   found the hint when only the clues and those conclusions were flagged as known.
+3. **A miss is stated.** You're told that the target is reached exactly when the difficulty and the whole
+   lesson are met. The verdict is `too_easy` or `too_hard` exactly when the difficulty is below or above the
+   target, and the statement says which, with the numbers. It ends with a sentence for each part of the
+   lesson that isn't met, in order, and with no other.
 
-- Your solver was asked about exactly those clues, and said that they have one solution.
-- The hints reach every part of the answer, stop there, and use only the allowed techniques.
-- Each hint's premises are clues or the conclusions of earlier hints. Your solver found the hint when
-  only the clues and those conclusions were flagged as known.
-- At each hint, your solver had said that every cheaper technique gets nowhere, and it found the hint
-  when it was offered no dearer one.
+### The clues and the sheet
+- No group is split, and every fixed clue is printed. No hidden fact or blank is printed as a clue, whether or
+  not the target is reached, though **a hint can still give a blank away.**
+- The difficulty is the total cost of the hints. At each hint, your solver had said that every cheaper
+  technique gets nowhere, and it found the hint when it was offered no dearer one.
 - A hint's `is_needed` is set exactly when it's needed, and the needed hints alone, in order, finish the
   puzzle from its clues.
-- The difficulty is the total cost of the hints. The verdict is `too_easy` or `too_hard` exactly when
-  that's below or above the target, and the statement says which, with the numbers.
-- You're told that the target is reached exactly when the difficulty and the whole lesson are met. The
-  statement ends with a sentence for each part of the lesson that isn't, in order, and with no other.
-- It's only too hard, over a quota's `most` or under the `least` clues if it was at least as far past that
-  bound with every clue given.
+
+### Which puzzle you get
 - It's on target if any fair puzzle that the search came across was. Otherwise the search tried all
   `max_swaps` swaps or had no clue left to swap.
+- If it's on target, no one group can be spared. Without each, it had too few clues, or else was tried and
+  was off target or unfair: a rival fitted it, or your solvers gave up on it or got stuck.
+- It's only past a protective bound if it was at least as far past that bound with every clue given.
 - A miss is the best of the puzzles at which a round of removals ended. The best is past the fewest
   protective bounds. Ties go to the least far above `hardest`, then the fewest hints over the quotas' `most`
   in all, then the fewest needed hints lacking, then the fewest clues too many, and then the hardest.
 - None of those puzzles is safer than yours, that is, less far past one protective bound and no further past
   any.
-- If it's on target, no one group can be spared. Without each, it had too few clues, or else was tried and
-  was off target or unfair: a rival fitted it, or your solvers gave up on it or got stuck.
-- No group is split, every fixed clue is printed, and no hidden fact is.
-- No blank is printed as a clue, whether or not the target is reached. **The hints can still give it away,**
-  and the sample prints them under the grid, so keep them back in a contest.
 
-**A puzzle is returned** if your request is valid, and your solvers' answers pass the checks below,
-never use a technique from facts where they say that it gets nowhere, and don't find the puzzle
-ambiguous, undecided or stuck with every clue given. A request is valid if none of its ranges is empty, no
-technique is listed twice or has two quotas, each quota's technique is allowed, and each blank is a fact
-that isn't fixed. Any other fails before a solver is asked. When a call fails, the problem is true of your
-request or of the answers that it was given, and `no_such_blank` names the first such blank. `ambiguous`,
-`undecided` and `stuck` hold `all_but_blanks` exactly when the blanks keep a clue from being printed.
+### When a call fails
+- An invalid request fails before a solver is asked. A request is valid if none of its ranges is empty, no
+  technique is listed twice or has two quotas, each quota's technique is allowed, and each blank is a fact
+  that isn't fixed.
+- A valid request gets a puzzle if your solvers' answers pass the checks below, never use a technique from
+  facts where they say that it gets nowhere, and don't find the puzzle `ambiguous`, `undecided` or `stuck`
+  with every clue given.
+- The problem that's reported is true of your request or of your solvers' answers, and `no_such_blank` names
+  the first such blank. `ambiguous`, `undecided` and `stuck` hold `all_but_blanks` exactly when the blanks
+  keep a clue from being printed.
+- A call ends if your solvers do, and no number in their answers can take the library's own indexes or sums
+  out of range. It can still abort on an unlisted `kind`, a lack of memory or a sheet of two billion hints.
 
-**Your solvers** always get your own pointer and one flag for each fact, and are only offered allowed
-techniques. `find_rival` is never asked about clues that an earlier rival fits, and clues are only turned
-down as ambiguous if a rival that it reported fits them. Neither solver is asked about a choice with fewer
-than the `least` clues, unless it has every clue.
-
-A call ends if your solvers do, and no number in their answers can take the library's own indexes or
-sums out of range. It can still abort on an unlisted `kind`, a lack of memory or a sheet of two billion hints.
-
-Most of the claims are on `thin`, in thinner.stet, and fairness.stet, faults.stet, teaching.stet and
-withholding.stet define their words. Those about the search are in search.stet and goal.stet, and those
-about the memory are in rivals.stet, memory.stet and remembering.stet.
+### What your solvers are asked
+- They always get your own pointer and one flag for each fact, and are only offered allowed techniques.
+- `find_rival` is never asked about clues that an earlier rival fits, and clues are only turned down as
+  ambiguous if a rival that it reported fits them.
+- Neither solver is asked about a choice with fewer than the `least` clues, unless it has every clue.
 
 ## What's checked on every call
 It's proved that these checks miss nothing of their kind, and that if one fails, no other choice of clues
@@ -231,22 +268,38 @@ is tried and no puzzle is returned:
   at least one of them new.
 - No rival that your solver reported fits the returned puzzle, or any other clues that it called unique.
 
-A call also fails if a deduction uses one of the cheaper techniques that had just got nowhere. That's
-only tested, though it's proved that no returned hint was found with a dearer technique on offer.
+A call also fails if a deduction uses one of the cheaper techniques that had just got nowhere, so a solver
+can't give up on a technique by answering none. That's only tested, though it's proved that no returned hint
+was found with a dearer technique on offer.
 
 A deduction isn't compared with the rivals, or with the answers about other choices of clues.
 
 ## What's only tested
-- That the search removes the clues that can be spared while it's short of the target, picks useful ones
-  to put back, keeps those that a lesson's practice depends on, and reaches targets and lessons, even from
-  a dead end. It's a random search, so a miss doesn't show that the target is impossible.
-- That a lesson that every choice of clues meets changes nothing.
-- That the blanks' order, a repeat or a hidden blank doesn't change the puzzle, and that a faulty lesson is
-  reported before a faulty blank.
-- That techniques of one cost are offered together, and that a seed repeats its puzzle.
-- The words that `thinner_explain` gives for each problem.
-- The C interface, the examples above and the sample caller. A separate solver checks the pages that the
-  sample prints.
+These are tested, but not proved:
+
+- The search removes the clues that can be spared while it's short of the target, picks useful ones to put
+  back, keeps those that a lesson's practice depends on, and reaches targets and lessons, even from a dead
+  end. It's a random search, so **a miss doesn't show that the target is impossible.**
+- A lesson that every choice of clues meets doesn't change the puzzle. Nor does the blanks' order, a repeat or
+  a hidden blank.
+- Of several faults in a request, the first is reported, in the order that NOTES.md gives.
+- Techniques of one cost are offered together, and a seed repeats its puzzle.
+- `thinner_explain` gives the right words for each problem.
+- The C interface, the examples above and the sample work. A separate solver checks the pages that the sample
+  prints.
 
 The search sometimes keeps a swap that loses ground, and no test would notice if it kept too many. That
 only affects how often, and how soon, a hard target is reached.
+
+## Changing the library
+NOTES.md has the rules to keep. To check a change, run `stet prove --thorough` and then
+`stet test --thorough --scripts`.
+
+- Start at `thin`, in thinner.stet, which has most of the claims. search.stet proposes choices of clues,
+  draft.stet decides whether each is fair, hints.stet writes its sheet, and goal.stet weighs it against the
+  request.
+- The claims' words are defined in fairness.stet, faults.stet, protection.stet, remembering.stet,
+  searching.stet, teaching.stet and withholding.stet. Nothing in those files runs.
+- tests/ has a file for each of `thin`'s rules, and tests/support/ has the puzzles and solvers that they use.
+  A module's own tests are beside it.
+- test/ has the scripts that test the C interface, the sample and this page's examples.

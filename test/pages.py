@@ -312,4 +312,17 @@ class Refusals(unittest.TestCase):
                 self.assertEqual((lost.returncode, lost.stderr), (2, "No puzzle: the page couldn't be written.\n"))
 
 
+class Readme(unittest.TestCase):
+    def test_its_commands_print_pages_that_begin_as_shown(self):
+        # Each block of commands is followed by the start of the last one's page.
+        with open(os.path.join(os.path.dirname(__file__), "..", "README.md"), encoding="utf-8") as readme:
+            examples = re.findall(r"```sh\n(.*?)```.*?```text\n(.*?)```", readme.read(), re.DOTALL)
+        self.assertTrue(examples)
+        for commands, shown in examples:
+            pages = [run(*args.split()) for args in re.findall(r"^dist/circle ([^#\n]*)", commands, re.MULTILINE)]
+            for page in pages:
+                self.assertIn("\nHints\n", page.stdout, page.args)
+            self.assertEqual(pages[-1].stdout[: len(shown)], shown)
+
+
 unittest.main()
